@@ -1,0 +1,3 @@
+# katsuyo
+
+Builds and unwinds stacked Japanese verb and adjective endings.
