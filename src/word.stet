@@ -3,10 +3,13 @@ import ./grammar { Class, Ending }
 
 // The conjugation classes that a dictionary gives.
 pub type WordClass =
-  | godan    // 書く, 帰る
-  | ichidan  // 食べる, 見る
-  | suru     // する, 勉強する
-  | kuru     // 来る, 持ってくる
+  | godan         // 書く, 帰る
+  | ichidan       // 食べる, 見る
+  | suru          // する, 勉強する
+  | kuru          // 来る, 持ってくる
+  | i_adjective   // 高い
+  | na_adjective  // 静か, without な or だ
+  | noun          // 学生
 
 // A form without its class's tail.
 pub data Stem { text: Text, class: Class }
@@ -68,5 +71,8 @@ table is_in(class: Class, word_class: WordClass) -> Bool {
   :ichidan             | :ichidan                           => true
   :suru                | :suru                              => true
   :kuru or :kuru_kanji | :kuru                              => true
+  :i_adjective         | :i_adjective                       => true
+  :na_adjective        | :na_adjective                      => true
+  :noun                | :noun                              => true
   _                    | _                                  => false
 }

@@ -61,3 +61,14 @@ test "a base has to fit its class" {
   ) fails InvalidBase { .. }
   expect Word("書く", :ichidan) fails InvalidBase { base: "書く", class: :ichidan }
 }
+
+test "endings that follow a whole form" {
+  word = Word("読む", :godan)
+  expect word.build([:past, :conditional]) == "読んだら"
+  expect word.build([:past, :representative]) == "読んだり"
+  expect word.build([:polite, :past, :conditional]) == "読みましたら"
+  expect word.build([:presumptive]) == "読むだろう"
+  expect word.build([:past, :presumptive, :polite]) == "読んだでしょう"
+  expect word.build([:negative, :polite]) == "読まないです"
+  expect word.build([:past, :polite]) fails NotAccepted { .. }
+}
