@@ -6,55 +6,83 @@
 
 // Each example is of 書く, unless it shows another word.
 pub type Ending =
-  | polite           // 書きます
-  | negative         // 書かない
-  | past             // 書いた
-  | te               // 書いて
-  | volitional       // 書こう
-  | imperative       // 書け
-  | provisional      // 書けば
-  | continuative     // 書き, 高く, 静かに
-  | conditional      // 書いたら, after `past`
-  | representative   // 書いたり, after `past`
-  | presumptive      // 書くだろう
-  | copula           // 静かだ
-  | attributive      // 静かな
-  | casual_negative  // 静かじゃない
+  | polite                   // 書きます
+  | negative                 // 書かない
+  | past                     // 書いた
+  | te                       // 書いて
+  | volitional               // 書こう
+  | imperative               // 書け
+  | provisional              // 書けば
+  | continuative             // 書き, 高く, 静かに
+  | conditional              // 書いたら, after `past`
+  | representative           // 書いたり, after `past`
+  | presumptive              // 書くだろう
+  | copula                   // 静かだ
+  | attributive              // 静かな
+  | casual_negative          // 静かじゃない
+  | causative                // 書かせる
+  | passive                  // 書かれる
+  | short_causative_passive  // 書かされる
+  | potential                // 書ける, 食べられる
+  | casual_potential         // 食べれる
+  | excessive                // 書きすぎる
+  | desiderative             // 書きたい
+  | progressive              // 書いている, after `te`
+  | casual_progressive       // 書いてる, after `te`
+  | completive               // 書いてしまう, after `te`
+  | casual_completive        // 書いちゃう, after `te`
+  | preparatory              // 書いておく, after `te`
+  | attemptive               // 書いてみる, after `te`
+  | without                  // 書かないで, after `negative`
 
 // The class of a word, or of a form that was built from one.
 //
 // An ending always leads to a class further down this list. That's the order in which Japanese
 // stacks its endings, and it's why a word has finitely many forms and no text is slow to unwind.
-pub table Class   | tail: Str {
-  godan_u         | "う"
-  godan_ku        | "く"
-  godan_gu        | "ぐ"
-  godan_su        | "す"
-  godan_tsu       | "つ"
-  godan_nu        | "ぬ"
-  godan_bu        | "ぶ"
-  godan_mu        | "む"
-  godan_ru        | "る"
-  ichidan         | "る"
-  suru            | "する"
-  kuru            | "くる"
-  kuru_kanji      | "来る"
-  i_adjective     | "い"
-  na_adjective    | ""
-  noun            | ""
-  te              | "て"
-  de              | "で"
-  negative        | "い"
-  double_negative | "い"
-  masu            | "す"
-  desu            | "です"
-  adjective_desu  | "いです"
-  masen           | ""
-  past            | ""
-  adjective_past  | ""
-  polite_past     | ""
-  presumptive     | "だろう"
-  closed          | ""  // Nothing more attaches.
+pub table Class    | tail: Str {
+  godan_u          | "う"
+  godan_ku         | "く"
+  godan_gu         | "ぐ"
+  godan_su         | "す"
+  godan_tsu        | "つ"
+  godan_nu         | "ぬ"
+  godan_bu         | "ぶ"
+  godan_mu         | "む"
+  godan_ru         | "る"
+  ichidan          | "る"
+  suru             | "する"
+  kuru             | "くる"
+  kuru_kanji       | "来る"
+  i_adjective      | "い"
+  na_adjective     | ""
+  noun             | ""
+  causative        | "る"
+  passive          | "る"
+  potential        | "る"
+  excessive        | "る"
+  te               | "て"
+  de               | "で"
+  helper_u         | "う"  // てしまう
+  helper_ku        | "く"  // ておく
+  helper_ru        | "る"  // てみる
+  helper_te        | "て"
+  progressive      | "る"
+  helper_potential | "る"  // ておける, ていられる
+  desiderative     | "い"
+  verb_negative    | "い"
+  last_te          | "て"  // ていて
+  without          | "で"
+  negative         | "い"
+  double_negative  | "い"
+  masu             | "す"
+  desu             | "です"
+  adjective_desu   | "いです"
+  masen            | ""
+  past             | ""
+  adjective_past   | ""
+  polite_past      | ""
+  presumptive      | "だろう"
+  closed           | ""  // Nothing more attaches.
 }
 
 // How an ending attaches: the stem gains `link` and then `body`, and the form is then of `class`.
@@ -66,11 +94,18 @@ fn Joint.new(link: Str, body: Str, class: Class) -> Joint { Joint { link, body, 
 // Returns none if the class doesn't accept the ending.
 pub fn joint(class: Class, ending: Ending) -> Joint? {
   match class {
-    :i_adjective | :negative | :double_negative => adjective_joint(class, ending)
+    :te | :de | :helper_te | :last_te | :without => te_joint(class, ending)
+    :i_adjective | :desiderative => adjective_joint(class, ending)
+    :verb_negative | :negative | :double_negative => negative_joint(class, ending)
     :na_adjective | :noun => noun_joint(class, ending)
     :masu | :desu | :adjective_desu | :masen => polite_joint(class, ending)
     :past | :adjective_past | :polite_past | :presumptive => closing_joint(class, ending)
-    else => verb_joint(class, try verb_links(class), ending)
+    // Being able to do something isn't an act, so it can't be wanted, proposed or ordered.
+    :potential | :helper_potential if ending is :desiderative | :volitional | :imperative => none
+    else => {
+      links = try verb_links(class)
+      voice_joint(class, links, ending) else verb_joint(class, links, ending)
+    }
   }
 }
 
@@ -98,25 +133,72 @@ fn Links.new(
 }
 
 table verb_links(class: Class) -> Links? {
-  :godan_u    => Links("わ", "い", "っ", "え", "え", "お", :te)
-  :godan_ku   => Links("か", "き", "い", "け", "け", "こ", :te)
-  :godan_gu   => Links("が", "ぎ", "い", "げ", "げ", "ご", :de)
-  :godan_su   => Links("さ", "し", "し", "せ", "せ", "そ", :te)
-  :godan_tsu  => Links("た", "ち", "っ", "て", "て", "と", :te)
-  :godan_nu   => Links("な", "に", "ん", "ね", "ね", "の", :de)
-  :godan_bu   => Links("ば", "び", "ん", "べ", "べ", "ぼ", :de)
-  :godan_mu   => Links("ま", "み", "ん", "め", "め", "も", :de)
-  :godan_ru   => Links("ら", "り", "っ", "れ", "れ", "ろ", :te)
-  :ichidan    => Links("", "", "", "れ", "ろ", "よ", :te)
-  :suru       => Links("し", "し", "し", "すれ", "しろ", "しよ", :te)
-  :kuru       => Links("こ", "き", "き", "くれ", "こい", "こよ", :te)
-  :kuru_kanji => Links("来", "来", "来", "来れ", "来い", "来よ", :te)
-  else        => none
+  :godan_u                          => Links("わ", "い", "っ", "え", "え", "お", :te)
+  :godan_ku                         => Links("か", "き", "い", "け", "け", "こ", :te)
+  :godan_gu                         => Links("が", "ぎ", "い", "げ", "げ", "ご", :de)
+  :godan_su                         => Links("さ", "し", "し", "せ", "せ", "そ", :te)
+  :godan_tsu                        => Links("た", "ち", "っ", "て", "て", "と", :te)
+  :godan_nu                         => Links("な", "に", "ん", "ね", "ね", "の", :de)
+  :godan_bu                         => Links("ば", "び", "ん", "べ", "べ", "ぼ", :de)
+  :godan_mu                         => Links("ま", "み", "ん", "め", "め", "も", :de)
+  :godan_ru                         => Links("ら", "り", "っ", "れ", "れ", "ろ", :te)
+  :ichidan                          => Links("", "", "", "れ", "ろ", "よ", :te)
+  :suru                             => Links("し", "し", "し", "すれ", "しろ", "しよ", :te)
+  :kuru                             => Links("こ", "き", "き", "くれ", "こい", "こよ", :te)
+  :kuru_kanji                       => Links("来", "来", "来", "来れ", "来い", "来よ", :te)
+  :causative or :passive            => Links("", "", "", "れ", "ろ", "よ", :te)
+  :potential or :excessive          => Links("", "", "", "れ", "ろ", "よ", :te)
+  :helper_u                         => Links("わ", "い", "っ", "え", "え", "お", :helper_te)
+  :helper_ku                        => Links("か", "き", "い", "け", "け", "こ", :helper_te)
+  :helper_ru                        => Links("", "", "", "れ", "ろ", "よ", :helper_te)
+  :progressive or :helper_potential => Links("", "", "", "れ", "ろ", "よ", :last_te)
+  else                              => none
+}
+
+// The endings that turn one verb into another. Causative comes before passive or potential.
+table voice_joint(class: Class, links: Links, ending: Ending) -> Joint? {
+  :excessive or :helper_potential | _ | _          => none
+  :helper_u or :helper_ku         | _ | :potential => Joint(links.provisional, "", :helper_potential)
+  :helper_u or :helper_ku         | _ | _          => none
+  :helper_ru or :progressive      | _ | :potential => Joint("", "られ", :helper_potential)
+  :helper_ru or :progressive      | _ | _          => none
+  _                               | _ | :excessive => Joint(links.continuative, "すぎ", :excessive)
+  :passive or :potential          | _ | _          => none
+  :causative                      | _ | :causative => none
+  :ichidan or :causative          | _ | _          => ichidan_voice(links, ending)
+  :kuru or :kuru_kanji            | _ | _          => ichidan_voice(links, ending)
+  :suru                           | _ | _          => suru_voice(ending)
+  _                               | _ | _          => godan_voice(class, links, ending)
+}
+
+table godan_voice(class: Class, links: Links, ending: Ending) -> Joint? {
+  _         | _ | :causative               => Joint(links.negative, "せ", :causative)
+  _         | _ | :passive                 => Joint(links.negative, "れ", :passive)
+  :godan_su | _ | :short_causative_passive => none  // Nobody says 話さされる.
+  _         | _ | :short_causative_passive => Joint(links.negative, "され", :passive)
+  _         | _ | :potential               => Joint(links.provisional, "", :potential)
+  _         | _ | _                        => none
+}
+
+table ichidan_voice(links: Links, ending: Ending) -> Joint? {
+  _ | :causative        => Joint(links.negative, "させ", :causative)
+  _ | :passive          => Joint(links.negative, "られ", :passive)
+  _ | :potential        => Joint(links.negative, "られ", :potential)
+  _ | :casual_potential => Joint(links.negative, "れ", :potential)
+  _ | _                 => none
+}
+
+table suru_voice(ending: Ending) -> Joint? {
+  :causative => Joint("さ", "せ", :causative)
+  :passive   => Joint("さ", "れ", :passive)
+  :potential => Joint("", "でき", :potential)
+  else       => none
 }
 
 table verb_joint(class: Class, links: Links, ending: Ending) -> Joint? {
+  _ | _ | :desiderative => Joint(links.continuative, "た", :desiderative)
   _ | _ | :polite       => Joint(links.continuative, "ま", :masu)
-  _ | _ | :negative     => Joint(links.negative, "な", :negative)
+  _ | _ | :negative     => Joint(links.negative, "な", :verb_negative)
   _ | _ | :past         => Joint(links.te, if links.te_class == :de { "だ" } else { "た" }, :past)
   _ | _ | :te           => Joint(links.te, "", links.te_class)
   _ | _ | :volitional   => Joint(links.volitional, "う", :closed)
@@ -127,18 +209,40 @@ table verb_joint(class: Class, links: Links, ending: Ending) -> Joint? {
   _ | _ | _             => none
 }
 
+// A te form takes one helper verb, and then いる. Its polite form is a request.
+table te_joint(class: Class, ending: Ending) -> Joint? {
+  _                    | :polite             => Joint(class.tail, "ください", :closed)
+  :last_te or :without | _                   => none
+  _                    | :progressive        => Joint(class.tail, "い", :progressive)
+  _                    | :casual_progressive => Joint(class.tail, "", :progressive)
+  :helper_te           | _                   => none
+  _                    | :completive         => Joint(class.tail, "しま", :helper_u)
+  :te                  | :casual_completive  => Joint("", "ちゃ", :helper_u)
+  :de                  | :casual_completive  => Joint("", "じゃ", :helper_u)
+  _                    | :preparatory        => Joint(class.tail, "お", :helper_ku)
+  _                    | :attemptive         => Joint(class.tail, "み", :helper_ru)
+  _                    | _                   => none
+}
+
 table adjective_joint(class: Class, ending: Ending) -> Joint? {
-  :negative or :double_negative | :polite       => Joint("い", "です", :closed)
-  _                             | :polite       => Joint("", "", :adjective_desu)
-  :double_negative              | :negative     => none
-  :negative                     | :negative     => Joint("く", "な", :double_negative)
-  _                             | :negative     => Joint("く", "な", :negative)
-  _                             | :past         => Joint("かっ", "た", :adjective_past)
-  _                             | :te           => Joint("く", "て", :closed)
-  _                             | :provisional  => Joint("けれ", "ば", :closed)
-  _                             | :continuative => Joint("く", "", :closed)
-  _                             | :presumptive  => Joint("い", "", :presumptive)
-  _                             | _             => none
+  _            | :polite       => Joint("", "", :adjective_desu)
+  _            | :negative     => Joint("く", "な", :negative)
+  _            | :past         => Joint("かっ", "た", :adjective_past)
+  _            | :te           => Joint("く", "て", :closed)
+  _            | :provisional  => Joint("けれ", "ば", :closed)
+  _            | :continuative => Joint("く", "", :closed)
+  _            | :presumptive  => Joint("い", "", :presumptive)
+  :i_adjective | :excessive    => Joint("", "すぎ", :excessive)
+  _            | _             => none
+}
+
+// Where ない differs from any other adjective.
+table negative_joint(class: Class, ending: Ending) -> Joint? {
+  _                | :polite   => Joint("い", "です", :closed)
+  :verb_negative   | :without  => Joint("い", "", :without)
+  :double_negative | :negative => none
+  _                | :negative => Joint("く", "な", :double_negative)
+  _                | _         => adjective_joint(class, ending)
 }
 
 table noun_joint(class: Class, ending: Ending) -> Joint? {
@@ -151,6 +255,7 @@ table noun_joint(class: Class, ending: Ending) -> Joint? {
   _             | :provisional     => Joint("", "なら", :closed)
   _             | :presumptive     => Joint("", "", :presumptive)
   :na_adjective | :continuative    => Joint("", "に", :closed)
+  :na_adjective | :excessive       => Joint("", "すぎ", :excessive)
   :na_adjective | :attributive     => Joint("", "な", :closed)
   _             | _                => none
 }
