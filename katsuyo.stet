@@ -11,3 +11,4 @@ pub type Word = word.Word
 pub type WordClass = word.WordClass
 pub type InvalidBase = word.InvalidBase
 pub type NotAccepted = word.NotAccepted
+pub type InvalidIrregular = word.InvalidIrregular

@@ -1,5 +1,6 @@
 // A word, and the forms that are built from it.
 import ./grammar { Class, Ending }
+import ./irregular
 
 // The conjugation classes that a dictionary gives.
 pub type WordClass =
@@ -14,7 +15,15 @@ pub type WordClass =
 // A form without its class's tail.
 pub data Stem { text: Text, class: Class }
 
-pub type Word { pub readonly base: Text, pub readonly class: WordClass, root: Stem }
+data Listing { chain: List<Ending>, stem: Stem }
+
+// A dictionary form, with its class and any irregular forms.
+pub type Word {
+  pub readonly base: Text,
+  pub readonly class: WordClass,
+  root: Stem,
+  listings: List<Listing>,
+}
 
 pub Word is Equal
 
@@ -34,9 +43,45 @@ pub NotAccepted is Shown {
   fn text(self) -> Text { "{@form} doesn't accept the ending {@ending.name}" }
 }
 
+// Why an irregular form can't be listed.
+pub type InvalidIrregular =
+  | empty_chain  // That's the base's own chain.
+  | empty_form
+  | needs_tail(Text)  // It has to end as the regular form does, for later endings to attach.
+
+pub InvalidIrregular is Shown {
+  fn text(self) -> Text {
+    match self {
+      :empty_chain => "an irregular form needs at least one ending"
+      :empty_form => "an irregular form can't be empty"
+      :needs_tail(tail) => "this irregular form has to end in {tail}, as the regular one does"
+    }
+  }
+}
+
+// The forms of well-known irregular words, such as 行く, ある and いい, are listed from the start.
 pub fn Word.new(base: Str, class: WordClass) -> Word fails InvalidBase {
   root = root_of(base, class) else fail InvalidBase { base, class }
-  Word { base, class, root }
+  var word = Word { base, class, root, listings: [] }
+  for known in irregular.well_known(base, class) {
+    word.list_irregular(known.chain, known.form) catch _ {
+      panic("a well-known form fits its word")
+    }
+  }
+
+  word
+}
+
+// Makes `chain` build `form`, in place of the regular form or one that was listed before. Longer
+// chains carry on from it.
+pub fn Word.list_irregular(edit self, chain: [Ending], form: Str)
+    fails NotAccepted | InvalidIrregular {
+  if chain.is_empty() { fail InvalidIrregular.empty_chain }
+  if form.is_empty() { fail InvalidIrregular.empty_form }
+  class = @stem(chain).class
+  text = form.strip_suffix(class.tail) else fail InvalidIrregular.needs_tail(class.tail)
+  @listings.retain(listing => listing.chain != chain)
+  @listings.push(Listing { chain, stem: Stem { text, class } })
 }
 
 // Attaches each ending in turn. An empty chain builds the base.
@@ -47,10 +92,17 @@ fn Word.stem(self, chain: [Ending]) -> Stem fails NotAccepted {
   for position, ending in chain {
     joint = grammar.joint(stem.class, ending)
       else fail NotAccepted { form: stem.form(), ending, position }
-    stem = Stem { text: stem.text + joint.link + joint.body, class: joint.class }
+    text = @listed(chain[..position + 1]) else (stem.text + joint.link + joint.body)
+    stem = Stem { text, class: joint.class }
   }
 
   stem
+}
+
+// The stem that's listed for exactly this chain.
+fn Word.listed(self, chain: [Ending]) -> Text? {
+  listing = try @listings.first_where(listing => listing.chain == chain)
+  listing.stem.text
 }
 
 fn Stem.form(self) -> Text { @text + @class.tail }

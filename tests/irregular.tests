@@ -1,0 +1,61 @@
+import katsuyo { InvalidIrregular, NotAccepted, Word }
+
+test "well-known irregular verbs" {
+  expect Word("行く", :godan).build([:past, :conditional]) == "行ったら"
+  expect Word("持っていく", :godan).build([:te, :casual_completive]) == "持っていっちゃう"
+  expect Word("ゆく", :godan).build([:past]) == "いった"
+  expect Word("問う", :godan).build([:past]) == "問うた"
+  expect Word("ある", :godan).build([:negative, :past]) == "なかった"
+  expect Word("ある", :godan).build([:polite, :negative]) == "ありません"
+  expect Word("である", :godan).build([:negative]) == "ではない"
+  expect Word("なさる", :godan).build([:polite, :past]) == "なさいました"
+  expect Word("くださる", :godan).build([:imperative]) == "ください"
+  expect Word("くれる", :ichidan).build([:imperative]) == "くれ"
+}
+
+test "well-known irregular adjectives" {
+  expect Word("いい", :i_adjective).build([:polite]) == "いいです"
+  expect Word("いい", :i_adjective).build([:past, :polite]) == "よかったです"
+  expect Word("いい", :i_adjective).build([:polite, :negative]) == "よくありません"
+  expect Word("かっこいい", :i_adjective).build([:negative, :past]) == "かっこよくなかった"
+  expect Word("ない", :i_adjective).build([:excessive]) == "なさすぎる"
+}
+
+test "words that only look like irregular ones" {
+  expect Word("かわいい", :i_adjective).build([:negative]) == "かわいくない"
+  expect Word("かくれる", :ichidan).build([:imperative]) == "かくれろ"
+  expect Word("仰有る", :godan).build([:negative]) == "仰有らない"
+  expect Word("つくる", :godan).build([:negative]) == "つくらない"
+  expect Word("こする", :godan).build([:past]) == "こすった"
+}
+
+test "later endings attach to a listed form, and other forms stay regular" {
+  var word = Word("愛する", :suru)
+  word.list_irregular([:negative], "愛さない")
+  expect word.build([:negative]) == "愛さない"
+  expect word.build([:negative, :past]) == "愛さなかった"
+  expect word.build([:passive, :negative]) == "愛されない"
+}
+
+test "a user's listing beats a well-known one" {
+  var word = Word("くれる", :ichidan)  // 暮れる
+  word.list_irregular([:imperative], "くれろ")
+  expect word.build([:imperative]) == "くれろ"
+}
+
+test "a longer listing stands when a shorter one is added" {
+  var word = Word("買う", :godan)
+  word.list_irregular([:past, :conditional], "買ったらば")
+  word.list_irregular([:past], "買うた")
+  expect word.build([:past, :conditional]) == "買ったらば"
+  expect word.build([:past, :representative]) == "買うたり"
+}
+
+test "a refused listing changes nothing" {
+  var word = Word("ある", :godan)
+  expect word.list_irregular([], "あり") fails InvalidIrregular.empty_chain
+  expect word.list_irregular([:past], "") fails InvalidIrregular.empty_form
+  expect word.list_irregular([:negative], "あらぬ") fails InvalidIrregular.needs_tail("い")
+  expect word.list_irregular([:copula], "あるだ") fails NotAccepted { .. }
+  expect word == Word("ある", :godan)
+}
