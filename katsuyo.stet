@@ -3,6 +3,7 @@
 pub module
 
 import ./src/grammar
+import ./src/lexicon
 import ./src/word
 
 pub type Ending = grammar.Ending
@@ -12,3 +13,6 @@ pub type WordClass = word.WordClass
 pub type InvalidBase = word.InvalidBase
 pub type NotAccepted = word.NotAccepted
 pub type InvalidIrregular = word.InvalidIrregular
+
+pub type Lexicon = lexicon.Lexicon
+pub type Reading = lexicon.Reading

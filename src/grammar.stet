@@ -91,6 +91,34 @@ pub data Joint { link: Str, body: Str, class: Class }
 
 fn Joint.new(link: Str, body: Str, class: Class) -> Joint { Joint { link, body, class } }
 
+pub fn Joint.attach(self, stem: Str) -> Text { stem + @link + @body }
+
+pub fn Joint.detach(self, stem: Str) -> Str? { (try stem.strip_suffix(@body)).strip_suffix(@link) }
+
+// Returns each class and ending whose joint leads to `class`.
+pub fn ways_into(class: Class) -> [(Class, Ending)] { ways_by_class[Int(class)] }
+
+const ways_by_class: List<List<(Class, Ending)>> = Class.all.map(find_ways_into)
+
+fn find_ways_into(target: Class) -> List<(Class, Ending)> {
+  Class.all.flat_map(
+    class => Ending.all
+      .filter(ending => joint(class, ending)?.class == target)
+      .map(ending => (class, ending))
+  )
+}
+
+// Returns every chain that the class accepts.
+pub fn chains_from(class: Class) -> List<List<Ending>> {
+  var chains: List<List<Ending>> = [[]]
+  for ending in Ending.all {
+    next = joint(class, ending) else continue
+    for rest in chains_from(next.class) { chains.push([ending] + rest) }
+  }
+
+  chains
+}
+
 // Returns none if the class doesn't accept the ending.
 pub fn joint(class: Class, ending: Ending) -> Joint? {
   match class {

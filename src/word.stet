@@ -15,14 +15,14 @@ pub type WordClass =
 // A form without its class's tail.
 pub data Stem { text: Text, class: Class }
 
-data Listing { chain: List<Ending>, stem: Stem }
+pub data Listing { chain: List<Ending>, stem: Stem }
 
 // A dictionary form, with its class and any irregular forms.
 pub type Word {
   pub readonly base: Text,
   pub readonly class: WordClass,
-  root: Stem,
-  listings: List<Listing>,
+  internal readonly root: Stem,
+  internal readonly listings: List<Listing>,
 }
 
 pub Word is Equal
@@ -87,12 +87,15 @@ pub fn Word.list_irregular(edit self, chain: [Ending], form: Str)
 // Attaches each ending in turn. An empty chain builds the base.
 pub fn Word.build(self, chain: [Ending]) -> Text fails NotAccepted { @stem(chain).form() }
 
+// Returns every chain that the word accepts. A verb has some thousands.
+pub fn Word.chains(self) -> List<List<Ending>> { grammar.chains_from(@root.class) }
+
 fn Word.stem(self, chain: [Ending]) -> Stem fails NotAccepted {
   var stem = @root
   for position, ending in chain {
     joint = grammar.joint(stem.class, ending)
       else fail NotAccepted { form: stem.form(), ending, position }
-    text = @listed(chain[..position + 1]) else (stem.text + joint.link + joint.body)
+    text = @listed(chain[..position + 1]) else joint.attach(stem.text)
     stem = Stem { text, class: joint.class }
   }
 
@@ -100,7 +103,7 @@ fn Word.stem(self, chain: [Ending]) -> Stem fails NotAccepted {
 }
 
 // The stem that's listed for exactly this chain.
-fn Word.listed(self, chain: [Ending]) -> Text? {
+internal fn Word.listed(self, chain: [Ending]) -> Text? {
   listing = try @listings.first_where(listing => listing.chain == chain)
   listing.stem.text
 }

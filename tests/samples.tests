@@ -1,0 +1,16 @@
+import katsuyo { Word }
+
+// A word of every class and of every irregular kind, with several whose forms collide.
+pub fn words() -> List<Word> {
+  var love = Word("愛する", :suru)
+  love.list_irregular([:negative], "愛さない")
+  love.list_irregular([:potential], "愛せる")
+  love.list_irregular([:past], "愛した")  // The same as the regular form.
+
+  "かう かく かぐ かす かつ しぬ よぶ よむ かる いく ある なさる".words()
+      .map(base => Word(base, :godan))
+    + "かける いる".words().map(base => Word(base, :ichidan))
+    + "高い いい ない".words().map(base => Word(base, :i_adjective))
+    + [love, Word("する", :suru), Word("くる", :kuru), Word("来る", :kuru)]
+    + [Word("静か", :na_adjective), Word("学生", :noun)]
+}

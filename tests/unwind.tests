@@ -1,0 +1,62 @@
+import katsuyo { Lexicon, Reading, Word }
+import ./samples
+
+fn unwound(words: [Word], form: Str) -> List<Text> {
+  Lexicon(words).unwind(form).map(reading => "{reading.word.base} {reading.chain}")
+}
+
+test "a stack unwinds to its base and chain" {
+  words = [Word("書く", :godan)]
+  expect unwound(words, "書く") == ["書く []"]
+
+  // "Wasn't made to write", or "couldn't make them write".
+  expect unwound(words, "書かせられなかった")
+    == ["書く [causative, passive, negative, past]", "書く [causative, potential, negative, past]"]
+  expect unwound(words, each("", "書", "書った", "読んだ", "書いた。")) == []
+}
+
+test "every reading is returned, the shortest chain first" {
+  words = [
+    Word("書く", :godan),
+    Word("書ける", :ichidan),
+    Word("行く", :godan),
+    Word("行う", :godan),
+  ]
+  expect unwound(words, "書けた") == ["書ける [past]", "書く [potential, past]"]
+  expect unwound(words, "行った").sorted() == ["行う [past]", "行く [past]"]
+  expect unwound(words, "書けられる").sorted() == ["書ける [passive]", "書ける [potential]"]
+}
+
+test "a regular form that an irregular one replaced doesn't unwind" {
+  words = [Word("行く", :godan), Word("ある", :godan)]
+  expect unwound(words, each("行いた", "行いている", "あらない", "あらなかった")) == []
+  expect unwound(words, "なかった") == ["ある [negative, past]"]
+}
+
+test "a word that's added twice is read once, and homographs are kept apart" {
+  words = [Word("きる", :godan), Word("きる", :ichidan), Word("きる", :godan)]
+  expect Lexicon(words).unwind("きれば").map(reading => reading.word.class) == [:godan, :ichidan]
+}
+
+// The model builds every form of every word, and looks the text up.
+test "unwinding agrees with a list of all the forms" {
+  set_time_limit(120s)
+  words = samples.words()
+  var model = Map<Text, List<Reading>>()
+  for word in words {
+    for chain in word.chains() {
+      model.get_or_insert(word.build(chain), []).push(Reading { word, chain })
+    }
+  }
+
+  lexicon = Lexicon(words)
+  for form, _ in model {
+    var clipped = copy form
+    _ = clipped.pop()
+    for text in [form, clipped] {
+      expected = model.get(text) else []
+      found = lexicon.unwind(text)
+      expect found.size == expected.size and expected.all(reading => found.has(reading))
+    }
+  }
+}
