@@ -4,6 +4,7 @@ pub module
 
 import ./src/grammar
 import ./src/lexicon
+import ./src/politeness
 import ./src/word
 
 pub type Ending = grammar.Ending
@@ -16,3 +17,5 @@ pub type InvalidIrregular = word.InvalidIrregular
 
 pub type Lexicon = lexicon.Lexicon
 pub type Reading = lexicon.Reading
+
+pub type Politeness = politeness.Politeness

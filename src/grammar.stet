@@ -108,6 +108,13 @@ fn find_ways_into(target: Class) -> List<(Class, Ending)> {
   )
 }
 
+// Returns the class that a chain ends in, or none if one of its endings isn't accepted.
+pub fn class_after(first: Class, chain: [Ending]) -> Class? {
+  var class = first
+  for ending in chain { class = (try joint(class, ending)).class }
+  class
+}
+
 // Returns every chain that the class accepts.
 pub fn chains_from(class: Class) -> List<List<Ending>> {
   var chains: List<List<Ending>> = [[]]
@@ -128,8 +135,8 @@ pub fn joint(class: Class, ending: Ending) -> Joint? {
     :na_adjective | :noun => noun_joint(class, ending)
     :masu | :desu | :adjective_desu | :masen => polite_joint(class, ending)
     :past | :adjective_past | :polite_past | :presumptive => closing_joint(class, ending)
-    // Being able to do something isn't an act, so it can't be wanted, proposed or ordered.
-    :potential | :helper_potential if ending is :desiderative | :volitional | :imperative => none
+    // Being able to do something isn't an act, so it can't be wanted or ordered.
+    :potential | :helper_potential if ending is :desiderative | :imperative => none
     else => {
       links = try verb_links(class)
       voice_joint(class, links, ending) else verb_joint(class, links, ending)

@@ -1,6 +1,7 @@
 // A word, and the forms that are built from it.
 import ./grammar { Class, Ending }
 import ./irregular
+import ./politeness { Politeness }
 
 // The conjugation classes that a dictionary gives.
 pub type WordClass =
@@ -89,6 +90,14 @@ pub fn Word.build(self, chain: [Ending]) -> Text fails NotAccepted { @stem(chain
 
 // Returns every chain that the word accepts. A verb has some thousands.
 pub fn Word.chains(self) -> List<List<Ending>> { grammar.chains_from(@root.class) }
+
+// Returns the chain that says the same as `chain` with the politeness `target`, or none if Japanese
+// has no such form, as for 書けば.
+pub fn Word.with_politeness(self, chain: [Ending], target: Politeness) -> List<Ending>?
+    fails NotAccepted {
+  _ = @stem(chain)  // Refuses a chain that the word doesn't accept.
+  politeness.switched(@root.class, chain, target)
+}
 
 fn Word.stem(self, chain: [Ending]) -> Stem fails NotAccepted {
   var stem = @root

@@ -26,6 +26,7 @@ test "long stacks" {
   expect word.build([:te, :progressive, :potential, :negative]) == "食べていられない"
   expect Word("高い", :i_adjective).build([:excessive, :polite, :past]) == "高すぎました"
   expect Word("静か", :na_adjective).build([:excessive]) == "静かすぎる"
+  expect Word("言う", :godan).build([:potential, :volitional]) == "言えよう"
 }
 
 test "contractions" {
@@ -46,7 +47,10 @@ test "stacks that the classes don't accept are refused" {
   expect word.build([:short_causative_passive]) fails NotAccepted { .. }
   expect word.build([:progressive]) fails NotAccepted { .. }
   expect word.build([each(:causative, :passive, :negative), :causative]) fails NotAccepted { .. }
-  expect word.build([:potential, each(:passive, :imperative, :volitional)]) fails NotAccepted { .. }
+  expect word.build([:potential, each(:passive, :imperative, :desiderative)]) fails NotAccepted {
+    ..,
+  }
+
   expect Word("高い", :i_adjective).build([:passive]) fails NotAccepted { .. }
   expect Word("高い", :i_adjective).build([:negative, :without]) fails NotAccepted { .. }
 }

@@ -1,0 +1,60 @@
+import katsuyo { Ending, NotAccepted, Politeness, Word }
+import ./samples
+
+fn switched(word: Word, chain: [Ending], target: Politeness) -> Text? {
+  word.build(try word.with_politeness(chain, target))
+}
+
+test "a verb" {
+  word = Word("書く", :godan)
+  expect switched(word, [], :polite) == "書きます"
+  expect switched(word, [:negative, :past], :polite) == "書きませんでした"
+  expect switched(word, [:te, :progressive], :polite) == "書いています"
+  expect switched(word, [:volitional], :polite) == "書きましょう"
+  expect switched(word, [:te], :polite) == "書いてください"
+  expect switched(word, [:negative, :polite], :polite) == "書かないです"
+  expect switched(word, [:negative, :polite], :plain) == "書かない"
+  expect switched(word, [each(:imperative, :provisional)], :polite) is none
+  expect switched(word, [:past, :polite], :plain) fails NotAccepted { .. }
+}
+
+test "an i-adjective" {
+  word = Word("高い", :i_adjective)
+  expect switched(word, [:past], :polite) == "高かったです"
+  expect switched(word, [:negative], :polite) == "高くありません"
+  expect switched(word, [:polite], :plain) == "高い"
+}
+
+test "a noun" {
+  word = Word("学生", :noun)
+  expect switched(word, [:copula], :polite) == "学生です"
+  expect switched(word, [:casual_negative], :polite) == "学生じゃありません"
+  expect switched(word, [:polite], :plain) == "学生だ"
+  expect switched(word, [:polite, :past], :plain) == "学生だった"
+}
+
+test "every chain that switches keeps its other endings, and can be built" {
+  set_time_limit(120s)
+  for word in samples.words() {
+    for chain in word.chains() {
+      was_polite = chain.has(:polite)
+      other = word.with_politeness(chain, if was_polite { :plain } else { :polite }) else {
+        // Only a plain form that can't end a statement has no counterpart.
+        expect not was_polite
+        expect chain.last() is some(
+          :imperative | :provisional | :continuative | :te | :conditional | :representative
+            | :attributive
+        )
+        continue
+      }
+
+      expect other.has(:polite) != was_polite
+      expect meaning(other) == meaning(chain)
+      expect word.build(other) != word.build(chain)
+    }
+  }
+}
+
+fn meaning(chain: [Ending]) -> List<Ending> {
+  chain.filter(ending => ending != :polite and ending != :copula)
+}
