@@ -137,6 +137,8 @@ pub fn joint(class: Class, ending: Ending) -> Joint? {
     :past | :adjective_past | :polite_past | :presumptive => closing_joint(class, ending)
     // Being able to do something isn't an act, so it can't be wanted or ordered.
     :potential | :helper_potential if ending is :desiderative | :imperative => none
+    // Nobody ends on 書いてい, and from 書いてる it would give every te form a second reading.
+    :progressive if ending == :continuative => none
     else => {
       links = try verb_links(class)
       voice_joint(class, links, ending) else verb_joint(class, links, ending)

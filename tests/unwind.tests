@@ -8,6 +8,7 @@ fn unwound(words: [Word], form: Str) -> List<Text> {
 test "a stack unwinds to its base and chain" {
   words = [Word("書く", :godan)]
   expect unwound(words, "書く") == ["書く []"]
+  expect unwound(words, "書いて") == ["書く [te]"]
 
   // "Wasn't made to write", or "couldn't make them write".
   expect unwound(words, "書かせられなかった")
