@@ -5,6 +5,7 @@ pub module
 import ./src/grammar
 import ./src/lexicon
 import ./src/politeness
+import ./src/sentence
 import ./src/word
 
 pub type Ending = grammar.Ending
@@ -19,3 +20,4 @@ pub type Lexicon = lexicon.Lexicon
 pub type Reading = lexicon.Reading
 
 pub type Politeness = politeness.Politeness
+pub type CannotSwitch = sentence.CannotSwitch

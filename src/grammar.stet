@@ -108,6 +108,21 @@ fn find_ways_into(target: Class) -> List<(Class, Ending)> {
   )
 }
 
+// The most bytes that can follow a stem in a form.
+pub const longest_suffix: Int = find_longest_suffix()
+
+fn find_longest_suffix() -> Int {
+  var longest: List<Int> = Class.all.map(class => class.tail.size)
+  for at, class in reverse Class.all {
+    for ending in Ending.all {
+      next = joint(class, ending) else continue
+      longest[at] = max(longest[at], next.link.size + next.body.size + longest[Int(next.class)])
+    }
+  }
+
+  longest.max() else panic("there are classes")
+}
+
 // Returns the class that a chain ends in, or none if one of its endings isn't accepted.
 pub fn class_after(first: Class, chain: [Ending]) -> Class? {
   var class = first

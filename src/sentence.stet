@@ -1,0 +1,151 @@
+// Finds a sentence's final word, and switches its politeness.
+//
+// Japanese has no spaces, so the final word is found by unwinding ever shorter ends of the
+// sentence.
+import unicode
+import ./lexicon { Lexicon, Reading }
+import ./politeness { Politeness }
+
+pub type CannotSwitch =
+  | unknown_word           // The sentence doesn't end in a form of any word in the lexicon.
+  | no_counterpart         // The final word's form has no polite one.
+  | ambiguous(List<Text>)  // Each of these sentences could be the right one.
+
+pub CannotSwitch is Shown {
+  fn text(self) -> Text {
+    match self {
+      :unknown_word => "the sentence doesn't end in a known word"
+      :no_counterpart => "the sentence ends in a form that has no polite counterpart"
+      :ambiguous(choices) => "the sentence could become {choices.join(" or ")}"
+    }
+  }
+}
+
+// What follows the final word: it ends a statement, ends a question, or links to another clause.
+type Role = statement | question | link
+
+// The final word is `sentence[start..end]`.
+data FinalWord { start: Size, end: Size, role: Role, reading: Reading }
+
+const final_particles: List<(Text, Role)> = [
+  ("", :statement),
+  ("よ", :statement),
+  ("ね", :statement),
+  ("ねえ", :statement),
+  ("よね", :statement),
+  ("わ", :statement),
+  ("わよ", :statement),
+  ("わね", :statement),
+  ("か", :question),
+  ("かね", :question),
+  ("が", :link),
+  ("し", :link),
+  ("から", :link),
+  ("からね", :link),
+  ("けど", :link),
+  ("けどね", :link),
+  ("けれど", :link),
+  ("けれども", :link),
+]
+
+// The particles that come between the words of a sentence.
+const case_particles: List<Text> = ["は", "が", "を", "に", "で", "と", "も", "へ", "の"]
+
+// Other kana that a word is likely to end in: te forms, adverbs and longer particles.
+const word_ends: List<Text> = [
+  "て", "く", "う", "つ", "ん", "から", "しか", "まだ", "また", "あまり",
+]
+
+pub fn switched(words: Lexicon, sentence: Str, target: Politeness) -> Text fails CannotSwitch {
+  candidates = likeliest(sentence, final_words(words, sentence))
+  if candidates.is_empty() { fail :unknown_word }
+  var choices = List<Text>()
+  for candidate in candidates {
+    if rewritten(sentence, candidate, target) is some(choice) { choices.push_unique(choice) }
+  }
+
+  match choices {
+    [] => fail :no_counterpart
+    [only] => only
+    else => fail :ambiguous(choices)
+  }
+}
+
+fn rewritten(sentence: Str, found: FinalWord, target: Politeness) -> Text? {
+  Reading { word, chain } = found.reading
+  var new_chain = try politeness.switched(word.root.class, chain, target)
+
+  // A plain question has no だ: 学生ですか becomes 学生か.
+  if found.role == :question and chain == [:polite] {
+    new_chain.retain(ending => ending != :copula)
+  }
+
+  form = word.build(new_chain) catch _ { panic("a switched chain is accepted") }
+  sentence[..found.start] + form + sentence[found.end..]
+}
+
+// Every way to read the sentence's end as a word, a particle and punctuation. Each particle is
+// tried, and so is none, since the か of 静か only looks like one.
+fn final_words(words: Lexicon, sentence: Str) -> List<FinalWord> {
+  (body, marks) = unicode.split_suffix_where(sentence, is_closing_mark)
+  is_asked = marks.contains("?") or marks.contains("？")
+  var found = List<FinalWord>()
+  for (particle, usual_role) in final_particles {
+    front = body.strip_suffix(particle) else continue
+    role = if particle.is_empty() and is_asked { Role.question } else { usual_role }
+    for (start, reading) in readings_at_end(words, front) {
+      if can_precede(reading, usual_role) and stands_alone(words, front[..start], reading) {
+        found.push(FinalWord { start, end: front.size, role, reading })
+      }
+    }
+  }
+
+  found
+}
+
+// Every reading of every suffix of the text, with where that suffix starts.
+fn readings_at_end(words: Lexicon, text: Str) -> List<(Size, Reading)> {
+  var found = List<(Size, Reading)>()
+  for start in max(0, text.size - words.longest_form())..text.size {
+    form = text.slice(start, text.size) else continue  // That's the middle of a character.
+    for reading in words.unwind(form) { found.push((start, reading)) }
+  }
+
+  found
+}
+
+// Punctuation, spaces and emoji.
+fn is_closing_mark(c: Char) -> Bool {
+  c.is_space() or unicode.is_punctuation_or_symbol(c) or unicode.is_default_ignorable(c)
+}
+
+// In 東京から and 食べてから the word isn't a predicate, and making it one would change the
+// meaning.
+fn can_precede(reading: Reading, role: Role) -> Bool {
+  if reading.chain.last() is some(:te | :without) { return role != :link }
+  is_bare_noun = reading.chain.is_empty() and reading.word.class is :noun | :na_adjective
+  not (is_bare_noun and role == :link)
+}
+
+// A form of a two-kana word is often just the end of a word that the lexicon lacks: 飲まない ends
+// in the ない of ある. So it counts only where the text before it looks finished.
+fn stands_alone(words: Lexicon, before: Str, reading: Reading) -> Bool {
+  base = reading.word.base
+  if base.char_count() > 2 or not base.chars.all(is_hiragana) { return true }
+
+  // でした is far more often the past of です than で and する.
+  if before.ends_with("で") and base == "する" and reading.chain.first() == :past { return false }
+  (_, run) = unicode.split_suffix_where(before, c => is_hiragana(c) or unicode.script(c) == :han)
+  run.is_empty()
+    or (case_particles + word_ends).any(end => before.ends_with(end))
+    or not readings_at_end(words, before).is_empty()
+}
+
+fn is_hiragana(c: Char) -> Bool { unicode.script(c) == :hiragana }
+
+// Keeps the readings that start first, so that 食べない isn't read as the ない of ある. One that
+// starts just a particle later is as likely: 私はいる may be は and いる, or はいる.
+fn likeliest(sentence: Str, found: [FinalWord]) -> List<FinalWord> {
+  first = found.map(each => each.start).min() else return []
+  found.filter(each => each.start == first or case_particles.has(sentence[first..each.start]))
+}

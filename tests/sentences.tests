@@ -1,0 +1,103 @@
+import katsuyo { CannotSwitch, Lexicon, Politeness, Word, WordClass }
+
+fn words_of(class: WordClass, bases: Str) -> List<Word> {
+  bases.words().map(base => Word(base, class))
+}
+
+fn everyday() -> Lexicon {
+  verbs = words_of(:godan, "行く 行う 待つ 休む ある はいる わかる")
+    + words_of(:ichidan, "食べる いる くれる")
+    + words_of(:suru, "する")
+    + words_of(:kuru, "くる 来る")
+  others = words_of(:i_adjective, "高い 少ない いい")
+    + words_of(:na_adjective, "静か")
+    + words_of(:noun, "学生 勉強 休み 東京 コーヒー ん")
+  Lexicon(verbs + others)
+}
+
+const pairs: List<(Text, Text)> = [
+  ("パンを食べる。", "パンを食べます。"),
+  ("昨日は何も食べなかった。", "昨日は何も食べませんでした。"),
+  ("野菜を食べさせられた", "野菜を食べさせられました"),
+  ("まだ待っているよ！", "まだ待っていますよ！"),
+  ("「行こうか？」", "「行きましょうか？」"),
+  ("明日は来ないだろうね……\n", "明日は来ないでしょうね……\n"),
+  ("ちょっと待って🙇‍♀️", "ちょっと待ってください🙇‍♀️"),
+  ("行かないでね。　", "行かないでくださいね。　"),
+  ("待ってくれた。", "待ってくれました。"),
+  ("よくわかった。", "よくわかりました。"),
+  ("お金がなかった。", "お金がありませんでした。"),
+  ("もうない。", "もうありません。"),
+  ("毎日勉強した。", "毎日勉強しました。"),
+  ("コピーする。", "コピーします。"),
+  ("人が少ない。", "人が少ないです。"),
+  ("高くないけど、", "高くありませんけど、"),
+  ("天気がよかった。", "天気がよかったです。"),
+  ("ここは静かだね。", "ここは静かですね。"),
+  ("学生ではなかった。", "学生ではありませんでした。"),
+  ("学生だから。", "学生ですから。"),
+  ("学生か。", "学生ですか。"),
+  ("静か？", "静かです？"),
+  ("コーヒーだ。", "コーヒーです。"),
+  ("明日行くんだ。", "明日行くんです。"),
+  ("食べた。行く。", "食べた。行きます。"),
+]
+
+test "a sentence switches both ways, and stays as it is if it's already there" {
+  lexicon = everyday()
+  for (plain, polite) in pairs {
+    for sentence in [plain, polite] {
+      expect lexicon.with_politeness(sentence, :polite) == polite
+      expect lexicon.with_politeness(sentence, :plain) == plain
+    }
+  }
+}
+
+test "readings that would give different sentences are all reported" {
+  expect everyday().with_politeness("行った。", :polite) fails CannotSwitch.ambiguous([
+    "行きました。", "行いました。",
+  ])
+  expect everyday().with_politeness("私はいる", :polite) fails CannotSwitch.ambiguous([
+    "私はいります", "私はいます",
+  ])
+}
+
+test "the end of an unknown word isn't taken for a known one" {
+  sentence = each(
+    "",
+    "。",
+    "よ",
+    "hello",
+    "水を飲まない。",
+    "手紙を書いた。",
+    "彼と話します。",
+    "飲みませんでした。",
+  )
+  expect everyday().with_politeness(sentence, each(Politeness.all)) fails CannotSwitch.unknown_word
+}
+
+test "から after a noun or a te form doesn't follow a predicate" {
+  expect everyday()
+    .with_politeness(each("東京から。", "食べてから。"), :polite) fails CannotSwitch.unknown_word
+}
+
+test "a form with no polite counterpart is refused, unless it has another reading" {
+  expect everyday().with_politeness("早く行け！", :polite) fails CannotSwitch.no_counterpart
+  expect everyday().with_politeness("今日は休み。", :polite) == "今日は休みです。"
+}
+
+test "the longest polite form is found at the end of a long text" {
+  word = Word("食べる", :ichidan)
+  chains = word.chains().filter(chain => chain.has(:polite))
+  polite =
+    chains.map(chain => word.build(chain)).max_by(form => form.size) else panic("it has some")
+  front = "それから".repeat(10_000)
+  lexicon = Lexicon([word])
+  plain = lexicon.with_politeness(front + polite, :plain)
+  expect plain.starts_with("{front}食べさせ")
+  expect lexicon.with_politeness(plain, :polite) == front + polite
+}
+
+test "whatever comes before the final word is kept" (front: Text) {
+  expect everyday().with_politeness("{front}食べない。", :polite) == "{front}食べません。"
+}
