@@ -125,13 +125,48 @@ fn find_longest_suffix() -> Int {
 
 // Returns the class that a chain ends in, or none if one of its endings isn't accepted.
 pub fn class_after(first: Class, chain: [Ending]) -> Class? {
+  claim result == class_reached(first, chain)
+
   var class = first
-  for ending in chain { class = (try joint(class, ending)).class }
+  for at, ending in chain {
+    invariant class_reached(first, chain[..at]) == class
+
+    proof refusal_is_final(first, chain, at + 1)
+    class = (try joint(class, ending)).class
+  }
+
   class
+}
+
+pub spec fn class_reached(first: Class, chain: [Ending]) -> Class? {
+  if chain.size == 0 { return first }
+  next_class(try class_reached(first, chain[..chain.size - 1]), chain[chain.size - 1])
+}
+
+// These two stand for `joint` in claims, so that proofs needn't search the table.
+pub spec fn next_class(class: Class, ending: Ending) -> Class? {
+  opaque
+  joint(class, ending)?.class
+}
+
+pub spec fn added_text(class: Class, ending: Ending) -> [u8] {
+  opaque
+  next = joint(class, ending) else return []
+  next.link.bytes + next.body.bytes
+}
+
+pub proof fn refusal_is_final(first: Class, chain: [Ending], size: Int) {
+  require 0 <= size <= chain.size
+  claim if class_reached(first, chain[..size]) is none { class_reached(first, chain) is none }
+
+  if size < chain.size { refusal_is_final(first, chain[..chain.size - 1], size) }
 }
 
 // Returns every chain that the class accepts.
 pub fn chains_from(class: Class) -> List<List<Ending>> {
+  claim terminates
+  decreases Class.all.size - Int(class)
+
   var chains: List<List<Ending>> = [[]]
   for ending in Ending.all {
     next = joint(class, ending) else continue
@@ -143,6 +178,8 @@ pub fn chains_from(class: Class) -> List<List<Ending>> {
 
 // Returns none if the class doesn't accept the ending.
 pub fn joint(class: Class, ending: Ending) -> Joint? {
+  claim if result is some(next) { Int(next.class) > Int(class) }
+
   match class {
     :te | :de | :helper_te | :last_te | :without => te_joint(class, ending)
     :i_adjective | :desiderative => adjective_joint(class, ending)

@@ -25,6 +25,15 @@ pub type Word {
   internal readonly root: Stem,
   internal readonly listings: List<Listing>,
 }
+  claim every listing in @listings {
+    listing.chain.size > 0
+      and grammar.class_reached(@root.class, listing.chain) == listing.stem.class
+  }
+  claim every a in @listings {
+    every b in @listings {
+      if a.chain == b.chain { a.stem == b.stem }
+    }
+  }
 
 pub Word is Equal
 
@@ -77,6 +86,16 @@ pub fn Word.new(base: Str, class: WordClass) -> Word fails InvalidBase {
 // chains carry on from it.
 pub fn Word.list_irregular(edit self, chain: [Ending], form: Str)
     fails NotAccepted | InvalidIrregular {
+  claim if succeeds { @spells(chain, form) } else { self == old self }
+  claim succeeds
+    == (chain.size > 0
+      and form.size > 0
+      and @class_after(chain) is some(last)
+      and form.ends_with(last.tail))
+  claim every listing in old @listings {
+    listing.chain == chain or @reaches(listing.chain, listing.stem)
+  }
+
   if chain.is_empty() { fail InvalidIrregular.empty_chain }
   if form.is_empty() { fail InvalidIrregular.empty_form }
   class = @stem(chain).class
@@ -86,9 +105,14 @@ pub fn Word.list_irregular(edit self, chain: [Ending], form: Str)
 }
 
 // Attaches each ending in turn. An empty chain builds the base.
-pub fn Word.build(self, chain: [Ending]) -> Text fails NotAccepted { @stem(chain).form() }
+pub fn Word.build(self, chain: [Ending]) -> Text fails NotAccepted {
+  claim fails == (@class_after(chain) is none)
+  claim if succeeds { @spells(chain, result) }
 
-// Returns every chain that the word accepts. A verb has some thousands.
+  @stem(chain).form()
+}
+
+// Returns every chain that the word accepts. A verb has about 30,000.
 pub fn Word.chains(self) -> List<List<Ending>> { grammar.chains_from(@root.class) }
 
 // Returns the chain that says the same as `chain` with the politeness `target`, or none if Japanese
@@ -100,8 +124,14 @@ pub fn Word.with_politeness(self, chain: [Ending], target: Politeness) -> List<E
 }
 
 fn Word.stem(self, chain: [Ending]) -> Stem fails NotAccepted {
+  claim fails == (@class_after(chain) is none)
+  claim if succeeds { @reaches(chain, result) }
+
   var stem = @root
   for position, ending in chain {
+    invariant @reaches(chain[..position], stem)
+
+    proof grammar.refusal_is_final(@root.class, chain, position + 1)
     joint = grammar.joint(stem.class, ending)
       else fail NotAccepted { form: stem.form(), ending, position }
     text = @listed(chain[..position + 1]) else joint.attach(stem.text)
@@ -113,6 +143,8 @@ fn Word.stem(self, chain: [Ending]) -> Stem fails NotAccepted {
 
 // The stem that's listed for exactly this chain.
 internal fn Word.listed(self, chain: [Ending]) -> Text? {
+  claim result == @listed_text(chain)
+
   listing = try @listings.first_where(listing => listing.chain == chain)
   listing.stem.text
 }
@@ -139,4 +171,33 @@ table is_in(class: Class, word_class: WordClass) -> Bool {
   :na_adjective        | :na_adjective                      => true
   :noun                | :noun                              => true
   _                    | _                                  => false
+}
+
+// The claims are written in these terms.
+
+// Whether the word accepts the chain, and `form` is what it makes.
+internal spec fn Word.spells(self, chain: [Ending], form: [u8]) -> Bool {
+  @class_after(chain) is some(class) and form == @stem_text(chain) + class.tail.bytes
+}
+
+internal spec fn Word.reaches(self, chain: [Ending], stem: Stem) -> Bool {
+  @class_after(chain) == stem.class and @stem_text(chain) == stem.text.bytes
+}
+
+internal spec fn Word.class_after(self, chain: [Ending]) -> Class? {
+  grammar.class_reached(@root.class, chain)
+}
+
+// A listed stem comes first. Any other is the stem before it, with the last ending attached.
+internal spec fn Word.stem_text(self, chain: [Ending]) -> [u8] {
+  if chain.size == 0 { return @root.text.bytes }
+  if @listed_text(chain) is some(text) { return text.bytes }
+  shorter = chain[..chain.size - 1]
+  class = @class_after(shorter) else return []
+  @stem_text(shorter) + grammar.added_text(class, chain[chain.size - 1])
+}
+
+internal spec fn Word.listed_text(self, chain: [Ending]) -> Text? {
+  at = try @listings.find_where(listing => listing.chain == chain)
+  @listings[at].stem.text
 }
