@@ -93,19 +93,57 @@ fn Joint.new(link: Str, body: Str, class: Class) -> Joint { Joint { link, body, 
 
 pub fn Joint.attach(self, stem: Str) -> Text { stem + @link + @body }
 
-pub fn Joint.detach(self, stem: Str) -> Str? { (try stem.strip_suffix(@body)).strip_suffix(@link) }
+pub fn Joint.detach(self, stem: Str) -> Str? {
+  claim if result is some(rest) {
+    stem.bytes == rest.bytes + @link.bytes + @body.bytes
+  } else {
+    not stem.bytes.ends_with(@link.bytes + @body.bytes)
+  }
+
+  (try stem.strip_suffix(@body)).strip_suffix(@link)
+}
 
 // Returns each class and ending whose joint leads to `class`.
-pub fn ways_into(class: Class) -> [(Class, Ending)] { ways_by_class[Int(class)] }
+pub fn ways_into(class: Class) -> [(Class, Ending)] {
+  claim are_ways_into(result, class)
 
-const ways_by_class: List<List<(Class, Ending)>> = Class.all.map(find_ways_into)
+  reverse_table.ways[Int(class)]
+}
+
+// The table of endings, indexed by the class that comes out.
+type ReverseTable { ways: List<List<(Class, Ending)>> }
+  claim @ways.size == Class.all.size
+  claim every class: Class { are_ways_into(@ways[Int(class)], class) }
+
+const reverse_table: ReverseTable = ReverseTable()
+
+fn ReverseTable.new() -> ReverseTable { ReverseTable { ways: Class.all.map(find_ways_into) } }
 
 fn find_ways_into(target: Class) -> List<(Class, Ending)> {
-  Class.all.flat_map(
-    class => Ending.all
-      .filter(ending => joint(class, ending)?.class == target)
-      .map(ending => (class, ending))
-  )
+  claim are_ways_into(result, target)
+
+  var ways = List<(Class, Ending)>()
+  for at, class in Class.all {
+    invariant every way: (Class, Ending) {
+      ways.has(way) == (next_class(way.0, way.1) == target and Int(way.0) < at)
+    }
+
+    for done, ending in Ending.all {
+      invariant every way: (Class, Ending) {
+        ways.has(way)
+          == (next_class(way.0, way.1) == target
+            and (Int(way.0) < at or (way.0 == class and Int(way.1) < done)))
+      }
+
+      if joint(class, ending)?.class == target { ways.push((class, ending)) }
+    }
+  }
+
+  ways
+}
+
+pub spec fn are_ways_into(ways: [(Class, Ending)], class: Class) -> Bool {
+  every way: (Class, Ending) { ways.has(way) == (next_class(way.0, way.1) == class) }
 }
 
 // The most bytes that can follow a stem in a form.

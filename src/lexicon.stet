@@ -2,33 +2,67 @@
 import ./grammar { Class, Ending }
 import ./politeness { Politeness }
 import ./sentence { CannotSwitch }
-import ./word { Stem, Word }
+import ./word { Listing, Stem, Word }
 
 // One way to read a form: `word.build(chain)` gives it.
 pub data Reading { word: Word, chain: List<Ending> }
 
 // Holds each word under its root's stem, and again under the stem of each irregular form. Those are
 // the stems at which unwinding can stop.
-pub type Lexicon { origins: Map<Stem, List<Reading>>, longest_stem: Size }
+pub type Lexicon { origins: Origins, longest_stem: Size }
+  claim every stem: Stem {
+    every reading: Reading {
+      holds(@origins, stem, reading) == (@has(reading.word) and is_origin(reading, stem))
+    }
+  }
+
+type Origins = Map<Stem, List<Reading>>
 
 pub fn Lexicon.new(words: [Word] = []) -> Lexicon {
+  claim every entry: Word { result.has(entry) == words.has(entry) }
+
   var lexicon = Lexicon { origins: Map(), longest_stem: 0 }
-  for entry in words { lexicon.add(entry) }
+  for at, entry in words {
+    invariant every other: Word { lexicon.has(other) == words[..at].has(other) }
+
+    lexicon.add(entry)
+  }
+
   lexicon
 }
 
 // Adding a word twice does nothing. Words that differ in class or irregular forms are both kept.
 pub fn Lexicon.add(edit self, entry: Word) {
+  claim every other: Word { @has(other) == (other == entry or (old self).has(other)) }
+
   if @has(entry) { return }
-  @add_origin(entry.root, Reading { word: entry, chain: [] })
-  for listing in entry.listings {
-    @add_origin(listing.stem, Reading { word: entry, chain: listing.chain })
+  add_origin(edit @origins, entry.root, Reading { word: entry, chain: [] })
+  @longest_stem = max(@longest_stem, entry.root.text.size)
+  spec with_root = @origins
+  for at, listing in entry.listings {
+    invariant every stem: Stem {
+      every reading: Reading {
+        holds(@origins, stem, reading)
+          == (holds(with_root, stem, reading)
+            or (reading.word == entry
+              and entry.listings[..at].has(Listing { chain: reading.chain, stem })))
+      }
+    }
+
+    add_origin(edit @origins, listing.stem, Reading { word: copy entry, chain: listing.chain })
+    @longest_stem = max(@longest_stem, listing.stem.text.size)
   }
 }
 
-fn Lexicon.add_origin(edit self, stem: Stem, take reading: Reading) {
-  @origins.get_or_insert(stem, []).push(reading)
-  @longest_stem = max(@longest_stem, stem.text.size)
+fn add_origin(edit origins: Origins, stem: Stem, reading: Reading) {
+  claim every key: Stem {
+    every other: Reading {
+      holds(origins, key, other)
+        == (holds(old origins, key, other) or (key == stem and other == reading))
+    }
+  }
+
+  origins.get_or_insert(stem, []).push(reading)
 }
 
 pub fn Lexicon.has(self, entry: Word) -> Bool {
@@ -37,8 +71,20 @@ pub fn Lexicon.has(self, entry: Word) -> Bool {
 
 // Returns every word and chain that builds `form`, with the shortest chains first.
 pub fn Lexicon.unwind(self, form: Str) -> List<Reading> {
+  claim every reading: Reading {
+    result.has(reading) == (@has(reading.word) and reading.word.spells(reading.chain, form))
+  }
+
   var readings = List<Reading>()
-  for class in Class.all {
+  for at, class in Class.all {
+    invariant every reading: Reading {
+      readings.has(reading)
+        == (@has(reading.word)
+          and reading.word.spells(reading.chain, form)
+          and reading.word.class_after(reading.chain) is some(last)
+          and Int(last) < at)
+    }
+
     text = form.strip_suffix(class.tail) else continue
     readings.append(@readings_of(Stem { text, class }))
   }
@@ -59,17 +105,122 @@ internal fn Lexicon.longest_form(self) -> Int { @longest_stem + grammar.longest_
 // Takes off each ending that could have made this stem. Every step moves to an earlier class, so
 // the depth doesn't depend on the text.
 fn Lexicon.readings_of(self, stem: Stem) -> List<Reading> {
-  var readings = copy (@origins.get(stem) else [])
-  for (class, ending) in grammar.ways_into(stem.class) {
-    joint = grammar.joint(class, ending) else panic("every way into a class is in the table")
-    text = joint.detach(stem.text) else continue
-    for shorter in @readings_of(Stem { text, class }) {
-      chain = shorter.chain + [ending]
+  claim every reading: Reading {
+    result.has(reading) == (@has(reading.word) and reading.word.reaches(reading.chain, stem))
+  }
 
-      // Where a form is listed, the regular one isn't a form of the word at all.
-      if shorter.word.listed(chain) is none { readings.push(Reading { word: shorter.word, chain }) }
+  claim terminates
+  decreases (Int(stem.class), 1)
+
+  var readings = copy (@origins.get(stem) else [])
+  ways = grammar.ways_into(stem.class)
+  for at, (class, ending) in ways {
+    invariant every reading: Reading {
+      readings.has(reading)
+        == (@has(reading.word)
+          and reading.word.reaches(reading.chain, stem)
+          and (is_origin(reading, stem)
+            or (last_step(reading) is some(way) and ways[..at].has(way))))
     }
+
+    // allow(deep-input): each level is an earlier class, whatever the text.
+    readings.append(@readings_by(stem, class, ending))
   }
 
   readings
+}
+
+// The readings in which the stem comes from attaching `ending` to `class` in the regular way.
+fn Lexicon.readings_by(self, stem: Stem, class: Class, ending: Ending) -> List<Reading> {
+  proved require grammar.next_class(class, ending) == stem.class
+  claim every reading: Reading {
+    result.has(reading) == (@has(reading.word) and comes_by(reading, stem, class, ending))
+  }
+
+  claim terminates
+  decreases (Int(stem.class), 0)
+
+  joint = grammar.joint(class, ending) else panic("every way into a class is in the table")
+  prove grammar.added_text(class, ending) == joint.link.bytes + joint.body.bytes
+  text = joint.detach(stem.text) else {
+    prove every reading: Reading { not comes_by(reading, stem, class, ending) } by {
+      ending_shows(reading, stem, class, ending)
+    }
+
+    return []
+  }
+
+  earlier = Stem { text, class }
+  shorter = @readings_of(earlier)
+  prove every reading: Reading {
+    extends(reading, shorter, ending)
+      == (@has(reading.word) and comes_by(reading, stem, class, ending))
+  } by {
+    one_step_back(reading, stem, earlier, ending)
+  }
+
+  extended(shorter, ending)
+}
+
+// Adds the ending to each chain. Where a form is listed, the regular one isn't a form of the word
+// at all, so it's left out.
+fn extended(readings: [Reading], ending: Ending) -> List<Reading> {
+  claim every reading: Reading { result.has(reading) == extends(reading, readings, ending) }
+
+  var longer = List<Reading>()
+  for at, shorter in readings {
+    invariant every reading: Reading {
+      longer.has(reading) == extends(reading, readings[..at], ending)
+    }
+
+    chain = shorter.chain + [ending]
+    if shorter.word.listed(chain) is none { longer.push(Reading { word: shorter.word, chain }) }
+  }
+
+  longer
+}
+
+// The claims are written in these terms.
+
+spec fn holds(origins: Origins, stem: Stem, reading: Reading) -> Bool {
+  origins.get(stem) is some(readings) and readings.has(reading)
+}
+
+// Whether `stem` is the reading's root or a stem that's listed for it.
+spec fn is_origin(reading: Reading, stem: Stem) -> Bool {
+  reading.word.reaches(reading.chain, stem)
+    and (reading.chain.size == 0 or reading.word.listed_text(reading.chain) is not none)
+}
+
+// The reading's last ending, and the class that it attached to.
+spec fn last_step(reading: Reading) -> (Class, Ending)? {
+  ending = try reading.chain.last()
+  (try reading.word.class_after(reading.chain[..reading.chain.size - 1]), ending)
+}
+
+spec fn extends(reading: Reading, readings: [Reading], ending: Ending) -> Bool {
+  reading.chain.last() == ending
+    and reading.word.listed_text(reading.chain) is none
+    and readings.has(Reading { word: reading.word, chain: reading.chain[..reading.chain.size - 1] })
+}
+
+spec fn comes_by(reading: Reading, stem: Stem, class: Class, ending: Ending) -> Bool {
+  reading.word.reaches(reading.chain, stem)
+    and not is_origin(reading, stem)
+    and last_step(reading) == (class, ending)
+}
+
+proof fn ending_shows(reading: Reading, stem: Stem, class: Class, ending: Ending) {
+  claim if comes_by(reading, stem, class, ending) {
+    stem.text.bytes.ends_with(grammar.added_text(class, ending))
+  }
+}
+
+proof fn one_step_back(reading: Reading, stem: Stem, earlier: Stem, ending: Ending) {
+  require grammar.next_class(earlier.class, ending) == stem.class
+  require stem.text.bytes == earlier.text.bytes + grammar.added_text(earlier.class, ending)
+  claim comes_by(reading, stem, earlier.class, ending)
+    == (reading.chain.last() == ending
+      and reading.word.listed_text(reading.chain) is none
+      and reading.word.reaches(reading.chain[..reading.chain.size - 1], earlier))
 }
