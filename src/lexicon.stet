@@ -96,6 +96,8 @@ pub fn Lexicon.unwind(self, form: Str) -> List<Reading> {
 // Returns the sentence with its final word made plain or polite. Any particle and punctuation after
 // that word stay as they are.
 pub fn Lexicon.with_politeness(self, text: Str, target: Politeness) -> Text fails CannotSwitch {
+  claim if succeeds { sentence.is_switch(self, text, result, target) }
+
   sentence.switched(self, text, target)
 }
 

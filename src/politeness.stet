@@ -10,6 +10,10 @@ pub fn of(chain: [Ending]) -> Politeness {
 // Returns the chain that says the same with the other politeness, or none if there isn't one, as
 // for 書けば. A chain that already has that politeness comes back as it is.
 pub fn switched(class: Class, chain: [Ending], target: Politeness) -> List<Ending>? {
+  claim if result is some(other) { is_counterpart(chain, other, target) }
+  claim if of(chain) == target { result is some(same) and same == chain }
+  claim if target == :plain { result is not none }
+
   if of(chain) == target { return chain }
   core = chain.filter(ending => ending is not :polite | :copula)
   match target {
@@ -21,6 +25,8 @@ pub fn switched(class: Class, chain: [Ending], target: Politeness) -> List<Endin
 
 // Puts `polite` in the first place that takes it, which prefers 書きません to 書かないです.
 fn with_polite(class: Class, core: [Ending]) -> List<Ending>? {
+  claim if result is some(chain) { is_counterpart(core, chain, :polite) }
+
   // A final te form is a request, so 書いて becomes 書いてください and not 書きまして.
   first = if core.last() == :te { core.size } else { 0 }
   for at in first..=core.size {
@@ -33,3 +39,13 @@ fn with_polite(class: Class, core: [Ending]) -> List<Ending>? {
 }
 
 fn accepts(class: Class, chain: [Ending]) -> Bool { grammar.class_after(class, chain) is not none }
+
+// Whether `other` has the politeness `target`, and otherwise the same endings as `chain` in the
+// same order. So it has the same tense, and is negated as many times.
+pub spec fn is_counterpart(chain: [Ending], other: [Ending], target: Politeness) -> Bool {
+  other.has(:polite) == (target == :polite) and meaning(other) == meaning(chain)
+}
+
+spec fn meaning(chain: [Ending]) -> [Ending] {
+  chain.filter(ending => ending is not :polite | :copula)
+}

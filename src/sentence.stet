@@ -3,6 +3,7 @@
 // Japanese has no spaces, so the final word is found by unwinding ever shorter ends of the
 // sentence.
 import unicode
+import ./grammar { Ending }
 import ./lexicon { Lexicon, Reading }
 import ./politeness { Politeness }
 
@@ -57,10 +58,14 @@ const word_ends: List<Text> = [
 ]
 
 pub fn switched(words: Lexicon, sentence: Str, target: Politeness) -> Text fails CannotSwitch {
+  claim if succeeds { is_switch(words, sentence, result, target) }
+
   candidates = likeliest(sentence, final_words(words, sentence))
   if candidates.is_empty() { fail :unknown_word }
   var choices = List<Text>()
   for candidate in candidates {
+    invariant every choice in choices { is_switch(words, sentence, choice, target) }
+
     if rewritten(sentence, candidate, target) is some(choice) { choices.push_unique(choice) }
   }
 
@@ -72,6 +77,11 @@ pub fn switched(words: Lexicon, sentence: Str, target: Politeness) -> Text fails
 }
 
 fn rewritten(sentence: Str, found: FinalWord, target: Politeness) -> Text? {
+  proved require found.start <= found.end <= sentence.size
+  claim if result is some(text) {
+    any other: List<Ending> { is_rewrite(sentence, text, found, other, target) }
+  }
+
   Reading { word, chain } = found.reading
   var new_chain = try politeness.switched(word.root.class, chain, target)
 
@@ -81,19 +91,27 @@ fn rewritten(sentence: Str, found: FinalWord, target: Politeness) -> Text? {
   }
 
   form = word.build(new_chain) catch _ { panic("a switched chain is accepted") }
-  sentence[..found.start] + form + sentence[found.end..]
+  text = sentence[..found.start] + form + sentence[found.end..]
+  prove is_rewrite(sentence, text, found, new_chain, target)
+  text
 }
 
 // Every way to read the sentence's end as a word, a particle and punctuation. Each particle is
 // tried, and so is none, since the か of 静か only looks like one.
 fn final_words(words: Lexicon, sentence: Str) -> List<FinalWord> {
+  claim every each in result { is_found(words, sentence, each) }
+
   (body, marks) = unicode.split_suffix_where(sentence, is_closing_mark)
   is_asked = marks.contains("?") or marks.contains("？")
   var found = List<FinalWord>()
   for (particle, usual_role) in final_particles {
+    invariant every each in found { is_found(words, sentence, each) }
+
     front = body.strip_suffix(particle) else continue
     role = if particle.is_empty() and is_asked { Role.question } else { usual_role }
     for (start, reading) in readings_at_end(words, front) {
+      invariant every each in found { is_found(words, sentence, each) }
+
       if can_precede(reading, usual_role) and stands_alone(words, front[..start], reading) {
         found.push(FinalWord { start, end: front.size, role, reading })
       }
@@ -105,8 +123,12 @@ fn final_words(words: Lexicon, sentence: Str) -> List<FinalWord> {
 
 // Every reading of every suffix of the text, with where that suffix starts.
 fn readings_at_end(words: Lexicon, text: Str) -> List<(Size, Reading)> {
+  claim every each in result { is_read_at(words, text, each.0, text.size, each.1) }
+
   var found = List<(Size, Reading)>()
   for start in max(0, text.size - words.longest_form())..text.size {
+    invariant every each in found { is_read_at(words, text, each.0, text.size, each.1) }
+
     form = text.slice(start, text.size) else continue  // That's the middle of a character.
     for reading in words.unwind(form) { found.push((start, reading)) }
   }
@@ -148,4 +170,40 @@ fn is_hiragana(c: Char) -> Bool { unicode.script(c) == :hiragana }
 fn likeliest(sentence: Str, found: [FinalWord]) -> List<FinalWord> {
   first = found.map(each => each.start).min() else return []
   found.filter(each => each.start == first or case_particles.has(sentence[first..each.start]))
+}
+
+// The claims are written in these terms.
+
+// Whether `after` is `before` with one form of a known word replaced by its counterpart.
+pub spec fn is_switch(words: Lexicon, before: [u8], after: [u8], target: Politeness) -> Bool {
+  any found: FinalWord {
+    is_found(words, before, found)
+      and any chain: List<Ending> { is_rewrite(before, after, found, chain, target) }
+  }
+}
+
+spec fn is_rewrite(
+  before: [u8],
+  after: [u8],
+  found: FinalWord,
+  chain: [Ending],
+  target: Politeness,
+) -> Bool {
+  end = after.size - (before.size - found.end)
+  found.start <= found.end <= before.size
+    and found.start <= end
+    and after[..found.start] == before[..found.start]
+    and after[end..] == before[found.end..]
+    and found.reading.word.spells(chain, after[found.start..end])
+    and politeness.is_counterpart(found.reading.chain, chain, target)
+}
+
+spec fn is_found(words: Lexicon, sentence: [u8], found: FinalWord) -> Bool {
+  is_read_at(words, sentence, found.start, found.end, found.reading)
+}
+
+spec fn is_read_at(words: Lexicon, text: [u8], start: Int, end: Int, reading: Reading) -> Bool {
+  0 <= start <= end <= text.size
+    and words.has(reading.word)
+    and reading.word.spells(reading.chain, text[start..end])
 }

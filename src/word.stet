@@ -119,6 +119,9 @@ pub fn Word.chains(self) -> List<List<Ending>> { grammar.chains_from(@root.class
 // has no such form, as for 書けば.
 pub fn Word.with_politeness(self, chain: [Ending], target: Politeness) -> List<Ending>?
     fails NotAccepted {
+  claim fails == (@class_after(chain) is none)
+  claim if succeeds and result is some(other) { politeness.is_counterpart(chain, other, target) }
+
   _ = @stem(chain)  // Refuses a chain that the word doesn't accept.
   politeness.switched(@root.class, chain, target)
 }
