@@ -1,8 +1,36 @@
 # Notes
 
+## Open questions
+- SPEC.md doesn't say whose the table of endings is. It's built in, and users supply only words and
+  irregular forms.
+- SPEC.md doesn't say how far endings stack. They follow one fixed order, so a word has finitely
+  many forms. That leaves out rare stacks such as 食べすぎさせる and triple negatives. A user who
+  needs one can add 食べすぎる as a word of its own.
+- SPEC.md doesn't say what to do when a sentence's final word has several readings. If they would
+  give different sentences, the call fails and lists them.
+
 ## Rules that must always hold
 1. If I build a form of a word, unwinding that form gives me back that word and that chain.
 2. Unwinding never invents: each answer is one of my words, with a chain that builds the very form I gave.
 3. An ending attaches only to a class that accepts it. Anything else is refused, not guessed at.
 4. A listed irregular form beats the regular one, in both directions, and later endings attach to it.
 5. Changing politeness keeps tense and negation, and touches nothing but the sentence's final word.
+
+## Other rules
+- Text is compared as it's written. 食べる and たべる are two words, and nothing is normalized.
+- A chain has one form, so listing it again replaces the earlier form, even a built-in one.
+- An irregular form has to end as the regular one does where later endings replace that end, so a
+  listed negative ends in い.
+- A lexicon keeps its own copy of a word, so list a word's irregular forms before adding it.
+- A sentence that already has the politeness comes back unchanged.
+- Negatives become 書きません and 高くありません, though 書かないです and 高くないです are read too.
+- A final te form is a request: 待って and 待ってください switch with each other.
+- A plain question drops だ: 学生ですか becomes 学生か.
+- Honorific words aren't swapped. いらっしゃいます becomes いらっしゃる, and the ください of
+  水をください is a plain imperative.
+- Punctuation, spaces, emoji and the common particles (よ, ね, わ, か, が, し, から, けど and their
+  usual variants) may follow the final word. With others, such as ぞ, な and ので, it isn't found.
+- The final word is the longest that fits. One that starts just a particle later counts too, so
+  私はいる is ambiguous if both はいる and いる are known.
+- A word of one or two hiragana isn't found straight after kanji or hiragana, unless those end like
+  a particle, an adverb or a known word. So 勉強した needs 勉強する, or both 勉強 and する.

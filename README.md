@@ -1,3 +1,99 @@
 # katsuyo
 
-Builds and unwinds stacked Japanese verb and adjective endings.
+A Stet package that builds and unwinds stacked Japanese verb and adjective endings, and switches a
+sentence's final word between plain and polite speech. You supply the words and their classes.
+
+Add it with `stet add PATH/TO/THIS/FOLDER ja/katsuyo`, and then:
+
+```stet
+import ja/katsuyo { Lexicon, Word }
+
+fn main() {
+  eat = Word("食べる", :ichidan)
+  Console.print(eat.build([:causative, :passive, :negative, :past]))  // 食べさせられなかった
+
+  var love = Word("愛する", :suru)
+  love.list_irregular([:negative], "愛さない")
+
+  lexicon = Lexicon([eat, love])
+  for reading in lexicon.unwind("愛さなかった") {
+    Console.print("{reading.word.base} {reading.chain}")  // 愛する [negative, past]
+  }
+
+  Console.print(lexicon.with_politeness("何も食べなかったよ。", :polite))  // 何も食べませんでしたよ。
+}
+```
+
+demo/main.stet is another small program. Build it with `stet build demo/main.stet -o tmp/demo`.
+
+## Calls
+
+| Call | What it does | Fails with |
+|-|-|-|
+| `Word(base, class)` | Makes a word from its dictionary form. | `InvalidBase` |
+| `word.list_irregular(chain, form)` | Lists a form, which longer chains carry on from. | `NotAccepted`, `InvalidIrregular` |
+| `word.build(chain)` | Attaches the endings in order. | `NotAccepted` |
+| `word.chains()` | Lists every chain that the word accepts, about 30,000 for a verb. | |
+| `word.with_politeness(chain, target)` | Gives the `:plain` or `:polite` chain, or none if there isn't one. | `NotAccepted` |
+| `Lexicon(words)`, `add(word)`, `has(word)` | Holds the words that forms unwind to. | |
+| `lexicon.unwind(form)` | Gives every `Reading { word, chain }`, shortest chain first. | |
+| `lexicon.with_politeness(sentence, target)` | Rewrites the sentence's final word. | `CannotSwitch` |
+
+The classes are `godan`, `ichidan`, `suru`, `kuru`, `i_adjective`, `na_adjective` and `noun`. Give a
+suru verb with its する, and a na-adjective without な or だ. The irregular forms of 行く, 問う, ある,
+くれる, いい and honorific verbs such as なさる are listed for you, in their compounds too.
+
+## Endings
+
+A chain is in the order that it's written: 書きました is `[:polite, :past]`, and 高かったです is
+`[:past, :polite]`. A verb's endings stack roughly in the order of these rows, and src/grammar.stet
+is the exact table.
+
+| Kind | Endings |
+|-|-|
+| Voice | `causative` 書かせる, `passive` 書かれる, `short_causative_passive` 書かされる, `potential` 書ける, `casual_potential` 食べれる |
+| Excess | `excessive` 書きすぎる |
+| `te` and a helper | `completive` 書いてしまう, `casual_completive` 書いちゃう, `preparatory` 書いておく, `attemptive` 書いてみる |
+| `te` and いる | `progressive` 書いている, `casual_progressive` 書いてる |
+| Desire | `desiderative` 書きたい |
+| Politeness | `polite` 書きます, 高いです, 書くでしょう, 書いてください |
+| Negation | `negative` 書かない, and then `without` 書かないで |
+| Tense | `past` 書いた, and then `conditional` 書いたら or `representative` 書いたり |
+| Closing | `te` 書いて, `volitional` 書こう, `imperative` 書け, `provisional` 書けば, `continuative` 書き, `presumptive` 書くだろう |
+| Nouns and na-adjectives | `copula` 静かだ, `casual_negative` 静かじゃない, `attributive` 静かな |
+
+## Sentences
+
+The final word has to be in the lexicon, even if it's a noun before です. `CannotSwitch` is
+`unknown_word` if it isn't found, `no_counterpart` for a form such as 書け, and `ambiguous` with each
+choice if its readings disagree, as 行った does for 行く and 行う. There's no full tokenizer here, so
+the end of a word that's missing can be mistaken for one that you gave, as おもいます for おも and
+います. NOTES.md has the details.
+
+With 300,000 words, which load in 0.1 s, a form unwinds in about 10 µs and a sentence switches in
+about 0.4 ms.
+
+## What's proved
+
+These hold for all words, chains and texts, in every call that returns.
+
+- Unwinding a built form includes the word and chain that built it, if that word is in the lexicon.
+- Every reading is one of your words, with a chain that builds exactly the text that you gave.
+- Building fails exactly when an ending meets a class that doesn't accept it in the table.
+- Once you list an irregular form, its chain builds it, later endings attach to it, and no other
+  text unwinds to that chain.
+- A switched chain has the politeness that you asked for, and keeps every ending but `polite` and
+  `copula` in order, so it keeps tense and negation. A switched sentence differs only in one form
+  of a known word, whose chain is switched in that way.
+
+## What's only tested
+
+- That the table and the built-in irregular forms are good Japanese, against hand-written examples.
+  The table knows classes and not meanings, so it also builds forms that nobody would say.
+- That the word that's switched is the sentence's final one, and when a sentence is refused.
+- That every chain that can end a statement has a counterpart that can be built. This is tried on
+  every chain of 23 words that cover all the classes.
+- That an empty chain builds the base, that readings come once each and shortest first, and that
+  `chains()` is complete.
+
+The places where a sentence is cut are checked at run time.
