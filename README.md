@@ -93,7 +93,6 @@ These hold for all words, chains and texts, in every call that returns.
 - That the word that's switched is the sentence's final one, and when a sentence is refused.
 - That every chain that can end a statement has a counterpart that can be built. This is tried on
   every chain of 23 words that cover all the classes.
-- That an empty chain builds the base, that readings come once each and shortest first, and that
-  `chains()` is complete.
+- That readings come once each and shortest first, and that `chains()` is complete.
 
 The places where a sentence is cut are checked at run time.

@@ -25,6 +25,7 @@ pub type Word {
   internal readonly root: Stem,
   internal readonly listings: List<Listing>,
 }
+  claim @base.bytes == @root.text.bytes + @root.class.tail.bytes and is_in(@root.class, @class)
   claim every listing in @listings {
     listing.chain.size > 0
       and grammar.class_reached(@root.class, listing.chain) == listing.stem.class
@@ -108,6 +109,7 @@ pub fn Word.list_irregular(edit self, chain: [Ending], form: Str)
 pub fn Word.build(self, chain: [Ending]) -> Text fails NotAccepted {
   claim fails == (@class_after(chain) is none)
   claim if succeeds { @spells(chain, result) }
+  claim if chain.is_empty() { succeeds and result == @base }
 
   @stem(chain).form()
 }
