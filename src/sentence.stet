@@ -108,11 +108,13 @@ fn final_words(words: Lexicon, sentence: Str) -> List<FinalWord> {
     invariant every each in found { is_found(words, sentence, each) }
 
     front = body.strip_suffix(particle) else continue
+    prove front.size <= sentence.size and sentence.bytes[..front.size] == front.bytes
     role = if particle.is_empty() and is_asked { Role.question } else { usual_role }
     for (start, reading) in readings_at_end(words, front) {
       invariant every each in found { is_found(words, sentence, each) }
 
       if can_precede(reading, usual_role) and stands_alone(words, front[..start], reading) {
+        proof read_in_prefix(words, sentence, front, start, reading)
         found.push(FinalWord { start, end: front.size, role, reading })
       }
     }
@@ -206,4 +208,12 @@ spec fn is_read_at(words: Lexicon, text: [u8], start: Int, end: Int, reading: Re
   0 <= start <= end <= text.size
     and words.has(reading.word)
     and reading.word.spells(reading.chain, text[start..end])
+}
+
+proof fn read_in_prefix(words: Lexicon, text: [u8], front: [u8], start: Int, reading: Reading) {
+  require front.size <= text.size and text[..front.size] == front
+  require is_read_at(words, front, start, front.size, reading)
+  claim is_read_at(words, text, start, front.size, reading)
+
+  prove text[start..front.size] == front[start..front.size]
 }
