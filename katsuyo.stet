@@ -1,4 +1,5 @@
-// Builds and unwinds stacked Japanese verb and adjective endings.
+// Builds and unwinds stacked Japanese verb and adjective endings, and switches a sentence's final
+// word between plain and polite speech. Start from `Word` to build, and `Lexicon` for the rest.
 
 pub module
 

@@ -124,10 +124,6 @@ fn find_ways_into(target: Class) -> List<(Class, Ending)> {
 
   var ways = List<(Class, Ending)>()
   for at, class in Class.all {
-    invariant every way: (Class, Ending) {
-      ways.has(way) == (next_class(way.0, way.1) == target and Int(way.0) < at)
-    }
-
     for done, ending in Ending.all {
       invariant every way: (Class, Ending) {
         ways.has(way)

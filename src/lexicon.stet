@@ -22,11 +22,7 @@ pub fn Lexicon.new(words: [Word] = []) -> Lexicon {
   claim every entry: Word { result.has(entry) == words.has(entry) }
 
   var lexicon = Lexicon { origins: Map(), longest_stem: 0 }
-  for at, entry in words {
-    invariant every other: Word { lexicon.has(other) == words[..at].has(other) }
-
-    lexicon.add(entry)
-  }
+  for entry in words { lexicon.add(entry) }
 
   lexicon
 }
@@ -144,24 +140,8 @@ fn Lexicon.readings_by(self, stem: Stem, class: Class, ending: Ending) -> List<R
 
   joint = grammar.joint(class, ending) else panic("every way into a class is in the table")
   prove grammar.added_text(class, ending) == joint.link.bytes + joint.body.bytes
-  text = joint.detach(stem.text) else {
-    prove every reading: Reading { not comes_by(reading, stem, class, ending) } by {
-      ending_shows(reading, stem, class, ending)
-    }
-
-    return []
-  }
-
-  earlier = Stem { text, class }
-  shorter = @readings_of(earlier)
-  prove every reading: Reading {
-    extends(reading, shorter, ending)
-      == (@has(reading.word) and comes_by(reading, stem, class, ending))
-  } by {
-    one_step_back(reading, stem, earlier, ending)
-  }
-
-  extended(shorter, ending)
+  text = joint.detach(stem.text) else return []
+  extended(@readings_of(Stem { text, class }), ending)
 }
 
 // Adds the ending to each chain. Where a form is listed, the regular one isn't a form of the word
@@ -170,11 +150,7 @@ fn extended(readings: [Reading], ending: Ending) -> List<Reading> {
   claim every reading: Reading { result.has(reading) == extends(reading, readings, ending) }
 
   var longer = List<Reading>()
-  for at, shorter in readings {
-    invariant every reading: Reading {
-      longer.has(reading) == extends(reading, readings[..at], ending)
-    }
-
+  for shorter in readings {
     chain = shorter.chain + [ending]
     if shorter.word.listed(chain) is none { longer.push(Reading { word: shorter.word, chain }) }
   }
@@ -210,19 +186,4 @@ spec fn comes_by(reading: Reading, stem: Stem, class: Class, ending: Ending) -> 
   reading.word.reaches(reading.chain, stem)
     and not is_origin(reading, stem)
     and last_step(reading) == (class, ending)
-}
-
-proof fn ending_shows(reading: Reading, stem: Stem, class: Class, ending: Ending) {
-  claim if comes_by(reading, stem, class, ending) {
-    stem.text.bytes.ends_with(grammar.added_text(class, ending))
-  }
-}
-
-proof fn one_step_back(reading: Reading, stem: Stem, earlier: Stem, ending: Ending) {
-  require grammar.next_class(earlier.class, ending) == stem.class
-  require stem.text.bytes == earlier.text.bytes + grammar.added_text(earlier.class, ending)
-  claim comes_by(reading, stem, earlier.class, ending)
-    == (reading.chain.last() == ending
-      and reading.word.listed_text(reading.chain) is none
-      and reading.word.reaches(reading.chain[..reading.chain.size - 1], earlier))
 }

@@ -64,8 +64,6 @@ pub fn switched(words: Lexicon, sentence: Str, target: Politeness) -> Text fails
   if candidates.is_empty() { fail :unknown_word }
   var choices = List<Text>()
   for candidate in candidates {
-    invariant every choice in choices { is_switch(words, sentence, choice, target) }
-
     if rewritten(sentence, candidate, target) is some(choice) { choices.push_unique(choice) }
   }
 
@@ -91,9 +89,7 @@ fn rewritten(sentence: Str, found: FinalWord, target: Politeness) -> Text? {
   }
 
   form = word.build(new_chain) catch _ { panic("a switched chain is accepted") }
-  text = sentence[..found.start] + form + sentence[found.end..]
-  prove is_rewrite(sentence, text, found, new_chain, target)
-  text
+  sentence[..found.start] + form + sentence[found.end..]
 }
 
 // Every way to read the sentence's end as a word, a particle and punctuation. Each particle is
@@ -114,7 +110,6 @@ fn final_words(words: Lexicon, sentence: Str) -> List<FinalWord> {
       invariant every each in found { is_found(words, sentence, each) }
 
       if can_precede(reading, usual_role) and stands_alone(words, front[..start], reading) {
-        proof read_in_prefix(words, sentence, front, start, reading)
         found.push(FinalWord { start, end: front.size, role, reading })
       }
     }
@@ -208,12 +203,4 @@ spec fn is_read_at(words: Lexicon, text: [u8], start: Int, end: Int, reading: Re
   0 <= start <= end <= text.size
     and words.has(reading.word)
     and reading.word.spells(reading.chain, text[start..end])
-}
-
-proof fn read_in_prefix(words: Lexicon, text: [u8], front: [u8], start: Int, reading: Reading) {
-  require front.size <= text.size and text[..front.size] == front
-  require is_read_at(words, front, start, front.size, reading)
-  claim is_read_at(words, text, start, front.size, reading)
-
-  prove text[start..front.size] == front[start..front.size]
 }
