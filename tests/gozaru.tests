@@ -1,0 +1,67 @@
+import katsuyo { CannotSwitch, Lexicon, Word }
+
+fn verbs(bases: Str) -> Lexicon { Lexicon(bases.words().map(base => Word(base, :godan))) }
+
+fn plain(sentence: Str, bases: Str = "ござる") -> Text {
+  verbs(bases).with_politeness(sentence, :plain)
+}
+
+test "a polite form of ござる becomes the matching form of ある" {
+  expect plain("質問がございます。") == "質問がある。"
+  expect plain("質問がございました。") == "質問があった。"
+  expect plain("質問はございますか。") == "質問はあるか。"
+  expect plain("申し訳ございません。") == "申し訳ない。"
+  expect plain("問題はございませんでした。") == "問題はなかった。"
+  expect plain("もうございません。") == "もうない。"
+  expect plain("質問が御座います。", "ござる 御座る") == "質問がある。"
+}
+
+test "a longer word keeps what comes before its ござる" {
+  bases = each("ござる", "ござる でござる ある")
+  expect plain("こちらが会議室でございます。", bases) == "こちらが会議室である。"
+  expect plain("会議室ではございません。", bases) == "会議室ではない。"
+  expect plain("会議室でございません。", bases) == "会議室でない。"
+  expect plain("そうでございます。", bases) == "そうである。"
+}
+
+test "a greeting drops its ございます" {
+  expect plain("ありがとうございます。") == "ありがとう。"
+  expect plain("ありがとうございます！") == "ありがとう！"
+  expect plain("「おはようございます」") == "「おはよう」"
+  expect plain("有難う御座います。", "ござる 御座る") == "有難う。"
+}
+
+test "any other ござる straight after う is refused" {
+  expect plain("ありがとうございました。") fails CannotSwitch.no_counterpart
+  expect plain("お高うございます。") fails CannotSwitch.no_counterpart
+}
+
+test "the refusal's message suits both directions" {
+  expect "{CannotSwitch.no_counterpart}"
+    == "the sentence ends in a form that has no counterpart to switch to"
+}
+
+test "ござる stays unless it's polite and is switched to plain" {
+  lexicon = verbs("ござる")
+  expect plain("質問がござる。") == "質問がござる。"
+  expect lexicon.with_politeness("質問がござる。", :polite) == "質問がございます。"
+  expect lexicon.with_politeness("ありがとうございました。", :polite) == "ありがとうございました。"
+}
+
+test "ある and other honorific words aren't swapped" {
+  lexicon = verbs("ござる ある いらっしゃる")
+  expect lexicon.with_politeness("質問がある。", :polite) == "質問があります。"
+  expect lexicon.with_politeness("先生がいらっしゃいます。", :plain) == "先生がいらっしゃる。"
+}
+
+test "ござる has to be in the lexicon to be found" {
+  expect plain("質問がございます。", "ある") fails CannotSwitch.unknown_word
+}
+
+test "ござる builds, unwinds and switches its chains like any other word" {
+  word = Word("ござる", :godan)
+  expect word.build([:polite, :past]) == "ございました"
+  expect word.with_politeness([:polite, :past], :plain) == [:past]
+  [reading] = verbs("ござる").unwind("ございません") else panic("it has one reading")
+  expect reading.word == word and reading.chain == [:polite, :negative]
+}
