@@ -3,6 +3,7 @@
 // Japanese has no spaces, so the final word is found by unwinding ever shorter ends of the
 // sentence.
 import unicode
+import ./gozaru
 import ./grammar { Ending }
 import ./lexicon { Lexicon, Reading }
 import ./politeness { Politeness }
@@ -191,8 +192,18 @@ spec fn is_rewrite(
     and found.start <= end
     and after[..found.start] == before[..found.start]
     and after[end..] == before[found.end..]
-    and found.reading.word.spells(chain, after[found.start..end])
+    and is_said_as(found.reading, chain, after[found.start..end], target)
     and politeness.is_counterpart(found.reading.chain, chain, target)
+}
+
+// Whether `form` is how the reading's word is said with `chain`. That's the word's own form, unless
+// a polite ござる is being made plain.
+spec fn is_said_as(reading: Reading, chain: [Ending], form: [u8], target: Politeness) -> Bool {
+  if target == :plain and reading.chain.has(:polite) and gozaru.is_end_of(reading.word) {
+    gozaru.is_replaced(reading.word, chain, form)
+  } else {
+    reading.word.spells(chain, form)
+  }
 }
 
 spec fn is_found(words: Lexicon, sentence: [u8], found: FinalWord) -> Bool {

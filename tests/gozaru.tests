@@ -1,4 +1,4 @@
-import katsuyo { CannotSwitch, Lexicon, Word }
+import katsuyo { CannotSwitch, Ending, Lexicon, Word }
 
 fn verbs(bases: Str) -> Lexicon { Lexicon(bases.words().map(base => Word(base, :godan))) }
 
@@ -65,3 +65,69 @@ test "ござる builds, unwinds and switches its chains like any other word" {
   [reading] = verbs("ござる").unwind("ございません") else panic("it has one reading")
   expect reading.word == word and reading.chain == [:polite, :negative]
 }
+
+test "every polite form of ござる becomes the form of ある that has its other endings" {
+  set_time_limit(120s)
+  word = Word("ござる", :godan)
+  aru = Word("ある", :godan)
+  lexicon = Lexicon([word])
+  for chain in word.chains().filter(chain => chain.has(:polite)) {
+    expect lexicon.with_politeness("質問が{word.build(chain)}。", :plain)
+      == "質問が{aru.build(without_polite(chain))}。"
+  }
+}
+
+// What a text before ござる does to it: it becomes ある, ございます alone goes, or it's refused.
+type Front = ordinary | greeting | other_u
+
+const fronts: List<(Text, Front)> = [
+  ("", :ordinary),
+  ("質問が", :ordinary),
+  ("そうで", :ordinary),
+  ("もう", :ordinary),
+  ("ありがとうで", :ordinary),
+  ("ありがとう", :greeting),
+  ("有難う", :greeting),
+  ("どうも有り難う", :greeting),
+  ("おはよう", :greeting),
+  ("ご結婚おめでとう", :greeting),
+  ("う", :other_u),
+  ("お高う", :other_u),
+  ("お早う", :other_u),
+]
+
+const everyday_chains: List<List<Ending>> = [
+  [:polite],
+  [:polite, :past],
+  [:polite, :negative],
+  [:polite, :negative, :past],
+  [:polite, :volitional],
+  [:polite, :te],
+  [:polite, :past, :conditional],
+  [:presumptive, :polite],
+  [:negative, :polite],
+]
+
+test "the answer depends on the text before ござる, however much of it is in the word" {
+  (front, kind) = each(fronts)
+  spelling = each("ござる", "御座る")
+  lexicon = verbs(each(spelling, front + spelling, "{spelling} {front}{spelling} ある いる"))
+  for chain in everyday_chains {
+    form = Word(spelling, :godan).build(chain)
+    aru = Word("ある", :godan).build(without_polite(chain))
+    for close in ["", "。", "ね！", "か？"] {
+      sentence = front + form + close
+      if kind == :ordinary {
+        expect lexicon.with_politeness(sentence, :plain) == front + aru + close
+      } else if kind == :greeting and chain == [:polite] {
+        expect lexicon.with_politeness(sentence, :plain) == front + close
+      } else {
+        expect lexicon.with_politeness(sentence, :plain) fails CannotSwitch.no_counterpart
+      }
+
+      expect lexicon.with_politeness(sentence, :polite) == sentence
+    }
+  }
+}
+
+fn without_polite(chain: [Ending]) -> List<Ending> { chain.filter(ending => ending != :polite) }
