@@ -15,6 +15,7 @@
 3. An ending attaches only to a class that accepts it. Anything else is refused, not guessed at.
 4. A listed irregular form beats the regular one, in both directions, and later endings attach to it.
 5. Changing politeness keeps tense and negation, and touches nothing but the sentence's final word.
+6. Switching a sentence to plain never turns a polite form of ござる into a plain form of ござる.
 
 ## Other rules
 - Text is compared as it's written. 食べる and たべる are two words, and nothing is normalized.
@@ -26,8 +27,11 @@
 - Negatives become 書きません and 高くありません, though 書かないです and 高くないです are read too.
 - A final te form is a request: 待って and 待ってください switch with each other.
 - A plain question drops だ: 学生ですか becomes 学生か.
-- Honorific words aren't swapped. いらっしゃいます becomes いらっしゃる, and the ください of
+- No honorific word but ござる is swapped. いらっしゃいます becomes いらっしゃる, and the ください of
   水をください is a plain imperative.
+- The ある that replaces ござる is the built-in one, whatever forms are listed for the user's own.
+- What counts before a longer word's ござる is all the text up to it, so そうでございます becomes
+  そうである with ござる or with でござる.
 - Punctuation, spaces, emoji and the common particles (よ, ね, わ, か, が, し, から, けど and their
   usual variants) may follow the final word. With others, such as ぞ, な and ので, it isn't found.
 - The final word is the longest that fits. One that starts just a particle later counts too, so

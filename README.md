@@ -70,6 +70,26 @@ choice if its readings disagree, as 行った does for 行く and 行う. There'
 the end of a word that's missing can be mistaken for one that you gave, as おもいます for おも and
 います. NOTES.md has the details.
 
+### ござる
+
+Plain speech doesn't use ござる. So when a sentence is switched to plain, and its final word is a
+polite form of the godan verb ござる (or 御座る, or a longer word such as でござる):
+
+- It becomes the matching plain form of ある, in kana, whether or not ある is among your words.
+  質問がございました becomes 質問があった, and 申し訳ございません becomes 申し訳ない.
+- Straight after ありがとう, 有難う, 有り難う, おはよう or おめでとう, the form ございます (or
+  御座います) is dropped instead. ありがとうございます becomes ありがとう.
+- Every other case straight after う is refused as `no_counterpart`, as お高うございます is, and
+  ありがとうございました, which would lose its past tense. After もう the first rule applies, so
+  もうございません becomes もうない.
+
+These rules go by spelling alone, and don't know the word before ござる. So お早うございます and
+ひつようございません are refused, while おもうございます (重うございます) and ありがとーございます
+get ある. ござる still has to be among your words to be found, in each spelling that you use.
+Switching a chain doesn't swap it.
+
+### Speed
+
 With 300,000 words, which load in 0.1 s, a form unwinds in about 10 µs and a sentence switches in
 about 0.4 ms.
 
@@ -85,12 +105,15 @@ These hold for all words, chains and texts, in every call that returns.
 - A switched chain has the politeness that you asked for, and keeps every ending but `polite` and
   `copula` in order, so it keeps tense and negation. A switched sentence differs only in one form
   of a known word, whose chain is switched in that way.
+- If that form is a polite one of ござる and the switch is to plain, its ござる becomes the form of
+  ある with the switched chain, or is dropped, and it's only dropped if `polite` was its one ending.
 
 ## What's only tested
 
 - That the table and the built-in irregular forms are good Japanese, against hand-written examples.
   The table knows classes and not meanings, so it also builds forms that nobody would say.
 - That the word that's switched is the sentence's final one, and when a sentence is refused.
+- Which texts before ござる drop it or have it refused.
 - That every chain that can end a statement has a counterpart that can be built. This is tried on
   every chain of 23 words that cover all the classes.
 - That readings come once each and shortest first, and that `chains()` is complete.

@@ -4,6 +4,27 @@ import ./word { Word }
 
 const aru: Word = Word("ある", :godan) catch _ { panic("ある is a godan verb") }
 
+// These are whole without their ございます.
+const greetings: List<Text> = ["ありがとう", "有難う", "有り難う", "おはよう", "おめでとう"]
+
+// What the word has before its ござる, as the で of でござる, or none if it doesn't end in one.
+pub fn front_of(entry: Word) -> Str? {
+  if entry.class != :godan { return none }
+  entry.base.strip_suffix("ござる") else entry.base.strip_suffix("御座る")
+}
+
+// What plain speech has in place of a polite ござる, or none if it has nothing. `before` is all the
+// text up to the ござる, `polite` ends in its polite form, and `chain` is its plain chain.
+pub fn plain_form(before: Str, polite: Str, chain: [Ending]) -> Text? {
+  if not before.ends_with("う") or before.ends_with("もう") {
+    return aru.build(chain) catch _ { panic("ある accepts every chain that ござる does") }
+  }
+
+  // Any other う is taken to end an adjective, as in お高う, which ある can't follow.
+  is_bare = chain.is_empty() and (polite.ends_with("ございます") or polite.ends_with("御座います"))
+  if is_bare and greetings.any(greeting => before.ends_with(greeting)) { "" } else { none }
+}
+
 // The claims are written in these terms.
 
 // Whether the word is ござる, or a longer one that ends in it.

@@ -10,14 +10,14 @@ import ./politeness { Politeness }
 
 pub type CannotSwitch =
   | unknown_word           // The sentence doesn't end in a form of any word in the lexicon.
-  | no_counterpart         // The final word's form has no polite one.
+  | no_counterpart         // The final word's form has none with the other politeness.
   | ambiguous(List<Text>)  // Each of these sentences could be the right one.
 
 pub CannotSwitch is Shown {
   fn text(self) -> Text {
     match self {
       :unknown_word => "the sentence doesn't end in a known word"
-      :no_counterpart => "the sentence ends in a form that has no polite counterpart"
+      :no_counterpart => "the sentence ends in a form that has no counterpart to switch to"
       :ambiguous(choices) => "the sentence could become {choices.join(" or ")}"
     }
   }
@@ -89,7 +89,14 @@ fn rewritten(sentence: Str, found: FinalWord, target: Politeness) -> Text? {
     new_chain.retain(ending => ending != :copula)
   }
 
-  form = word.build(new_chain) catch _ { panic("a switched chain is accepted") }
+  is_made_plain = target == :plain and politeness.of(chain) == :polite
+  form = if is_made_plain and gozaru.front_of(word) is some(front) {
+    before = sentence[..found.start] + front
+    front + try gozaru.plain_form(before, sentence[found.start..found.end], new_chain)
+  } else {
+    word.build(new_chain) catch _ { panic("a switched chain is accepted") }
+  }
+
   sentence[..found.start] + form + sentence[found.end..]
 }
 

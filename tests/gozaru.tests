@@ -36,6 +36,16 @@ test "any other ござる straight after う is refused" {
   expect plain("お高うございます。") fails CannotSwitch.no_counterpart
 }
 
+test "a greeting drops no other form that's listed for ござる" {
+  var word = Word("ござる", :godan)
+  word.list_irregular([:polite], "ござんす")
+  word.list_irregular([:polite, :past], "ございます")
+  lexicon = Lexicon([word])
+  expect lexicon.with_politeness("質問がござんす。", :plain) == "質問がある。"
+  sentence = each("ありがとうござんす。", "ありがとうございます。")
+  expect lexicon.with_politeness(sentence, :plain) fails CannotSwitch.no_counterpart
+}
+
 test "the refusal's message suits both directions" {
   expect "{CannotSwitch.no_counterpart}"
     == "the sentence ends in a form that has no counterpart to switch to"
