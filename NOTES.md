@@ -1,13 +1,8 @@
 # Notes
 
 ## Open questions
-- SPEC.md doesn't say whose the table of endings is. It's built in, and users supply only words and
-  irregular forms.
-- SPEC.md doesn't say how far endings stack. They follow one fixed order, so a word has finitely
-  many forms. That leaves out rare stacks such as 食べすぎさせる and triple negatives. A user who
-  needs one can add 食べすぎる as a word of its own.
-- SPEC.md doesn't say what to do when a sentence's final word has several readings. If they would
-  give different sentences, the call fails and lists them.
+- An adjective in kana can end in もう before ございます, as おもう (重う) and せもう (狭う) do. The
+  exception for もう goes by spelling, so おもうございます becomes おもうある. Should those be refused?
 
 ## Rules that must always hold
 1. If I build a form of a word, unwinding that form gives me back that word and that chain.
@@ -18,6 +13,10 @@
 6. Switching a sentence to plain never turns a polite form of ござる into a plain form of ござる.
 
 ## Other rules
+- The table of endings is built in, and users supply only words and irregular forms.
+- Endings stack in one fixed order, so a word has finitely many forms. That leaves out rare stacks
+  such as 食べすぎさせる and triple negatives. A user who needs one can add 食べすぎる as a word of
+  its own.
 - Text is compared as it's written. 食べる and たべる are two words, and nothing is normalized.
 - A chain has one form, so listing it again replaces the earlier form, even a built-in one.
 - An irregular form has to end as the regular one does where later endings replace that end, so a
