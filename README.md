@@ -102,9 +102,9 @@ These hold for all words, chains and texts, in every call that returns.
 - Building fails exactly when an ending meets a class that doesn't accept it in the table.
 - Once you list an irregular form, its chain builds it, later endings attach to it, and no other
   text unwinds to that chain.
-- A switched chain has the politeness that you asked for, and keeps every ending but `polite` and
-  `copula` in order, so it keeps tense and negation. A switched sentence differs only in one form
-  of a known word, whose chain is switched in that way.
+- A switched chain can be built, has the politeness that you asked for, and keeps every ending but
+  `polite` and `copula` in order, so it keeps tense and negation.
+- A switched sentence differs only in one form of a known word, whose chain is switched in that way.
 - If that form is a polite one of ござる and the switch is to plain, its ござる becomes the form of
   ある with the switched chain, or is dropped, and it's only dropped if `polite` was its one ending.
 
@@ -114,8 +114,8 @@ These hold for all words, chains and texts, in every call that returns.
   The table knows classes and not meanings, so it also builds forms that nobody would say.
 - That the word that's switched is the sentence's final one, and when a sentence is refused.
 - Which texts before ござる drop it or have it refused.
-- That every chain that can end a statement has a counterpart that can be built. This is tried on
-  every chain of 23 words that cover all the classes.
+- That every chain that can end a statement has a counterpart. This is tried on every chain of
+  23 words that cover all the classes.
 - That readings come once each and shortest first, and that `chains()` is complete.
 
 The places where a sentence is cut are checked at run time.

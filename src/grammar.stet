@@ -85,6 +85,9 @@ pub table Class    | tail: Str {
   closed           | ""  // Nothing more attaches.
 }
 
+// Whether a dictionary form can be of this class.
+pub spec fn is_root(class: Class) -> Bool { Int(class) <= Int(Class.noun) }
+
 // How an ending attaches: the stem gains `link` and then `body`, and the form is then of `class`.
 // In 書かない the link か comes from the verb's class, and the body な from the ending.
 pub data Joint { link: Str, body: Str, class: Class }

@@ -1,6 +1,8 @@
 // Switches a chain of endings between plain and polite speech.
 import ./grammar { Class, Ending }
 
+part proofs/politeness
+
 pub type Politeness = plain | polite
 
 pub fn of(chain: [Ending]) -> Politeness {
@@ -10,12 +12,15 @@ pub fn of(chain: [Ending]) -> Politeness {
 // Returns the chain that says the same with the other politeness, or none if there isn't one, as
 // for 書けば. A chain that already has that politeness comes back as it is.
 pub fn switched(class: Class, chain: [Ending], target: Politeness) -> List<Ending>? {
+  proved require grammar.is_root(class) and is_accepted(class, chain)
   claim if result is some(other) { is_counterpart(chain, other, target) }
+  claim if result is some(other) { is_accepted(class, other) }
   claim if of(chain) == target { result is some(same) and same == chain }
   claim if target == :plain { result is not none }
 
   if of(chain) == target { return chain }
   core = chain.filter(ending => ending is not :polite | :copula)
+  proof core_is_accepted(class, chain)
   match target {
     // A noun's です turns into だ, where an adjective's just goes.
     :plain => if core.is_empty() and accepts(class, [:copula]) { [:copula] } else { core }
@@ -25,7 +30,9 @@ pub fn switched(class: Class, chain: [Ending], target: Politeness) -> List<Endin
 
 // Puts `polite` in the first place that takes it, which prefers 書きません to 書かないです.
 fn with_polite(class: Class, core: [Ending]) -> List<Ending>? {
-  claim if result is some(chain) { is_counterpart(core, chain, :polite) }
+  claim if result is some(chain) {
+    is_counterpart(core, chain, :polite) and is_accepted(class, chain)
+  }
 
   // A final te form is a request, so 書いて becomes 書いてください and not 書きまして.
   first = if core.last() == :te { core.size } else { 0 }
@@ -48,4 +55,8 @@ pub spec fn is_counterpart(chain: [Ending], other: [Ending], target: Politeness)
 
 spec fn meaning(chain: [Ending]) -> [Ending] {
   chain.filter(ending => ending is not :polite | :copula)
+}
+
+pub spec fn is_accepted(class: Class, chain: [Ending]) -> Bool {
+  grammar.class_reached(class, chain) is not none
 }

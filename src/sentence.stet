@@ -77,6 +77,7 @@ pub fn switched(words: Lexicon, sentence: Str, target: Politeness) -> Text fails
 
 fn rewritten(sentence: Str, found: FinalWord, target: Politeness) -> Text? {
   proved require found.start <= found.end <= sentence.size
+  proved require found.reading.word.class_after(found.reading.chain) is not none
   claim if result is some(text) {
     any other: List<Ending> { is_rewrite(sentence, text, found, other, target) }
   }

@@ -123,6 +123,7 @@ pub fn Word.with_politeness(self, chain: [Ending], target: Politeness) -> List<E
     fails NotAccepted {
   claim fails == (@class_after(chain) is none)
   claim if succeeds and result is some(other) { politeness.is_counterpart(chain, other, target) }
+  claim if succeeds and result is some(other) { @class_after(other) is not none }
 
   _ = @stem(chain)  // Refuses a chain that the word doesn't accept.
   politeness.switched(@root.class, chain, target)
