@@ -103,8 +103,10 @@ These hold for all words, chains and texts, in every call that returns.
 - Once you list an irregular form, its chain builds it, later endings attach to it, and no other
   text unwinds to that chain.
 - A switched chain can be built, has the politeness that you asked for, and keeps every ending but
-  `polite` and `copula` in order, so it keeps tense and negation.
-- A switched sentence differs only in one form of a known word, whose chain is switched in that way.
+  `polite` and `copula` in order, so it keeps tense and negation. A noun's or na-adjective's bare
+  です and だ switch with each other, and no other switch adds or loses a `copula`.
+- A switched sentence differs only in one form of a known word, whose chain is switched in that way,
+  except that a question's です leaves no だ.
 - If that form is a polite one of ござる and the switch is to plain, its ござる becomes the form of
   ある with the switched chain, or is dropped, and it's only dropped if `polite` was its one ending.
 

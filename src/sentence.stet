@@ -201,7 +201,17 @@ spec fn is_rewrite(
     and after[..found.start] == before[..found.start]
     and after[end..] == before[found.end..]
     and is_said_as(found.reading, chain, after[found.start..end], target)
-    and politeness.is_counterpart(found.reading.chain, chain, target)
+    and is_new_chain(found, chain, target)
+}
+
+// Whether `chain` is the found word's switched chain, except that a question's です leaves no だ.
+spec fn is_new_chain(found: FinalWord, chain: [Ending], target: Politeness) -> Bool {
+  Reading { word, chain: old_chain } = found.reading
+  if found.role == :question and old_chain == [:polite] and target == :plain {
+    chain.size == 0
+  } else {
+    politeness.is_switch(word.root.class, old_chain, chain, target)
+  }
 }
 
 // Whether `form` is how the reading's word is said with `chain`. That's the word's own form, unless

@@ -122,8 +122,9 @@ pub fn Word.chains(self) -> List<List<Ending>> { grammar.chains_from(@root.class
 pub fn Word.with_politeness(self, chain: [Ending], target: Politeness) -> List<Ending>?
     fails NotAccepted {
   claim fails == (@class_after(chain) is none)
-  claim if succeeds and result is some(other) { politeness.is_counterpart(chain, other, target) }
-  claim if succeeds and result is some(other) { @class_after(other) is not none }
+  claim if succeeds and result is some(other) {
+    politeness.is_switch(@root.class, chain, other, target)
+  }
 
   _ = @stem(chain)  // Refuses a chain that the word doesn't accept.
   politeness.switched(@root.class, chain, target)

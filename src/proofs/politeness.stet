@@ -40,3 +40,22 @@ proof fn core_is_accepted(first: Class, chain: [Ending]) {
   plain = grammar.class_reached(first, meaning(shorter)) else return
   plain_class_follows(class, plain, ending)
 }
+
+proof fn copula_stands_alone(first: Class, chain: [Ending]) {
+  claim if is_accepted(first, chain) and chain.has(:copula) {
+    chain == [:copula] and first is :noun | :na_adjective
+  }
+}
+
+proof fn short_without_meaning(first: Class, chain: [Ending]) {
+  require is_accepted(first, chain), meaning(chain).size == 0
+  claim chain.size == 0 or chain == [:polite] or chain == [:copula]
+
+  prove every ending in chain { ending is :polite | :copula }
+
+  if chain.size >= 2 {
+    grammar.refusal_is_final(first, chain, 2)
+    prove grammar.class_reached(first, chain[..1]) == grammar.next_class(first, chain[0])
+    prove grammar.class_reached(first, chain[..2]) is none
+  }
+}
