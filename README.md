@@ -105,6 +105,10 @@ These hold for all words, chains and texts, in every call that returns.
 - A switched chain can be built, has the politeness that you asked for, and keeps every ending but
   `polite` and `copula` in order, so it keeps tense and negation. A noun's or na-adjective's bare
   です and だ switch with each other, and no other switch adds or loses a `copula`.
+- A chain that already has the politeness comes back as it is, and every polite chain has a plain
+  one. A plain chain has a polite one unless it ends in `imperative`, `provisional`, `continuative`,
+  `representative` or `attributive`, in a `te` that isn't a request (高くて), or in a `conditional`
+  that has none (高かったら, 書きたかったら, 書かなくなかったら).
 - A switched sentence differs only in one form of a known word, whose chain is switched in that way,
   except that a question's です leaves no だ.
 - If that form is a polite one of ござる and the switch is to plain, its ござる becomes the form of
@@ -116,8 +120,7 @@ These hold for all words, chains and texts, in every call that returns.
   The table knows classes and not meanings, so it also builds forms that nobody would say.
 - That the word that's switched is the sentence's final one, and when a sentence is refused.
 - Which texts before ござる drop it or have it refused.
-- That every chain that can end a statement has a counterpart. This is tried on every chain of
-  23 words that cover all the classes.
+- Which polite chain is chosen where there are two, as 書きません is over 書かないです.
 - That readings come once each and shortest first, and that `chains()` is complete.
 
 The places where a sentence is cut are checked at run time.

@@ -15,7 +15,7 @@ pub fn switched(class: Class, chain: [Ending], target: Politeness) -> List<Endin
   proved require grammar.is_root(class) and is_accepted(class, chain)
   claim if result is some(other) { is_switch(class, chain, other, target) }
   claim if of(chain) == target { result is some(same) and same == chain }
-  claim if target == :plain { result is not none }
+  claim (result is not none) == has_counterpart(class, chain, target)
 
   proof copula_stands_alone(class, chain)
   if of(chain) == target { return chain }
@@ -29,7 +29,11 @@ pub fn switched(class: Class, chain: [Ending], target: Politeness) -> List<Endin
   match target {
     // A noun's です turns into だ, where an adjective's just goes.
     :plain => if core.is_empty() and accepts(class, [:copula]) { [:copula] } else { core }
-    :polite => with_polite(class, core)
+    :polite => {
+      prove chain == [:copula] or core == chain
+      proof polite_places(class, core)
+      with_polite(class, core)
+    }
   }
 }
 
@@ -40,12 +44,17 @@ fn with_polite(class: Class, core: [Ending]) -> List<Ending>? {
   }
 
   claim if result is some(chain) { chain.has(:copula) == core.has(:copula) }
+  claim (result is not none) == has_polite_place(class, core)
 
   // A final te form is a request, so 書いて becomes 書いてください and not 書きまして.
   first = if core.last() == :te { core.size } else { 0 }
   for at in first..=core.size {
+    invariant every earlier in first..at { class_with_polite(class, core, earlier) is none }
+
     var chain = copy core
     chain.insert(at, :polite)
+    prove chain == core[..at] + [:polite] + core[at..]
+    proof polite_inserted(class, core, at)
     if accepts(class, chain) { return chain }
   }
 
@@ -53,6 +62,25 @@ fn with_polite(class: Class, core: [Ending]) -> List<Ending>? {
 }
 
 fn accepts(class: Class, chain: [Ending]) -> Bool { grammar.class_after(class, chain) is not none }
+
+// Whether the chain can be said with the politeness `target`.
+pub spec fn has_counterpart(class: Class, chain: [Ending], target: Politeness) -> Bool {
+  target == :plain or chain.has(:polite) or has_polite_form(class, chain)
+}
+
+// Every plain form that can end a statement has a polite one, and so do a few others.
+spec fn has_polite_form(class: Class, chain: [Ending]) -> Bool {
+  last = chain.last() else return true
+  match last {
+    :imperative | :provisional | :continuative | :representative | :attributive => false
+    // 書いて is a request, where 高くて and 学生で aren't.
+    :te => grammar.class_reached(class, chain) != :closed
+    // There's 書きましたら, but nothing for 高かったら, 書きたかったら or 書かなくなかったら.
+    :conditional => grammar.class_reached(class, chain[..max(0, chain.size - 2)])
+      is not some(:i_adjective | :desiderative | :double_negative)
+    else => true
+  }
+}
 
 // Whether `other` is a counterpart that the class accepts. Its only `copula` is a plain だ, which
 // the chain had already or which stands for a bare です.

@@ -126,6 +126,14 @@ pub fn Word.with_politeness(self, chain: [Ending], target: Politeness) -> List<E
     politeness.is_switch(@root.class, chain, other, target)
   }
 
+  claim if succeeds {
+    (result is not none) == politeness.has_counterpart(@root.class, chain, target)
+  }
+
+  claim if succeeds and chain.has(:polite) == (target == :polite) {
+    result is some(same) and same == chain
+  }
+
   _ = @stem(chain)  // Refuses a chain that the word doesn't accept.
   politeness.switched(@root.class, chain, target)
 }

@@ -59,3 +59,121 @@ proof fn short_without_meaning(first: Class, chain: [Ending]) {
     prove grammar.class_reached(first, chain[..2]) is none
   }
 }
+
+// The class that the chain ends in when `polite` is put in at `at`.
+spec fn class_with_polite(first: Class, core: [Ending], at: Int) -> Class? {
+  if core.size == 0 or at >= core.size {
+    return grammar.next_class(try grammar.class_reached(first, core), :polite)
+  }
+
+  grammar.next_class(try class_with_polite(first, core[..core.size - 1], at), core[core.size - 1])
+}
+
+spec fn has_polite_place(class: Class, core: [Ending]) -> Bool {
+  first = if core.last() == :te { core.size } else { 0 }
+  any at in first..=core.size { class_with_polite(class, core, at) is not none }
+}
+
+spec fn is_core(first: Class, chain: [Ending]) -> Bool {
+  grammar.is_root(first)
+    and is_accepted(first, chain)
+    and not chain.has(:polite)
+    and not chain.has(:copula)
+}
+
+proof fn polite_inserted(first: Class, core: [Ending], at: Int) {
+  require 0 <= at <= core.size
+  claim grammar.class_reached(first, core[..at] + [:polite] + core[at..])
+    == class_with_polite(first, core, at)
+
+  chain = core[..at] + [:polite] + core[at..]
+  if at == core.size {
+    prove chain[..core.size] == core
+    return
+  }
+
+  shorter = core[..core.size - 1]
+  polite_inserted(first, shorter, at)
+  prove chain[..core.size] == shorter[..at] + [:polite] + shorter[at..]
+}
+
+proof fn polite_places(first: Class, core: [Ending]) {
+  require is_core(first, core)
+  claim has_polite_place(first, core) == has_polite_form(first, core)
+
+  if has_polite_form(first, core) {
+    polite_form_has_place(first, core)
+  } else {
+    prove every at in 0..core.size {
+      if core.last() != :te { class_with_polite(first, core, at) is none }
+    } by {
+      no_place_without_form(first, core, at)
+    }
+
+    prove class_with_polite(first, core, core.size) is none
+  }
+}
+
+// `polite` fits at the end, or before a final 書いた or 書こう, or before 書いたら or
+// 書かなかったら.
+proof fn polite_form_has_place(first: Class, core: [Ending]) {
+  require is_core(first, core), has_polite_form(first, core)
+  claim has_polite_place(first, core)
+
+  size = core.size
+  if class_with_polite(first, core, size) is not none { return }
+  prove size >= 1 and core[size - 1] is :past | :volitional | :conditional
+  if core[size - 1] != :conditional {
+    prove class_with_polite(first, core, size - 1) is not none
+    return
+  }
+
+  prove size >= 2 and core[size - 2] == :past
+  if grammar.class_reached(first, core[..size - 2]) is not some(:verb_negative | :negative) {
+    prove class_with_polite(first, core[..size - 2], size - 2) is some(:masu | :desu)
+    prove class_with_polite(first, core[..size - 1], size - 2) == :polite_past
+    prove class_with_polite(first, core, size - 2) is not none
+    return
+  }
+
+  prove size >= 3
+  prove class_with_polite(first, core[..size - 2], size - 3) == :masen
+  prove class_with_polite(first, core[..size - 1], size - 3) == :polite_past
+  prove class_with_polite(first, core, size - 3) is not none
+}
+
+proof fn no_place_without_form(first: Class, core: [Ending], at: Int) {
+  require is_core(first, core), not has_polite_form(first, core)
+  require 0 <= at < core.size, core.last() != :te
+  claim class_with_polite(first, core, at) is none
+
+  size = core.size
+  polite_stays(first, core[..size - 1], at)
+  if core[size - 1] != :conditional or at == size - 1 { return }
+  polite_stays(first, core[..size - 2], at)
+  prove class_with_polite(first, core[..size - 1], at) != :polite_past
+}
+
+// Every class after `polite` is a polite one, and stands for the class that's reached without it.
+proof fn polite_stays(first: Class, core: [Ending], at: Int) {
+  require is_core(first, core)
+  claim if class_with_polite(first, core, at) is some(class) {
+    class is :masu | :desu | :adjective_desu | :masen | :polite_past | :closed
+      and grammar.class_reached(first, core) is some(plain)
+      and is_plain_class(class, plain)
+  }
+
+  plain = grammar.class_reached(first, core) else return
+  if core.size == 0 or at >= core.size {
+    core_is_accepted(first, core)
+    prove meaning(core) == core
+    plain_class_follows(plain, plain, :polite)
+    return
+  }
+
+  shorter = core[..core.size - 1]
+  polite_stays(first, shorter, at)
+  class = class_with_polite(first, shorter, at) else return
+  plain_before = grammar.class_reached(first, shorter) else return
+  plain_class_follows(class, plain_before, core[core.size - 1])
+}
