@@ -112,14 +112,15 @@ These hold for all words, chains and texts, in every call that returns.
 - A switched sentence differs only in one form of a known word, whose chain is switched in that way,
   except that a question's です leaves no だ.
 - If that form is a polite one of ござる and the switch is to plain, its ござる becomes the form of
-  ある with the switched chain, or is dropped, and it's only dropped if `polite` was its one ending.
+  ある with the switched chain, which ある always accepts. It's dropped instead just when it's a bare
+  ございます straight after one of the five greetings, and nothing else after う is rewritten, except
+  after もう.
 
 ## What's only tested
 
 - That the table and the built-in irregular forms are good Japanese, against hand-written examples.
   The table knows classes and not meanings, so it also builds forms that nobody would say.
 - That the word that's switched is the sentence's final one, and when a sentence is refused.
-- Which texts before ござる drop it or have it refused.
 - Which polite chain is chosen where there are two, as 書きません is over 書かないです.
 - That readings come once each and shortest first, and that `chains()` is complete.
 

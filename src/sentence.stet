@@ -200,7 +200,7 @@ spec fn is_rewrite(
     and found.start <= end
     and after[..found.start] == before[..found.start]
     and after[end..] == before[found.end..]
-    and is_said_as(found.reading, chain, after[found.start..end], target)
+    and is_said_as(before, found, chain, after[found.start..end], target)
     and is_new_chain(found, chain, target)
 }
 
@@ -214,14 +214,29 @@ spec fn is_new_chain(found: FinalWord, chain: [Ending], target: Politeness) -> B
   }
 }
 
-// Whether `form` is how the reading's word is said with `chain`. That's the word's own form, unless
-// a polite ござる is being made plain.
-spec fn is_said_as(reading: Reading, chain: [Ending], form: [u8], target: Politeness) -> Bool {
-  if target == :plain and reading.chain.has(:polite) and gozaru.is_end_of(reading.word) {
-    gozaru.is_replaced(reading.word, chain, form)
-  } else {
-    reading.word.spells(chain, form)
-  }
+// Whether `form` is how the found word is said with `chain`. That's the word's own form, unless a
+// polite ござる is being made plain.
+spec fn is_said_as(
+  sentence: [u8],
+  found: FinalWord,
+  chain: [Ending],
+  form: [u8],
+  target: Politeness,
+) -> Bool {
+  if not loses_gozaru(found.reading, target) { return found.reading.word.spells(chain, form) }
+  kept = gozaru.kept_of(found.reading.word)
+  found.start <= found.end <= sentence.size
+    and form.starts_with(kept)
+    and gozaru.has_plain_form(
+      sentence[..found.start] + kept,
+      sentence[found.start..found.end],
+      chain,
+    )
+    and gozaru.is_plain_form(sentence[..found.start] + kept, chain, form[kept.size..])
+}
+
+spec fn loses_gozaru(reading: Reading, target: Politeness) -> Bool {
+  target == :plain and reading.chain.has(:polite) and gozaru.is_end_of(reading.word)
 }
 
 spec fn is_found(words: Lexicon, sentence: [u8], found: FinalWord) -> Bool {
