@@ -146,9 +146,12 @@ pub spec fn are_ways_into(ways: [(Class, Ending)], class: Class) -> Bool {
 }
 
 // The most bytes that can follow a stem in a form.
-pub const longest_suffix: Int = find_longest_suffix()
+pub const longest_suffix: Int = longest_suffixes.max() else panic("there are classes")
 
-fn find_longest_suffix() -> Int {
+// The same, for a stem of each class.
+const longest_suffixes: List<Int> = find_longest_suffixes()
+
+fn find_longest_suffixes() -> List<Int> {
   var longest: List<Int> = Class.all.map(class => class.tail.size)
   for at, class in reverse Class.all {
     for ending in Ending.all {
@@ -157,7 +160,21 @@ fn find_longest_suffix() -> Int {
     }
   }
 
-  longest.max() else panic("there are classes")
+  longest
+}
+
+pub spec fn longest_after(class: Class) -> Int {
+  opaque
+
+  claim class.tail.size <= result <= longest_suffix
+
+  longest_suffixes[Int(class)]
+}
+
+pub proof fn ending_fits(class: Class, ending: Ending) {
+  claim if next_class(class, ending) is some(next) {
+    added_text(class, ending).size + longest_after(next) <= longest_after(class)
+  }
 }
 
 // Returns the class that a chain ends in, or none if one of its endings isn't accepted.

@@ -15,6 +15,9 @@ pub type Lexicon { origins: Origins, longest_stem: Size }
       holds(@origins, stem, reading) == (@has(reading.word) and is_origin(reading, stem))
     }
   }
+  claim every stem: Stem {
+    if @origins.has(stem) { stem.text.size <= @longest_stem }
+  }
 
 type Origins = Map<Stem, List<Reading>>
 
@@ -45,6 +48,10 @@ pub fn Lexicon.add(edit self, entry: Word) {
       }
     }
 
+    invariant every stem: Stem {
+      if @origins.has(stem) { stem.text.size <= @longest_stem }
+    }
+
     add_origin(edit @origins, listing.stem, Reading { word: copy entry, chain: listing.chain })
     @longest_stem = max(@longest_stem, listing.stem.text.size)
   }
@@ -57,6 +64,8 @@ fn add_origin(edit origins: Origins, stem: Stem, reading: Reading) {
         == (holds(old origins, key, other) or (key == stem and other == reading))
     }
   }
+
+  claim every key: Stem { origins.has(key) == ((old origins).has(key) or key == stem) }
 
   origins.get_or_insert(stem, []).push(reading)
 }
@@ -98,7 +107,47 @@ pub fn Lexicon.with_politeness(self, text: Str, target: Politeness) -> Text fail
 }
 
 // No form of any of these words has more bytes than this.
-internal fn Lexicon.longest_form(self) -> Int { @longest_stem + grammar.longest_suffix }
+internal fn Lexicon.longest_form(self) -> Int {
+  claim every reading: Reading {
+    every form: Text {
+      if @has(reading.word) and reading.word.spells(reading.chain, form) { form.size <= result }
+    }
+  }
+
+  prove every reading: Reading {
+    if @has(reading.word) and reading.word.class_after(reading.chain) is some(class) {
+      reading.word.stem_text(reading.chain).size + grammar.longest_after(class)
+        <= @longest_stem + grammar.longest_suffix
+    }
+  } by {
+    stem_fits(self, reading.word, reading.chain)
+  }
+
+  @longest_stem + grammar.longest_suffix
+}
+
+// A stem is a root or a listed one, and then the endings that were attached to that.
+proof fn stem_fits(words: Lexicon, entry: Word, chain: List<Ending>) {
+  claim if words.has(entry) and entry.class_after(chain) is some(class) {
+    entry.stem_text(chain).size + grammar.longest_after(class)
+      <= words.longest_stem + grammar.longest_suffix
+  }
+
+  decreases chain.size
+
+  if not words.has(entry) { return }
+  class = entry.class_after(chain) else return
+  if chain.size == 0 { return }
+  if entry.listed_text(chain) is some(text) {
+    prove holds(words.origins, Stem { text, class }, Reading { word: entry, chain })
+    return
+  }
+
+  shorter = chain[..chain.size - 1]
+  stem_fits(words, entry, shorter)
+  before = entry.class_after(shorter) else return
+  grammar.ending_fits(before, chain[chain.size - 1])
+}
 
 // Takes off each ending that could have made this stem. Every step moves to an earlier class, so
 // the depth doesn't depend on the text.
