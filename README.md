@@ -109,6 +109,8 @@ These hold for all words, chains and texts, in every call that returns.
   one. A plain chain has a polite one unless it ends in `imperative`, `provisional`, `continuative`,
   `representative` or `attributive`, in a `te` that isn't a request (高くて), or in a `conditional`
   that has none (高かったら, 書きたかったら, 書かなくなかったら).
+- `polite` follows a final `te`, and otherwise comes as early as the table lets it. That's what
+  chooses 書きません over 書かないです.
 - A switched sentence differs only in one form of a known word, whose chain is switched in that way,
   except that a question's です leaves no だ.
 - If that form is a polite one of ござる and the switch is to plain, its ござる becomes the form of
@@ -121,7 +123,6 @@ These hold for all words, chains and texts, in every call that returns.
 - That the table and the built-in irregular forms are good Japanese, against hand-written examples.
   The table knows classes and not meanings, so it also builds forms that nobody would say.
 - That the word that's switched is the sentence's final one, and when a sentence is refused.
-- Which polite chain is chosen where there are two, as 書きません is over 書かないです.
 - That readings come once each and shortest first, and that `chains()` is complete.
 
 The places where a sentence is cut are checked at run time.

@@ -14,6 +14,7 @@ pub fn of(chain: [Ending]) -> Politeness {
 pub fn switched(class: Class, chain: [Ending], target: Politeness) -> List<Ending>? {
   proved require grammar.is_root(class) and is_accepted(class, chain)
   claim if result is some(other) { is_switch(class, chain, other, target) }
+  claim if result is some(other) { other == counterpart(class, chain, target) }
   claim if of(chain) == target { result is some(same) and same == chain }
   claim (result is not none) == has_counterpart(class, chain, target)
 
@@ -45,11 +46,13 @@ fn with_polite(class: Class, core: [Ending]) -> List<Ending>? {
 
   claim if result is some(chain) { chain.has(:copula) == core.has(:copula) }
   claim (result is not none) == has_polite_place(class, core)
+  claim if result is some(chain) { chain == polite_chain(class, core) }
 
   // A final te form is a request, so 書いて becomes 書いてください and not 書きまして.
   first = if core.last() == :te { core.size } else { 0 }
   for at in first..=core.size {
     invariant every earlier in first..at { class_with_polite(class, core, earlier) is none }
+    invariant first_place(class, core, first) == first_place(class, core, at)
 
     var chain = copy core
     chain.insert(at, :polite)
@@ -80,6 +83,28 @@ spec fn has_polite_form(class: Class, chain: [Ending]) -> Bool {
       is not some(:i_adjective | :desiderative | :double_negative)
     else => true
   }
+}
+
+// The one counterpart that's chosen, for a chain that has any.
+pub spec fn counterpart(class: Class, chain: [Ending], target: Politeness) -> [Ending] {
+  if chain.has(:polite) == (target == :polite) { return chain }
+  if target == :polite { return polite_chain(class, meaning(chain)) }
+  if chain == [:polite] and class is :noun | :na_adjective { [:copula] } else { meaning(chain) }
+}
+
+// `polite` follows a final te form, and otherwise comes as early as it can.
+spec fn polite_chain(class: Class, core: [Ending]) -> [Ending] {
+  at = if core.last() == :te { core.size } else { first_place(class, core, 0) }
+  core[..at] + [:polite] + core[at..]
+}
+
+spec fn first_place(class: Class, core: [Ending], from: Int) -> Int {
+  claim 0 <= result <= core.size
+  decreases core.size - from
+
+  if not 0 <= from < core.size { return core.size }
+  if is_accepted(class, core[..from] + [:polite] + core[from..]) { return from }
+  first_place(class, core, from + 1)
 }
 
 // Whether `other` is a counterpart that the class accepts. Its only `copula` is a plain だ, which

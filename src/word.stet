@@ -124,6 +124,7 @@ pub fn Word.with_politeness(self, chain: [Ending], target: Politeness) -> List<E
   claim fails == (@class_after(chain) is none)
   claim if succeeds and result is some(other) {
     politeness.is_switch(@root.class, chain, other, target)
+      and other == politeness.counterpart(@root.class, chain, target)
   }
 
   claim if succeeds {
