@@ -112,7 +112,8 @@ These hold for all words, chains and texts, in every call that returns.
 - `polite` follows a final `te`, and otherwise comes as early as the table lets it. That's what
   chooses 書きません over 書かないです.
 - A switched sentence differs only in one form of a known word, whose chain is switched in that way,
-  except that a question's です leaves no だ.
+  except that a question's です leaves no だ. That word is a final one: nothing follows it but at most
+  one final particle, and then closing marks. A sentence is `unknown_word` just when it has none.
 - If that form is a polite one of ござる and the switch is to plain, its ござる becomes the form of
   ある with the switched chain, which ある always accepts. It's dropped instead just when it's a bare
   ございます straight after one of the five greetings, and nothing else after う is rewritten, except
@@ -122,7 +123,7 @@ These hold for all words, chains and texts, in every call that returns.
 
 - That the table and the built-in irregular forms are good Japanese, against hand-written examples.
   The table knows classes and not meanings, so it also builds forms that nobody would say.
-- That the word that's switched is the sentence's final one, and when a sentence is refused.
+- Which of several final words is switched, and when a sentence is `no_counterpart` or `ambiguous`.
 - That readings come once each and shortest first, and that `chains()` is complete.
 
 The places where a sentence is cut are checked at run time.

@@ -102,6 +102,7 @@ pub fn Lexicon.unwind(self, form: Str) -> List<Reading> {
 // that word stay as they are.
 pub fn Lexicon.with_politeness(self, text: Str, target: Politeness) -> Text fails CannotSwitch {
   claim if succeeds { sentence.is_switch(self, text, result, target) }
+  claim (fails :unknown_word) == not sentence.has_final_word(self, text)
 
   sentence.switched(self, text, target)
 }

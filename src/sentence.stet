@@ -60,6 +60,7 @@ const word_ends: List<Text> = [
 
 pub fn switched(words: Lexicon, sentence: Str, target: Politeness) -> Text fails CannotSwitch {
   claim if succeeds { is_switch(words, sentence, result, target) }
+  claim (fails :unknown_word) == not has_final_word(words, sentence)
 
   candidates = likeliest(sentence, final_words(words, sentence))
   if candidates.is_empty() { fail :unknown_word }
@@ -104,23 +105,45 @@ fn rewritten(sentence: Str, found: FinalWord, target: Politeness) -> Text? {
 // Every way to read the sentence's end as a word, a particle and punctuation. Each particle is
 // tried, and so is none, since the か of 静か only looks like one.
 fn final_words(words: Lexicon, sentence: Str) -> List<FinalWord> {
-  claim every each in result { is_found(words, sentence, each) }
+  claim every each: FinalWord { result.has(each) == is_final(words, sentence, each) }
 
-  (body, marks) = unicode.split_suffix_where(sentence, is_closing_mark)
+  (body, marks) = split_marks(sentence)
   is_asked = marks.contains("?") or marks.contains("？")
   var found = List<FinalWord>()
-  for (particle, usual_role) in final_particles {
-    invariant every each in found { is_found(words, sentence, each) }
+  for at, (particle, usual_role) in final_particles {
+    invariant every each: FinalWord {
+      found.has(each)
+        == any done in final_particles[..at] { is_before(words, sentence, each, done) }
+    }
 
     front = body.strip_suffix(particle) else continue
-    prove front.size <= sentence.size and sentence.bytes[..front.size] == front.bytes
     role = if particle.is_empty() and is_asked { Role.question } else { usual_role }
-    for (start, reading) in readings_at_end(words, front) {
-      invariant every each in found { is_found(words, sentence, each) }
+    prove front.size <= sentence.size and sentence.bytes[..front.size] == front.bytes
+    found.append(words_at_end(words, front, role))
+  }
 
-      if can_precede(reading, usual_role) and stands_alone(words, front[..start], reading) {
-        found.push(FinalWord { start, end: front.size, role, reading })
-      }
+  found
+}
+
+// The words that the text can end in, when what follows it has this role.
+fn words_at_end(words: Lexicon, text: Str, role: Role) -> List<FinalWord> {
+  claim every each: FinalWord {
+    result.has(each) == (each.end == text.size and each.role == role and is_word(words, text, each))
+  }
+
+  var found = List<FinalWord>()
+  readings = readings_at_end(words, text)
+  for at, (start, reading) in readings {
+    invariant every each: FinalWord {
+      found.has(each)
+        == (each.end == text.size
+          and each.role == role
+          and is_word(words, text, each)
+          and readings[..at].has((each.start, each.reading)))
+    }
+
+    if can_precede(reading, role) and stands_alone(words, text[..start], reading) {
+      found.push(FinalWord { start, end: text.size, role, reading })
     }
   }
 
@@ -129,17 +152,44 @@ fn final_words(words: Lexicon, sentence: Str) -> List<FinalWord> {
 
 // Every reading of every suffix of the text, with where that suffix starts.
 fn readings_at_end(words: Lexicon, text: Str) -> List<(Size, Reading)> {
-  claim every each in result { is_read_at(words, text, each.0, text.size, each.1) }
+  claim every each: (Size, Reading) { result.has(each) == ends_in(words, text, each.0, each.1) }
 
   var found = List<(Size, Reading)>()
   for start in max(0, text.size - words.longest_form())..text.size {
-    invariant every each in found { is_read_at(words, text, each.0, text.size, each.1) }
+    invariant every each: (Size, Reading) {
+      found.has(each) == (each.0 < start and ends_in(words, text, each.0, each.1))
+    }
 
     form = text.slice(start, text.size) else continue  // That's the middle of a character.
-    for reading in words.unwind(form) { found.push((start, reading)) }
+    readings = words.unwind(form)
+    for at, reading in readings {
+      invariant every each: (Size, Reading) {
+        found.has(each)
+          == ((each.0 < start and ends_in(words, text, each.0, each.1))
+            or (each.0 == start and readings[..at].has(each.1)))
+      }
+
+      found.push((start, reading))
+    }
   }
 
   found
+}
+
+// Splits off all the closing marks at the end of the sentence.
+fn split_marks(sentence: Str) -> (Str, Str) {
+  claim result.0.bytes + result.1.bytes == sentence.bytes
+  claim every at in result.0.size..sentence.size {
+    if sentence.bytes.decode_char(at) is some((c, _)) { is_closing_mark(c) }
+  }
+
+  claim every at in 0..result.0.size {
+    if sentence.bytes.decode_char(at) is some((c, size)) and at + size == result.0.size {
+      not is_closing_mark(c)
+    }
+  }
+
+  unicode.split_suffix_where(sentence, is_closing_mark)
 }
 
 // Punctuation, spaces and emoji.
@@ -158,15 +208,23 @@ fn can_precede(reading: Reading, role: Role) -> Bool {
 // A form of a two-kana word is often just the end of a word that the lexicon lacks: 飲まない ends
 // in the ない of ある. So it counts only where the text before it looks finished.
 fn stands_alone(words: Lexicon, before: Str, reading: Reading) -> Bool {
+  claim result == is_alone(words, before, reading)
+
   base = reading.word.base
-  if base.char_count() > 2 or not base.chars.all(is_hiragana) { return true }
+  if not is_short_kana(base) { return true }
 
   // でした is far more often the past of です than で and する.
   if before.ends_with("で") and base == "する" and reading.chain.first() == :past { return false }
-  (_, run) = unicode.split_suffix_where(before, c => is_hiragana(c) or unicode.script(c) == :han)
-  run.is_empty()
+  not ends_in_hiragana_or_kanji(before)
     or (case_particles + word_ends).any(end => before.ends_with(end))
     or not readings_at_end(words, before).is_empty()
+}
+
+fn is_short_kana(base: Str) -> Bool { base.char_count() <= 2 and base.chars.all(is_hiragana) }
+
+fn ends_in_hiragana_or_kanji(text: Str) -> Bool {
+  (_, run) = unicode.split_suffix_where(text, c => is_hiragana(c) or unicode.script(c) == :han)
+  not run.is_empty()
 }
 
 fn is_hiragana(c: Char) -> Bool { unicode.script(c) == :hiragana }
@@ -181,9 +239,9 @@ fn likeliest(sentence: Str, found: [FinalWord]) -> List<FinalWord> {
 // The claims are written in these terms.
 
 // Whether `after` is `before` with one form of a known word replaced by its counterpart.
-pub spec fn is_switch(words: Lexicon, before: [u8], after: [u8], target: Politeness) -> Bool {
+pub spec fn is_switch(words: Lexicon, before: Str, after: [u8], target: Politeness) -> Bool {
   any found: FinalWord {
-    is_found(words, before, found)
+    is_final(words, before, found)
       and any chain: List<Ending> { is_rewrite(before, after, found, chain, target) }
   }
 }
@@ -239,12 +297,48 @@ spec fn loses_gozaru(reading: Reading, target: Politeness) -> Bool {
   target == :plain and reading.chain.has(:polite) and gozaru.is_end_of(reading.word)
 }
 
-spec fn is_found(words: Lexicon, sentence: [u8], found: FinalWord) -> Bool {
-  is_read_at(words, sentence, found.start, found.end, found.reading)
+pub spec fn has_final_word(words: Lexicon, sentence: Str) -> Bool {
+  any found: FinalWord { is_final(words, sentence, found) }
 }
 
-spec fn is_read_at(words: Lexicon, text: [u8], start: Int, end: Int, reading: Reading) -> Bool {
-  0 <= start <= end <= text.size
+// Whether nothing follows the word but one of the final particles, or none, and closing marks.
+spec fn is_final(words: Lexicon, sentence: Str, found: FinalWord) -> Bool {
+  any follower in final_particles { is_before(words, sentence, found, follower) }
+}
+
+spec fn is_before(words: Lexicon, sentence: Str, found: FinalWord, follower: (Text, Role)) -> Bool {
+  (particle, role) = follower
+  (body, marks) = split_marks(sentence)
+  is_asked = particle.size == 0 and (marks.bytes.contains("?") or marks.bytes.contains("？"))
+  found.end + particle.size == body.size
+    and body.bytes.ends_with(particle)
+    and found.role == (if is_asked { Role.question } else { role })
+    and is_word(words, sentence, found)
+}
+
+// Whether the text has that form of a known word there, and it isn't just the end of another word.
+spec fn is_word(words: Lexicon, text: Str, found: FinalWord) -> Bool {
+  found.end <= text.size
+    and ends_in(words, text.bytes[..found.end], found.start, found.reading)
+    and can_precede(found.reading, found.role)
+    and is_alone(words, text[..found.start], found.reading)
+}
+
+spec fn is_alone(words: Lexicon, before: Str, reading: Reading) -> Bool {
+  if not is_short_kana(reading.word.base) { return true }
+  if before.ends_with("で") and reading.word.base == "する" and reading.chain.first() == :past {
+    return false
+  }
+
+  not ends_in_hiragana_or_kanji(before)
+    or (any end in case_particles { before.ends_with(end) })
+    or (any end in word_ends { before.ends_with(end) })
+    or any other: (Size, Reading) { ends_in(words, before, other.0, other.1) }
+}
+
+spec fn ends_in(words: Lexicon, text: [u8], start: Int, reading: Reading) -> Bool {
+  0 <= start < text.size
+    and text.is_boundary(start)
     and words.has(reading.word)
-    and reading.word.spells(reading.chain, text[start..end])
+    and reading.word.spells(reading.chain, text[start..])
 }
