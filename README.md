@@ -114,6 +114,9 @@ These hold for all words, chains and texts, in every call that returns.
 - A switched sentence differs only in one form of a known word, whose chain is switched in that way,
   except that a question's です leaves no だ. That word is a final one: nothing follows it but at most
   one final particle, and then closing marks. A sentence is `unknown_word` just when it has none.
+- The final words that count are the ones that start first, or just a case particle later. If those
+  that can be switched agree, you get their sentence. If they don't, it's `ambiguous` with each
+  choice once. It's `no_counterpart` only if none of them can be switched.
 - If that form is a polite one of ござる and the switch is to plain, its ござる becomes the form of
   ある with the switched chain, which ある always accepts. It's dropped instead just when it's a bare
   ございます straight after one of the five greetings, and nothing else after う is rewritten, except
@@ -123,7 +126,6 @@ These hold for all words, chains and texts, in every call that returns.
 
 - That the table and the built-in irregular forms are good Japanese, against hand-written examples.
   The table knows classes and not meanings, so it also builds forms that nobody would say.
-- Which of several final words is switched, and when a sentence is `no_counterpart` or `ambiguous`.
 - That readings come once each and shortest first, and that `chains()` is complete.
 
 The places where a sentence is cut are checked at run time.

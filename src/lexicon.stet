@@ -102,7 +102,17 @@ pub fn Lexicon.unwind(self, form: Str) -> List<Reading> {
 // that word stay as they are.
 pub fn Lexicon.with_politeness(self, text: Str, target: Politeness) -> Text fails CannotSwitch {
   claim if succeeds { sentence.is_switch(self, text, result, target) }
+  claim if succeeds {
+    every other: Text {
+      if sentence.is_switch(self, text, other, target) { other == result }
+    }
+  }
+
   claim (fails :unknown_word) == not sentence.has_final_word(self, text)
+  claim if fails :no_counterpart { not sentence.has_switch(self, text, target) }
+  claim if fails :ambiguous(choices) {
+    choices.size >= 2 and sentence.are_switches(self, text, choices, target)
+  }
 
   sentence.switched(self, text, target)
 }

@@ -8,6 +8,8 @@ import ./grammar { Ending }
 import ./lexicon { Lexicon, Reading }
 import ./politeness { Politeness }
 
+part proofs/sentence
+
 pub type CannotSwitch =
   | unknown_word           // The sentence doesn't end in a form of any word in the lexicon.
   | no_counterpart         // The final word's form has none with the other politeness.
@@ -60,15 +62,21 @@ const word_ends: List<Text> = [
 
 pub fn switched(words: Lexicon, sentence: Str, target: Politeness) -> Text fails CannotSwitch {
   claim if succeeds { is_switch(words, sentence, result, target) }
-  claim (fails :unknown_word) == not has_final_word(words, sentence)
-
-  candidates = likeliest(sentence, final_words(words, sentence))
-  if candidates.is_empty() { fail :unknown_word }
-  var choices = List<Text>()
-  for candidate in candidates {
-    if rewritten(sentence, candidate, target) is some(choice) { choices.push_unique(choice) }
+  claim if succeeds {
+    every text: Text {
+      if is_switch(words, sentence, text, target) { text == result }
+    }
   }
 
+  claim (fails :unknown_word) == not has_final_word(words, sentence)
+  claim if fails :no_counterpart { not has_switch(words, sentence, target) }
+  claim if fails :ambiguous(choices) {
+    choices.size >= 2 and are_switches(words, sentence, choices, target)
+  }
+
+  candidates = likeliest_words(words, sentence)
+  if candidates.is_empty() { fail :unknown_word }
+  choices = rewrites(sentence, candidates, target)
   match choices {
     [] => fail :no_counterpart
     [only] => only
@@ -76,12 +84,54 @@ pub fn switched(words: Lexicon, sentence: Str, target: Politeness) -> Text fails
   }
 }
 
-fn rewritten(sentence: Str, found: FinalWord, target: Politeness) -> Text? {
-  proved require found.start <= found.end <= sentence.size
-  proved require found.reading.word.class_after(found.reading.chain) is not none
-  claim if result is some(text) {
-    any other: List<Ending> { is_rewrite(sentence, text, found, other, target) }
+// The different sentences that come of switching each candidate.
+fn rewrites(sentence: Str, candidates: [FinalWord], target: Politeness) -> List<Text> {
+  proved require every found in candidates { is_in(sentence, found) }
+  claim every text: Text {
+    result.has(text) == any found in candidates { is_rewrite(sentence, text, found, target) }
   }
+
+  claim every found in candidates {
+    if can_switch(sentence, found, target) { result.size > 0 }
+  }
+
+  claim every j in 0..result.size {
+    every i in 0..j { result[i] != result[j] }
+  }
+
+  var choices = List<Text>()
+  for at, candidate in candidates {
+    invariant every text: Text {
+      choices.has(text)
+        == any found in candidates[..at] { is_rewrite(sentence, text, found, target) }
+    }
+
+    invariant every found in candidates[..at] {
+      if can_switch(sentence, found, target) { choices.size > 0 }
+    }
+
+    invariant every j in 0..choices.size {
+      every i in 0..j { choices[i] != choices[j] }
+    }
+
+    if rewritten(sentence, candidate, target) is some(choice) {
+      prove every text: Text {
+        if is_rewrite(sentence, text, candidate, target) { text == choice }
+      } by {
+        one_rewrite(sentence, text, choice, candidate, target)
+      }
+
+      choices.push_unique(choice)
+    }
+  }
+
+  choices
+}
+
+fn rewritten(sentence: Str, found: FinalWord, target: Politeness) -> Text? {
+  proved require is_in(sentence, found)
+  claim (result is not none) == can_switch(sentence, found, target)
+  claim if result is some(text) { is_rewrite(sentence, text, found, target) }
 
   Reading { word, chain } = found.reading
   var new_chain = try politeness.switched(word.root.class, chain, target)
@@ -231,65 +281,93 @@ fn is_hiragana(c: Char) -> Bool { unicode.script(c) == :hiragana }
 
 // Keeps the readings that start first, so that 食べない isn't read as the ない of ある. One that
 // starts just a particle later is as likely: 私はいる may be は and いる, or はいる.
-fn likeliest(sentence: Str, found: [FinalWord]) -> List<FinalWord> {
+fn likeliest_words(words: Lexicon, sentence: Str) -> List<FinalWord> {
+  claim every each: FinalWord { result.has(each) == is_likeliest(words, sentence, each) }
+  claim result.is_empty() == not has_final_word(words, sentence)
+
+  found = final_words(words, sentence)
   first = found.map(each => each.start).min() else return []
+  prove starts_first(words, sentence, first)
+  prove every other: Size {
+    if starts_first(words, sentence, other) { other == first }
+  }
+
   found.filter(each => each.start == first or case_particles.has(sentence[first..each.start]))
 }
 
 // The claims are written in these terms.
 
-// Whether `after` is `before` with one form of a known word replaced by its counterpart.
+// Whether `after` is `before` with a final word replaced by its counterpart.
 pub spec fn is_switch(words: Lexicon, before: Str, after: [u8], target: Politeness) -> Bool {
   any found: FinalWord {
-    is_final(words, before, found)
-      and any chain: List<Ending> { is_rewrite(before, after, found, chain, target) }
+    is_likeliest(words, before, found) and is_rewrite(before, after, found, target)
   }
 }
 
-spec fn is_rewrite(
-  before: [u8],
-  after: [u8],
-  found: FinalWord,
-  chain: [Ending],
+// Whether the list has each sentence that this one could become, once, and no other.
+pub spec fn are_switches(
+  words: Lexicon,
+  sentence: Str,
+  choices: [Text],
   target: Politeness,
 ) -> Bool {
+  (every text: Text {
+    choices.has(text) == is_switch(words, sentence, text, target)
+  })
+    and every j in 0..choices.size {
+      every i in 0..j { choices[i] != choices[j] }
+    }
+}
+
+pub spec fn has_switch(words: Lexicon, sentence: Str, target: Politeness) -> Bool {
+  any found: FinalWord {
+    is_likeliest(words, sentence, found) and can_switch(sentence, found, target)
+  }
+}
+
+// Whether the word's chain has a counterpart, and so does any ござる that it would lose.
+spec fn can_switch(sentence: [u8], found: FinalWord, target: Politeness) -> Bool {
+  Reading { word, chain } = found.reading
+  is_in(sentence, found)
+    and politeness.has_counterpart(word.root.class, chain, target)
+    and (not loses_gozaru(found.reading, target)
+      or gozaru.has_plain_form(
+        sentence[..found.start] + gozaru.kept_of(word),
+        sentence[found.start..found.end],
+        switched_chain(found, target),
+      ))
+}
+
+spec fn is_in(sentence: [u8], found: FinalWord) -> Bool {
+  found.start <= found.end <= sentence.size
+    and found.reading.word.class_after(found.reading.chain) is not none
+}
+
+spec fn is_rewrite(before: [u8], after: [u8], found: FinalWord, target: Politeness) -> Bool {
   end = after.size - (before.size - found.end)
-  found.start <= found.end <= before.size
+  can_switch(before, found, target)
     and found.start <= end
     and after[..found.start] == before[..found.start]
     and after[end..] == before[found.end..]
-    and is_said_as(before, found, chain, after[found.start..end], target)
-    and is_new_chain(found, chain, target)
+    and is_said_as(before, found, after[found.start..end], target)
+    and politeness.is_counterpart(found.reading.chain, switched_chain(found, target), target)
 }
 
-// Whether `chain` is the found word's switched chain, except that a question's です leaves no だ.
-spec fn is_new_chain(found: FinalWord, chain: [Ending], target: Politeness) -> Bool {
-  Reading { word, chain: old_chain } = found.reading
-  if found.role == :question and old_chain == [:polite] and target == :plain {
-    chain.size == 0
-  } else {
-    politeness.is_switch(word.root.class, old_chain, chain, target)
-  }
+// The found word's switched chain, except that a question's です leaves no だ.
+spec fn switched_chain(found: FinalWord, target: Politeness) -> [Ending] {
+  Reading { word, chain } = found.reading
+  if found.role == :question and chain == [:polite] and target == :plain { return [] }
+  politeness.counterpart(word.root.class, chain, target)
 }
 
-// Whether `form` is how the found word is said with `chain`. That's the word's own form, unless a
-// polite ござる is being made plain.
-spec fn is_said_as(
-  sentence: [u8],
-  found: FinalWord,
-  chain: [Ending],
-  form: [u8],
-  target: Politeness,
-) -> Bool {
+// Whether `form` is how the found word is said with its new chain. That's the word's own form,
+// unless a polite ござる is being made plain.
+spec fn is_said_as(sentence: [u8], found: FinalWord, form: [u8], target: Politeness) -> Bool {
+  chain = switched_chain(found, target)
   if not loses_gozaru(found.reading, target) { return found.reading.word.spells(chain, form) }
   kept = gozaru.kept_of(found.reading.word)
-  found.start <= found.end <= sentence.size
+  found.start <= sentence.size
     and form.starts_with(kept)
-    and gozaru.has_plain_form(
-      sentence[..found.start] + kept,
-      sentence[found.start..found.end],
-      chain,
-    )
     and gozaru.is_plain_form(sentence[..found.start] + kept, chain, form[kept.size..])
 }
 
@@ -299,6 +377,23 @@ spec fn loses_gozaru(reading: Reading, target: Politeness) -> Bool {
 
 pub spec fn has_final_word(words: Lexicon, sentence: Str) -> Bool {
   any found: FinalWord { is_final(words, sentence, found) }
+}
+
+// Whether it's a final word that starts first, or just a case particle later.
+spec fn is_likeliest(words: Lexicon, sentence: Str, found: FinalWord) -> Bool {
+  is_final(words, sentence, found) and any first: Size {
+    starts_first(words, sentence, first)
+      and first <= found.start <= sentence.size
+      and (first == found.start
+        or any particle in case_particles { sentence.bytes[first..found.start] == particle.bytes })
+  }
+}
+
+spec fn starts_first(words: Lexicon, sentence: Str, start: Int) -> Bool {
+  (any found: FinalWord { is_final(words, sentence, found) and found.start == start })
+    and every other: FinalWord {
+      if is_final(words, sentence, other) { start <= other.start }
+    }
 }
 
 // Whether nothing follows the word but one of the final particles, or none, and closing marks.
