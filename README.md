@@ -121,11 +121,11 @@ These hold for all words, chains and texts, in every call that returns.
   ある with the switched chain, which ある always accepts. It's dropped instead just when it's a bare
   ございます straight after one of the five greetings, and nothing else after う is rewritten, except
   after もう.
+- Switching a sentence always ends, and never panics or cuts a character in two. Running out of
+  memory or stack isn't covered.
 
 ## What's only tested
 
 - That the table and the built-in irregular forms are good Japanese, against hand-written examples.
   The table knows classes and not meanings, so it also builds forms that nobody would say.
 - That readings come once each and shortest first, and that `chains()` is complete.
-
-The places where a sentence is cut are checked at run time.

@@ -114,6 +114,9 @@ pub fn Lexicon.with_politeness(self, text: Str, target: Politeness) -> Text fail
     choices.size >= 2 and sentence.are_switches(self, text, choices, target)
   }
 
+  claim never panics except ["deep recursion"]
+  claim terminates
+
   sentence.switched(self, text, target)
 }
 

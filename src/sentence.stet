@@ -156,6 +156,7 @@ fn rewritten(sentence: Str, found: FinalWord, target: Politeness) -> Text? {
 // tried, and so is none, since the か of 静か only looks like one.
 fn final_words(words: Lexicon, sentence: Str) -> List<FinalWord> {
   claim every each: FinalWord { result.has(each) == is_final(words, sentence, each) }
+  claim every each in result { sentence.is_boundary(each.end) }
 
   (body, marks) = split_marks(sentence)
   is_asked = marks.contains("?") or marks.contains("？")
@@ -166,7 +167,10 @@ fn final_words(words: Lexicon, sentence: Str) -> List<FinalWord> {
         == any done in final_particles[..at] { is_before(words, sentence, each, done) }
     }
 
+    invariant every each in found { sentence.is_boundary(each.end) }
+
     front = body.strip_suffix(particle) else continue
+    prove sentence.is_boundary(front.size)
     role = if particle.is_empty() and is_asked { Role.question } else { usual_role }
     prove front.size <= sentence.size and sentence.bytes[..front.size] == front.bytes
     found.append(words_at_end(words, front, role))
@@ -284,6 +288,7 @@ fn is_hiragana(c: Char) -> Bool { unicode.script(c) == :hiragana }
 fn likeliest_words(words: Lexicon, sentence: Str) -> List<FinalWord> {
   claim every each: FinalWord { result.has(each) == is_likeliest(words, sentence, each) }
   claim result.is_empty() == not has_final_word(words, sentence)
+  claim every each in result { is_in(sentence, each) }
 
   found = final_words(words, sentence)
   first = found.map(each => each.start).min() else return []
@@ -340,6 +345,8 @@ spec fn can_switch(sentence: [u8], found: FinalWord, target: Politeness) -> Bool
 
 spec fn is_in(sentence: [u8], found: FinalWord) -> Bool {
   found.start <= found.end <= sentence.size
+    and sentence.is_boundary(found.start)
+    and sentence.is_boundary(found.end)
     and found.reading.word.class_after(found.reading.chain) is not none
 }
 
