@@ -97,11 +97,13 @@ about 0.4 ms.
 
 These hold for all words, chains and texts, in every call that returns.
 
+- A word has the base and class that you gave, and is refused just when the base doesn't end as that
+  class does, or has no stem (する and 来る need none). Making one never panics.
 - Unwinding a built form includes the word and chain that built it, if that word is in the lexicon.
 - Every reading is one of your words, with a chain that builds exactly the text that you gave.
 - Building fails exactly when an ending meets a class that doesn't accept it in the table.
 - Once you list an irregular form, its chain builds it, later endings attach to it, and no other
-  text unwinds to that chain.
+  text unwinds to that chain. The word's base, class and other listed forms stay as they were.
 - A switched chain can be built, has the politeness that you asked for, and keeps every ending but
   `polite` and `copula` in order, so it keeps tense and negation. A noun's or na-adjective's bare
   です and だ switch with each other, and no other switch adds or loses a `copula`.

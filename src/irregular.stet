@@ -1,5 +1,5 @@
 // The irregular forms that a word is given without its user having to list them.
-import ./grammar { Ending }
+import ./grammar { Class, Ending }
 import ./word { WordClass }
 
 pub data Irregular { chain: List<Ending>, form: Text }
@@ -18,6 +18,12 @@ const honorific: List<Text> = [
 ]
 
 pub fn well_known(base: Str, class: WordClass) -> List<Irregular> {
+  claim every root: Class {
+    if word.is_in(root, class) and base.ends_with(root.tail) {
+      every known in result { fits(known, root) }
+    }
+  }
+
   match class {
     :godan => of_godan(base)
     // おくれる and かくれる are regular.
@@ -68,3 +74,11 @@ fn of_adjective(base: Str) -> List<Irregular> {
 }
 
 fn ends_with_any(base: Str, names: [Text]) -> Bool { names.any(name => base.ends_with(name)) }
+
+// Whether the form can be listed for a word of that class.
+pub spec fn fits(known: Irregular, root: Class) -> Bool {
+  known.chain.size > 0
+    and known.form.size > 0
+    and grammar.class_reached(root, known.chain) is some(last)
+    and known.form.bytes.ends_with(last.tail)
+}

@@ -72,9 +72,16 @@ pub InvalidIrregular is Shown {
 
 // The forms of well-known irregular words, such as 行く, ある and いい, are listed from the start.
 pub fn Word.new(base: Str, class: WordClass) -> Word fails InvalidBase {
+  claim succeeds == is_base(base, class)
+  claim if succeeds { result.base == base and result.class == class }
+  claim never panics
+
   root = root_of(base, class) else fail InvalidBase { base, class }
   var word = Word { base, class, root, listings: [] }
   for known in irregular.well_known(base, class) {
+    invariant word.base == base and word.class == class and is_in(word.root.class, class)
+
+    prove irregular.fits(known, word.root.class)
     word.list_irregular(known.chain, known.form) catch _ {
       panic("a well-known form fits its word")
     }
@@ -95,6 +102,11 @@ pub fn Word.list_irregular(edit self, chain: [Ending], form: Str)
       and form.ends_with(last.tail))
   claim every listing in old @listings {
     listing.chain == chain or @reaches(listing.chain, listing.stem)
+  }
+
+  claim identical(self, Word { ..old self, listings: @listings })
+  claim every other: List<Ending> {
+    other == chain or @listed_text(other) == (old self).listed_text(other)
   }
 
   if chain.is_empty() { fail InvalidIrregular.empty_chain }
@@ -168,6 +180,11 @@ internal fn Word.listed(self, chain: [Ending]) -> Text? {
 fn Stem.form(self) -> Text { @text + @class.tail }
 
 fn root_of(base: Str, word_class: WordClass) -> Stem? {
+  claim (result is not none) == is_base(base, word_class)
+  claim if result is some(root) {
+    base.bytes == root.text.bytes + root.class.tail.bytes and is_in(root.class, word_class)
+  }
+
   class =
     try Class.all.first_where(class => is_in(class, word_class) and base.ends_with(class.tail))
   text = try base.strip_suffix(class.tail)
@@ -177,7 +194,7 @@ fn root_of(base: Str, word_class: WordClass) -> Stem? {
   Stem { text, class }
 }
 
-table is_in(class: Class, word_class: WordClass) -> Bool {
+internal table is_in(class: Class, word_class: WordClass) -> Bool {
   :godan_u or :godan_ku or :godan_gu or :godan_su or :godan_tsu | :godan => true
   :godan_nu or :godan_bu or :godan_mu or :godan_ru | :godan => true
   :ichidan             | :ichidan                           => true
@@ -190,6 +207,21 @@ table is_in(class: Class, word_class: WordClass) -> Bool {
 }
 
 // The claims are written in these terms.
+
+// Whether a dictionary form of that class can be spelled so. Only する and 来る need no stem.
+spec fn is_base(base: [u8], class: WordClass) -> Bool {
+  match class {
+    :godan => base.size > "う".size
+      and any tail in ["う", "く", "ぐ", "す", "つ", "ぬ", "ぶ", "む", "る"] {
+        base.ends_with(tail)
+      }
+    :ichidan => base.size > "る".size and base.ends_with("る")
+    :suru => base.ends_with("する")
+    :kuru => base.ends_with("くる") or base.ends_with("来る")
+    :i_adjective => base.size > "い".size and base.ends_with("い")
+    :na_adjective | :noun => base.size > 0
+  }
+}
 
 // Whether the word accepts the chain, and `form` is what it makes.
 internal spec fn Word.spells(self, chain: [Ending], form: [u8]) -> Bool {
