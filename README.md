@@ -101,7 +101,9 @@ These hold for all words, chains and texts, in every call that returns.
   class does, or has no stem (する and 来る need none). Making one never panics.
 - Unwinding a built form includes the word and chain that built it, if that word is in the lexicon.
 - Every reading is one of your words, with a chain that builds exactly the text that you gave.
-- Building fails exactly when an ending meets a class that doesn't accept it in the table.
+  Shorter chains come first.
+- Building fails exactly when an ending meets a class that doesn't accept it in the table, and
+  `chains()` has just the chains that build.
 - Once you list an irregular form, its chain builds it, later endings attach to it, and no other
   text unwinds to that chain. The word's base, class and other listed forms stay as they were.
 - A switched chain can be built, has the politeness that you asked for, and keeps every ending but
@@ -130,4 +132,4 @@ These hold for all words, chains and texts, in every call that returns.
 
 - That the table and the built-in irregular forms are good Japanese, against hand-written examples.
   The table knows classes and not meanings, so it also builds forms that nobody would say.
-- That readings come once each and shortest first, and that `chains()` is complete.
+- That readings come once each.

@@ -218,16 +218,55 @@ pub proof fn refusal_is_final(first: Class, chain: [Ending], size: Int) {
 
 // Returns every chain that the class accepts.
 pub fn chains_from(class: Class) -> List<List<Ending>> {
+  claim every chain: List<Ending> {
+    result.has(chain) == (class_reached(class, chain) is not none)
+  }
+
   claim terminates
   decreases Class.all.size - Int(class)
 
   var chains: List<List<Ending>> = [[]]
-  for ending in Ending.all {
+  for at, ending in Ending.all {
+    invariant every chain: List<Ending> {
+      chains.has(chain)
+        == (class_reached(class, chain) is not none and (chain.size == 0 or Int(chain[0]) < at))
+    }
+
+    prove every chain: List<Ending> {
+      if chain.size > 0 and chain[0] == ending {
+        class_reached(class, chain) == after_first(class, chain)
+      }
+    } by {
+      first_ending(class, chain)
+    }
+
     next = joint(class, ending) else continue
-    for rest in chains_from(next.class) { chains.push([ending] + rest) }
+    chains.append(prefixed(ending, chains_from(next.class)))
   }
 
   chains
+}
+
+fn prefixed(ending: Ending, chains: [List<Ending>]) -> List<List<Ending>> {
+  claim every chain: List<Ending> {
+    result.has(chain) == (chain.size > 0 and chain[0] == ending and chains.has(chain[1..]))
+  }
+
+  chains.map(rest => [ending] + rest)
+}
+
+spec fn after_first(first: Class, chain: [Ending]) -> Class? {
+  class_reached(try next_class(first, try chain.first()), chain[1..])
+}
+
+proof fn first_ending(first: Class, chain: [Ending]) {
+  require chain.size > 0
+  claim class_reached(first, chain) == after_first(first, chain)
+
+  if chain.size > 1 {
+    first_ending(first, chain[..chain.size - 1])
+    prove chain[..chain.size - 1][1..] == chain[1..][..chain.size - 2]
+  }
 }
 
 // Returns none if the class doesn't accept the ending.

@@ -80,6 +80,8 @@ pub fn Lexicon.unwind(self, form: Str) -> List<Reading> {
     result.has(reading) == (@has(reading.word) and reading.word.spells(reading.chain, form))
   }
 
+  claim every at in 1..result.size { result[at - 1].chain.size <= result[at].chain.size }
+
   var readings = List<Reading>()
   for at, class in Class.all {
     invariant every reading: Reading {

@@ -127,7 +127,11 @@ pub fn Word.build(self, chain: [Ending]) -> Text fails NotAccepted {
 }
 
 // Returns every chain that the word accepts. A verb has about 30,000.
-pub fn Word.chains(self) -> List<List<Ending>> { grammar.chains_from(@root.class) }
+pub fn Word.chains(self) -> List<List<Ending>> {
+  claim every chain: List<Ending> { result.has(chain) == (@class_after(chain) is not none) }
+
+  grammar.chains_from(@root.class)
+}
 
 // Returns the chain that says the same as `chain` with the politeness `target`, or none if Japanese
 // has no such form, as for 書けば.
