@@ -130,6 +130,7 @@ These hold for all words, chains and texts, in every call that returns.
 
 ## What's only tested
 
-- That the table and the built-in irregular forms are good Japanese, against hand-written examples.
+- That the table and the built-in irregular forms are good Japanese. Every cell of the table has a
+  hand-written example.
   The table knows classes and not meanings, so it also builds forms that nobody would say.
 - That readings come once each.
