@@ -21,6 +21,50 @@ test "well-known irregular adjectives" {
   expect Word("ない", :i_adjective).build([:excessive]) == "なさすぎる"
 }
 
+test "each spelling of a well-known verb is irregular, in its compounds too" {
+  front = each("", "持って")
+  for stem in ["行", "逝", "往", "い"] {
+    word = Word("{front}{stem}く", :godan)
+    expect word.build([:te]) == "{front}{stem}って" and word.build([:past]) == "{front}{stem}った"
+  }
+
+  expect Word("{front}ゆく", :godan).build([:te]) == "{front}いって"
+  for base in ["問う", "請う", "乞う", "恋う"] {
+    word = Word(front + base, :godan)
+    expect word.build([:te]) == "{front}{base}て" and word.build([:past]) == "{front}{base}た"
+  }
+
+  for base in ["ある", "有る", "在る"] {
+    expect Word(front + base, :godan).build([:negative]) == "{front}ない"
+  }
+
+  for stem in "なさ 為さ くださ 下さ いらっしゃ おっしゃ 仰 仰有 ござ 御座".words() {
+    word = Word("{front}{stem}る", :godan)
+    expect word.build([:polite]) == "{front}{stem}います"
+    expect word.build([:imperative]) == "{front}{stem}い"
+  }
+}
+
+test "each spelling of くれる has a short imperative" {
+  stem = each("呉れ", "待ってくれ", "読んでくれ")
+  expect Word("{stem}る", :ichidan).build([:imperative]) == stem
+}
+
+test "every form of いい that drops its last い starts from よ" {
+  front = each("", "かっこ")
+  word = Word("{front}いい", :i_adjective)
+  expect word.build([:te]) == "{front}よくて"
+  expect word.build([:provisional]) == "{front}よければ"
+  expect word.build([:continuative]) == "{front}よく"
+  expect word.build([:excessive]) == "{front}よすぎる"
+  for chain in word.chains() {
+    keeps_base = chain.is_empty() or chain == [:polite] or chain[0] == :presumptive
+    expect word.build(chain).starts_with(if keeps_base { word.base } else { "{front}よ" })
+  }
+}
+
+expect Word("無い", :i_adjective).build([:excessive]) == "無さすぎる"
+
 test "words that only look like irregular ones" {
   expect Word("かわいい", :i_adjective).build([:negative]) == "かわいくない"
   expect Word("かくれる", :ichidan).build([:imperative]) == "かくれろ"
