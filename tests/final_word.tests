@@ -1,0 +1,155 @@
+// The claims on a sentence take the lists of particles and the kinds of characters as given, so
+// these tests try each of them.
+import katsuyo { CannotSwitch, Ending, Lexicon, Politeness, Word }
+import ./samples
+
+fn known() -> Lexicon {
+  Lexicon([
+    Word("食べる", :ichidan),
+    Word("いる", :ichidan),
+    Word("わかる", :godan),
+    Word("する", :suru),
+    Word("学生", :noun),
+    Word("静か", :na_adjective),
+  ])
+}
+
+fn polite(sentence: Str) -> Text { known().with_politeness(sentence, :polite) }
+
+fn plain(sentence: Str) -> Text { known().with_politeness(sentence, :plain) }
+
+const statements: List<Text> = ["", "よ", "ね", "ねえ", "よね", "わ", "わよ", "わね"]
+const questions: List<Text> = ["か", "かね"]
+const links: List<Text> = ["が", "し", "から", "からね", "けど", "けどね", "けれど", "けれども"]
+
+test "each final particle may follow the word" {
+  particle = each(statements + questions + links)
+  expect polite("パンを食べた{particle}。") == "パンを食べました{particle}。"
+  expect plain("パンを食べました{particle}。") == "パンを食べた{particle}。"
+}
+
+test "no other particle may, and nor may two" {
+  particle = each("ぞ", "な", "ので", "かよ", "よ、ね")
+  expect plain("パンを食べました{particle}。") fails CannotSwitch.unknown_word
+}
+
+test "だ is dropped just in a question" {
+  for particle in statements + links {
+    expect plain("学生です{particle}。") == "学生だ{particle}。"
+  }
+
+  for close in questions + ["?", "？", "！？」"] {
+    expect plain("学生です{close}") == "学生{close}"
+  }
+
+  expect plain("学生ですよね？") == "学生だよね？"
+  expect plain("学生でしたか。") == "学生だったか。"
+  expect plain("学生だか。") == "学生だか。"
+  expect plain("誰？学生です。") == "誰？学生だ。"
+}
+
+test "a particle that links clauses doesn't follow a bare noun or a request" {
+  (before, after) = each(
+    ("学生", "学生です"),
+    ("静か", "静かです"),
+    ("食べて", "食べてください"),
+    ("食べないで", "食べないでください"),
+  )
+
+  for particle in statements + questions { expect polite(before + particle) == after + particle }
+  for particle in links.filter(link => link != "し") {
+    expect polite(before + particle) fails CannotSwitch.unknown_word
+  }
+
+  // Here し is also a form of する, so this lexicon leaves that out.
+  lexicon = Lexicon([Word("食べる", :ichidan), Word("学生", :noun), Word("静か", :na_adjective)])
+  expect lexicon.with_politeness("{before}し", :polite) fails CannotSwitch.unknown_word
+}
+
+test "spaces, punctuation, symbols and invisible characters may close a sentence" {
+  close = each(" ", "\n", "\u{3000}", "…」", "♪", "❤️", "\u{200b}")
+  expect polite("食べる{close}") == "食べます{close}"
+}
+
+test "a letter or a digit after the word isn't a closing mark" {
+  expect polite("食べる{each("w", "1", "ー", "。あ")}。") fails CannotSwitch.unknown_word
+}
+
+test "a word of two hiragana is found after text that looks finished" {
+  before = each(
+    "は が を に で と も へ の て く う つ ん から しか まだ また あまり".words()
+        .map(end => "猫{end}")
+      + ["", "ネコ", "cat", "猫、", "学生"]
+  )
+
+  expect polite("{before}いた。") == "{before}いました。"
+}
+
+test "after other kanji or hiragana, only a longer word is found" {
+  before = each("猫", "猫さ", "ねこ")
+  expect polite("{before}いた。") fails CannotSwitch.unknown_word
+  expect polite("{before}わかった。") == "{before}わかりました。"
+  expect Lexicon([Word("見る", :ichidan)]).with_politeness("{before}見た。", :polite)
+    == "{before}見ました。"
+}
+
+test "でした isn't read as で and する, though other forms of する may follow で" {
+  expect plain("公園でした。") fails CannotSwitch.unknown_word
+  expect polite("公園でしたら") fails CannotSwitch.unknown_word
+  expect polite("公園でする。") == "公園でします。"
+  expect polite("公園でいた。") == "公園でいました。"
+  expect polite("宿題をした。") == "宿題をしました。"
+}
+
+test "a word that starts just a case particle later is as likely, and no other is" {
+  for particle in "は が を に で と も へ の".words() {
+    lexicon = Lexicon([Word("{particle}いる", :godan), Word("いる", :ichidan)])
+    expect lexicon.with_politeness("{particle}いる", :polite) fails CannotSwitch.ambiguous([
+      "{particle}いります",
+      "{particle}います",
+    ])
+  }
+
+  lexicon = Lexicon([Word("ている", :godan), Word("いる", :ichidan)])
+  expect lexicon.with_politeness("ている", :polite) == "ていります"
+}
+
+const words: List<Word> = samples.words()
+
+// Follows the picks through the endings that each form accepts.
+fn chain_of(word: Word, picks: [u8]) -> List<Ending> {
+  var chain = List<Ending>()
+  for pick in picks {
+    accepted = Ending.all.filter(ending => builds(word, chain + [ending]))
+    if accepted.is_empty() { break }
+    chain.push(accepted[Int(pick) % accepted.size])
+  }
+
+  chain
+}
+
+fn builds(word: Word, chain: [Ending]) -> Bool {
+  _ = word.build(chain) catch _ { return false }
+  true
+}
+
+test "a sentence that ends in a form with a counterpart gets it, or has it among the choices" (
+  front: Text,
+  word_pick: u8,
+  picks: List<u8>,
+  particle_pick: u8,
+  target: Politeness,
+) {
+  word = words[Int(word_pick) % words.size]
+  chain = chain_of(word, picks)
+  other = word.with_politeness(chain, target) else return
+  close = statements[Int(particle_pick) % statements.size] + "。"
+  sentence = "{front}、{word.build(chain)}{close}"
+  expected = "{front}、{word.build(other)}{close}"
+  switched = Lexicon(words).with_politeness(sentence, target) catch CannotSwitch(refusal) {
+    expect refusal is :ambiguous(choices) and choices.has(expected)
+    return
+  }
+
+  expect switched == expected
+}
