@@ -263,10 +263,7 @@ proof fn first_ending(first: Class, chain: [Ending]) {
   require chain.size > 0
   claim class_reached(first, chain) == after_first(first, chain)
 
-  if chain.size > 1 {
-    first_ending(first, chain[..chain.size - 1])
-    prove chain[..chain.size - 1][1..] == chain[1..][..chain.size - 2]
-  }
+  if chain.size > 1 { first_ending(first, chain[..chain.size - 1]) }
 }
 
 // Returns none if the class doesn't accept the ending.

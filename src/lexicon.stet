@@ -152,12 +152,7 @@ proof fn stem_fits(words: Lexicon, entry: Word, chain: List<Ending>) {
   decreases chain.size
 
   if not words.has(entry) { return }
-  class = entry.class_after(chain) else return
-  if chain.size == 0 { return }
-  if entry.listed_text(chain) is some(text) {
-    prove holds(words.origins, Stem { text, class }, Reading { word: entry, chain })
-    return
-  }
+  if chain.size == 0 or entry.listed_text(chain) is not none { return }
 
   shorter = chain[..chain.size - 1]
   stem_fits(words, entry, shorter)

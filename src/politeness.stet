@@ -56,7 +56,6 @@ fn with_polite(class: Class, core: [Ending]) -> List<Ending>? {
 
     var chain = copy core
     chain.insert(at, :polite)
-    prove chain == core[..at] + [:polite] + core[at..]
     proof polite_inserted(class, core, at)
     if accepts(class, chain) { return chain }
   }

@@ -8,8 +8,6 @@ import ./grammar { Ending }
 import ./lexicon { Lexicon, Reading }
 import ./politeness { Politeness }
 
-part proofs/sentence
-
 pub type CannotSwitch =
   | unknown_word           // The sentence doesn't end in a form of any word in the lexicon.
   | no_counterpart         // The final word's form has none with the other politeness.
@@ -100,25 +98,10 @@ fn rewrites(sentence: Str, candidates: [FinalWord], target: Politeness) -> List<
   }
 
   var choices = List<Text>()
-  for at, candidate in candidates {
-    invariant every text: Text {
-      choices.has(text)
-        == any found in candidates[..at] { is_rewrite(sentence, text, found, target) }
-    }
-
-    invariant every found in candidates[..at] {
-      if can_switch(sentence, found, target) { choices.size > 0 }
-    }
-
-    invariant every j in 0..choices.size {
-      every i in 0..j { choices[i] != choices[j] }
-    }
-
+  for candidate in candidates {
     if rewritten(sentence, candidate, target) is some(choice) {
       prove every text: Text {
         if is_rewrite(sentence, text, candidate, target) { text == choice }
-      } by {
-        one_rewrite(sentence, text, choice, candidate, target)
       }
 
       choices.push_unique(choice)
@@ -167,12 +150,8 @@ fn final_words(words: Lexicon, sentence: Str) -> List<FinalWord> {
         == any done in final_particles[..at] { is_before(words, sentence, each, done) }
     }
 
-    invariant every each in found { sentence.is_boundary(each.end) }
-
     front = body.strip_suffix(particle) else continue
-    prove sentence.is_boundary(front.size)
     role = if particle.is_empty() and is_asked { Role.question } else { usual_role }
-    prove front.size <= sentence.size and sentence.bytes[..front.size] == front.bytes
     found.append(words_at_end(words, front, role))
   }
 

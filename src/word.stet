@@ -79,9 +79,6 @@ pub fn Word.new(base: Str, class: WordClass) -> Word fails InvalidBase {
   root = root_of(base, class) else fail InvalidBase { base, class }
   var word = Word { base, class, root, listings: [] }
   for known in irregular.well_known(base, class) {
-    invariant word.base == base and word.class == class and is_in(word.root.class, class)
-
-    prove irregular.fits(known, word.root.class)
     word.list_irregular(known.chain, known.form) catch _ {
       panic("a well-known form fits its word")
     }

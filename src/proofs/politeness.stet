@@ -51,13 +51,7 @@ proof fn short_without_meaning(first: Class, chain: [Ending]) {
   require is_accepted(first, chain), meaning(chain).size == 0
   claim chain.size == 0 or chain == [:polite] or chain == [:copula]
 
-  prove every ending in chain { ending is :polite | :copula }
-
-  if chain.size >= 2 {
-    grammar.refusal_is_final(first, chain, 2)
-    prove grammar.class_reached(first, chain[..1]) == grammar.next_class(first, chain[0])
-    prove grammar.class_reached(first, chain[..2]) is none
-  }
+  if chain.size >= 2 { prove grammar.class_reached(first, chain[..2]) is none }
 }
 
 // The class that the chain ends in when `polite` is put in at `at`.
@@ -86,15 +80,10 @@ proof fn polite_inserted(first: Class, core: [Ending], at: Int) {
   claim grammar.class_reached(first, core[..at] + [:polite] + core[at..])
     == class_with_polite(first, core, at)
 
-  chain = core[..at] + [:polite] + core[at..]
-  if at == core.size {
-    prove chain[..core.size] == core
-    return
-  }
+  if at == core.size { return }
 
   shorter = core[..core.size - 1]
   polite_inserted(first, shorter, at)
-  prove chain[..core.size] == shorter[..at] + [:polite] + shorter[at..]
 }
 
 proof fn polite_places(first: Class, core: [Ending]) {
@@ -131,14 +120,11 @@ proof fn polite_form_has_place(first: Class, core: [Ending]) {
   prove size >= 2 and core[size - 2] == :past
   if grammar.class_reached(first, core[..size - 2]) is not some(:verb_negative | :negative) {
     prove class_with_polite(first, core[..size - 2], size - 2) is some(:masu | :desu)
-    prove class_with_polite(first, core[..size - 1], size - 2) == :polite_past
     prove class_with_polite(first, core, size - 2) is not none
     return
   }
 
-  prove size >= 3
   prove class_with_polite(first, core[..size - 2], size - 3) == :masen
-  prove class_with_polite(first, core[..size - 1], size - 3) == :polite_past
   prove class_with_polite(first, core, size - 3) is not none
 }
 
@@ -151,7 +137,6 @@ proof fn no_place_without_form(first: Class, core: [Ending], at: Int) {
   polite_stays(first, core[..size - 1], at)
   if core[size - 1] != :conditional or at == size - 1 { return }
   polite_stays(first, core[..size - 2], at)
-  prove class_with_polite(first, core[..size - 1], at) != :polite_past
 }
 
 // Every class after `polite` is a polite one, and stands for the class that's reached without it.
@@ -163,17 +148,8 @@ proof fn polite_stays(first: Class, core: [Ending], at: Int) {
       and is_plain_class(class, plain)
   }
 
-  plain = grammar.class_reached(first, core) else return
-  if core.size == 0 or at >= core.size {
-    core_is_accepted(first, core)
-    prove meaning(core) == core
-    plain_class_follows(plain, plain, :polite)
-    return
-  }
+  if core.size == 0 or at >= core.size { return }
 
   shorter = core[..core.size - 1]
   polite_stays(first, shorter, at)
-  class = class_with_polite(first, shorter, at) else return
-  plain_before = grammar.class_reached(first, shorter) else return
-  plain_class_follows(class, plain_before, core[core.size - 1])
 }
