@@ -117,20 +117,30 @@ These hold for all words, chains and texts, in every call that returns.
   chooses 書きません over 書かないです.
 - A switched sentence differs only in one form of a known word, whose chain is switched in that way,
   except that a question's です leaves no だ. That word is a final one: nothing follows it but at most
-  one final particle, and then closing marks. A sentence is `unknown_word` just when it has none.
-- The final words that count are the ones that start first, or just a case particle later. If those
-  that can be switched agree, you get their sentence. If they don't, it's `ambiguous` with each
-  choice once. It's `no_counterpart` only if none of them can be switched.
-- If that form is a polite one of ござる and the switch is to plain, its ござる becomes the form of
-  ある with the switched chain, which ある always accepts. It's dropped instead just when it's a bare
-  ございます straight after one of the five greetings, and nothing else after う is rewritten, except
-  after もう.
+  one final particle, and then closing marks.
+- A sentence is `unknown_word` just when it has no final word. Two kinds don't count as one: a word
+  of one or two hiragana that looks like the end of another, and a bare noun or na-adjective, or a
+  chain that ends in `te` or `without`, before a linking particle such as から.
+- Of the final words, those that start first are used, with any that start just a case particle
+  later. If the ones that can be switched agree, you get their sentence. If they don't, it's
+  `ambiguous` with each choice once. It's `no_counterpart` only if none of them can be switched.
+- If the word is a polite form of ござる and the switch is to plain, its ござる becomes the form of
+  ある with the switched chain, which ある always accepts. Straight after う, other than もう, it never
+  does: a bare ございます after one of the five greetings is dropped, and any other can't be switched.
 - Switching a sentence always ends, and never panics or cuts a character in two. Running out of
   memory or stack isn't covered.
 
 ## What's only tested
 
-- That the table and the built-in irregular forms are good Japanese. Every cell of the table has a
-  hand-written example.
-  The table knows classes and not meanings, so it also builds forms that nobody would say.
-- That readings come once each.
+The proofs take the first three of these as given, so a slip in one would leave them all true.
+
+- That the table is good Japanese, and so that a `past` or a `negative` is spelled as one. Every cell
+  has a hand-written example. The table knows classes and not meanings, so it also builds forms that
+  nobody would say.
+- Which words get built-in irregular forms, what those are, and that the verb that replaces ござる is
+  spelled ある. Each spelling has an example.
+- What surrounds a final word: the lists of particles and word ends, which particles ask or link,
+  what may come before a linking one, and which characters are closing marks, hiragana or kanji. Each
+  entry of those lists has an example. Nothing shows that these rules pick the word a reader would.
+- That readings come once each, against a list of all the forms of 23 words.
+- What a `NotAccepted` names, and which `InvalidIrregular` a refused listing gets.

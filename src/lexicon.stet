@@ -103,6 +103,7 @@ pub fn Lexicon.unwind(self, form: Str) -> List<Reading> {
 // Returns the sentence with its final word made plain or polite. Any particle and punctuation after
 // that word stay as they are.
 pub fn Lexicon.with_politeness(self, text: Str, target: Politeness) -> Text fails CannotSwitch {
+  // It switches a final word, and never guesses between readings that disagree.
   claim if succeeds { sentence.is_switch(self, text, result, target) }
   claim if succeeds {
     every other: Text {
@@ -110,6 +111,7 @@ pub fn Lexicon.with_politeness(self, text: Str, target: Politeness) -> Text fail
     }
   }
 
+  // Each refusal has its reason, so a sentence that can be switched in just one way is.
   claim (fails :unknown_word) == not sentence.has_final_word(self, text)
   claim if fails :no_counterpart { not sentence.has_switch(self, text, target) }
   claim if fails :ambiguous(choices) {
