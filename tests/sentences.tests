@@ -76,6 +76,12 @@ test "the end of an unknown word isn't taken for a known one" {
   expect everyday().with_politeness(sentence, each(Politeness.all)) fails CannotSwitch.unknown_word
 }
 
+test "the ない of 有る isn't found at the end of an unknown verb" {
+  lexicon = Lexicon([Word("有る", :godan)])
+  expect lexicon.with_politeness("お金がない。", :polite) == "お金が有りません。"
+  expect lexicon.with_politeness("水を飲まない。", :polite) fails CannotSwitch.unknown_word
+}
+
 test "から after a noun or a te form doesn't follow a predicate" {
   expect everyday()
     .with_politeness(each("東京から。", "食べてから。"), :polite) fails CannotSwitch.unknown_word
