@@ -93,6 +93,41 @@ test "after other kanji or hiragana, only a longer word is found" {
     == "{before}見ました。"
 }
 
+const kanji_words: List<Word> = [
+  Word("書く", :godan),
+  Word("見る", :ichidan),
+  Word("愛する", :suru),
+  Word("来る", :kuru),
+  Word("高い", :i_adjective),
+  Word("静か", :na_adjective),
+  Word("学生", :noun),
+]
+
+// Any word can have a form that leaves out its kanji, as 有る has ない.
+test "a listed form of one or two hiragana is only found after text that looks finished" (
+  word_pick: u8,
+  picks: List<u8>,
+  later_pick: u8,
+) {
+  var word = kanji_words[Int(word_pick) % kanji_words.size]
+  chain = chain_of(word, picks)
+  short = ["ぬ", "ぬい", "ぬる", "ぬて", "ぬす"].first_where(form => can_list(word, chain, form))
+    else return
+  word.list_irregular(chain, short)
+  lexicon = Lexicon([word])
+  longer = chain + [Ending.all[Int(later_pick) % Ending.all.size]]
+  form = word.build(longer) catch _ { word.build(chain) }
+  expect lexicon.with_politeness("猫{form}", :plain) fails CannotSwitch.unknown_word
+  _ = lexicon.with_politeness("猫が{form}", :plain) catch CannotSwitch(refusal) {
+    expect refusal is :ambiguous(_)
+  }
+}
+
+fn can_list(take word: Word, chain: [Ending], form: Str) -> Bool {
+  word.list_irregular(chain, form) catch _ { return false }
+  true
+}
+
 test "でした isn't read as で and する, though other forms of する may follow で" {
   expect plain("公園でした。") fails CannotSwitch.unknown_word
   expect polite("公園でしたら") fails CannotSwitch.unknown_word
