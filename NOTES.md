@@ -36,4 +36,5 @@
 - The final word is the longest that fits. One that starts just a particle later counts too, so
   私はいる is ambiguous if both はいる and いる are known.
 - A word of one or two hiragana isn't found straight after kanji or hiragana, unless those end like
-  a particle, an adverb or a known word. So 勉強した needs 勉強する, or both 勉強 and する.
+  a particle, an adverb or a known word. So 勉強した needs 勉強する, or both 勉強 and する. The same
+  goes for a listed form that short, such as the ない of 有る.

@@ -119,8 +119,8 @@ These hold for all words, chains and texts, in every call that returns.
   except that a question's です leaves no だ. That word is a final one: nothing follows it but at most
   one final particle, and then closing marks.
 - A sentence is `unknown_word` just when it has no final word. Two kinds don't count as one: a word
-  of one or two hiragana that looks like the end of another, and a bare noun or na-adjective, or a
-  chain that ends in `te` or `without`, before a linking particle such as から.
+  or listed form of one or two hiragana that looks like the end of another, and a bare noun or
+  na-adjective, or a chain that ends in `te` or `without`, before a linking particle such as から.
 - Of the final words, those that start first are used, with any that start just a case particle
   later. If the ones that can be switched agree, you get their sentence. If they don't, it's
   `ambiguous` with each choice once. It's `no_counterpart` only if none of them can be switched.

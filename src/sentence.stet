@@ -243,17 +243,28 @@ fn can_precede(reading: Reading, role: Role) -> Bool {
 fn stands_alone(words: Lexicon, before: Str, reading: Reading) -> Bool {
   claim result == is_alone(words, before, reading)
 
-  base = reading.word.base
-  if not is_short_kana(base) { return true }
+  if not is_short(reading) { return true }
 
   // でした is far more often the past of です than で and する.
-  if before.ends_with("で") and base == "する" and reading.chain.first() == :past { return false }
+  if before.ends_with("で") and reading.word.base == "する" and reading.chain.first() == :past {
+    return false
+  }
+
   not ends_in_hiragana_or_kanji(before)
     or (case_particles + word_ends).any(end => before.ends_with(end))
     or not readings_at_end(words, before).is_empty()
 }
 
-fn is_short_kana(base: Str) -> Bool { base.char_count() <= 2 and base.chars.all(is_hiragana) }
+// Whether the form is built on one or two hiragana: the base, or a listed form like 有る's ない.
+fn is_short(reading: Reading) -> Bool {
+  Reading { word, chain } = reading
+  on_the_way = word.listings.filter(listing => chain.starts_with(listing.chain))
+  is_short_kana(word.base)
+    or (on_the_way.max_by(listing => listing.chain.size) is some(last)
+      and is_short_kana(last.stem.form()))
+}
+
+fn is_short_kana(text: Str) -> Bool { text.char_count() <= 2 and text.chars.all(is_hiragana) }
 
 fn ends_in_hiragana_or_kanji(text: Str) -> Bool {
   (_, run) = unicode.split_suffix_where(text, c => is_hiragana(c) or unicode.script(c) == :han)
@@ -406,7 +417,7 @@ spec fn is_word(words: Lexicon, text: Str, found: FinalWord) -> Bool {
 }
 
 spec fn is_alone(words: Lexicon, before: Str, reading: Reading) -> Bool {
-  if not is_short_kana(reading.word.base) { return true }
+  if not is_short(reading) { return true }
   if before.ends_with("で") and reading.word.base == "する" and reading.chain.first() == :past {
     return false
   }

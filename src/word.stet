@@ -178,7 +178,7 @@ internal fn Word.listed(self, chain: [Ending]) -> Text? {
   listing.stem.text
 }
 
-fn Stem.form(self) -> Text { @text + @class.tail }
+pub fn Stem.form(self) -> Text { @text + @class.tail }
 
 fn root_of(base: Str, word_class: WordClass) -> Stem? {
   claim (result is not none) == is_base(base, word_class)

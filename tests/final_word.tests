@@ -118,9 +118,13 @@ test "a listed form of one or two hiragana is only found after text that looks f
   longer = chain + [Ending.all[Int(later_pick) % Ending.all.size]]
   form = word.build(longer) catch _ { word.build(chain) }
   expect lexicon.with_politeness("猫{form}", :plain) fails CannotSwitch.unknown_word
-  _ = lexicon.with_politeness("猫が{form}", :plain) catch CannotSwitch(refusal) {
-    expect refusal is :ambiguous(_)
-  }
+  expect lexicon.with_politeness("猫が{form}", :plain).starts_with("猫が")
+}
+
+test "a longer listed form is found, though a short one comes before it in the chain" {
+  var word = Word("有る", :godan)
+  word.list_irregular([:negative, :past], "無かった")
+  expect Lexicon([word]).with_politeness("金無かった", :polite) == "金有りませんでした"
 }
 
 fn can_list(take word: Word, chain: [Ending], form: Str) -> Bool {
