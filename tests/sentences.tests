@@ -82,6 +82,18 @@ test "the ない of 有る isn't found at the end of an unknown verb" {
   expect lexicon.with_politeness("水を飲まない。", :polite) fails CannotSwitch.unknown_word
 }
 
+test "an unknown verb's last kana isn't taken for a known word before the final one" {
+  lexicon = Lexicon(
+    words_of(:godan, "ある")
+      + words_of(:ichidan, "いる みる")
+      + words_of(:suru, "する")
+      + words_of(:kuru, "くる")
+  )
+  sentence =
+    each("まだ起きない。", "用いなかった。", "試みない。", "楽しみません。", "悲しみます。")
+  expect lexicon.with_politeness(sentence, each(Politeness.all)) fails CannotSwitch.unknown_word
+}
+
 test "から after a noun or a te form doesn't follow a predicate" {
   expect everyday()
     .with_politeness(each("東京から。", "食べてから。"), :polite) fails CannotSwitch.unknown_word
