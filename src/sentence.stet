@@ -266,6 +266,8 @@ fn is_short(reading: Reading) -> Bool {
 
 fn is_short_kana(text: Str) -> Bool { text.char_count() <= 2 and text.chars.all(is_hiragana) }
 
+fn is_lone_kana(text: Str) -> Bool { text.char_count() == 1 and text.chars.all(is_hiragana) }
+
 fn ends_in_hiragana_or_kanji(text: Str) -> Bool {
   (_, run) = unicode.split_suffix_where(text, c => is_hiragana(c) or unicode.script(c) == :han)
   not run.is_empty()
@@ -422,10 +424,22 @@ spec fn is_alone(words: Lexicon, before: Str, reading: Reading) -> Bool {
     return false
   }
 
-  not ends_in_hiragana_or_kanji(before)
-    or (any end in case_particles { before.ends_with(end) })
-    or (any end in word_ends { before.ends_with(end) })
-    or any other: (Size, Reading) { ends_in(words, before, other.0, other.1) }
+  is_at_break(before) or any other: (Size, Reading) {
+    ends_in(words, before, other.0, other.1) and is_credible(words, before, other.0)
+  }
+}
+
+// Whether a known form from `start` on is more than a kana, or follows a break or a known word.
+spec fn is_credible(words: Lexicon, text: Str, start: Size) -> Bool {
+  not is_lone_kana(text[start..])
+    or is_at_break(text[..start])
+    or any other: (Size, Reading) { ends_in(words, text[..start], other.0, other.1) }
+}
+
+spec fn is_at_break(text: Str) -> Bool {
+  not ends_in_hiragana_or_kanji(text)
+    or (any end in case_particles { text.ends_with(end) })
+    or (any end in word_ends { text.ends_with(end) })
 }
 
 spec fn ends_in(words: Lexicon, text: [u8], start: Int, reading: Reading) -> Bool {

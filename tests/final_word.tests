@@ -93,6 +93,28 @@ test "after other kanji or hiragana, only a longer word is found" {
     == "{before}見ました。"
 }
 
+test "a lone kana makes the text look finished just where it would be found itself" {
+  short = "いる みる でる ねる にる".words().map(base => Word(base, :ichidan))
+    + [Word("する", :suru), Word("くる", :kuru), Word("き", :noun)]
+  word = each(short)
+  lexicon = Lexicon([word, Word("ある", :godan), Word("学生", :noun)])
+  kana = word.build(if word.class == :noun { [] } else { [:continuative] })
+  for front in ["", "ネコ", "猫が", "猫から", "学生"] {
+    expect lexicon.with_politeness("{front}{kana}あった", :polite) == "{front}{kana}ありました"
+  }
+
+  if kana is "で" | "に" { return }  // These are particles too.
+  for front in ["猫", "猫さ", "ねこ"] {
+    expect lexicon.with_politeness("{front}{kana}", :plain) fails CannotSwitch.unknown_word
+    expect lexicon.with_politeness("{front}{kana}あった", :polite) fails CannotSwitch.unknown_word
+  }
+}
+
+test "a longer form of a short word makes the text look finished anywhere" {
+  lexicon = Lexicon([Word("する", :suru), Word("ん", :noun)])
+  expect lexicon.with_politeness("勉強するんです。", :plain) == "勉強するんだ。"
+}
+
 const kanji_words: List<Word> = [
   Word("書く", :godan),
   Word("見る", :ichidan),
