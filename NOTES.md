@@ -37,4 +37,5 @@
   私はいる is ambiguous if both はいる and いる are known.
 - A word of one or two hiragana isn't found straight after kanji or hiragana, unless those end like
   a particle, an adverb or a known word. So 勉強した needs 勉強する, or both 勉強 and する. The same
-  goes for a listed form that short, such as the ない of 有る.
+  goes for a listed form that short, such as the ない of 有る. A known form of just one hiragana
+  has to pass that test itself, so くる doesn't make 起きない end in the ない of ある.

@@ -250,9 +250,26 @@ fn stands_alone(words: Lexicon, before: Str, reading: Reading) -> Bool {
     return false
   }
 
-  not ends_in_hiragana_or_kanji(before)
-    or (case_particles + word_ends).any(end => before.ends_with(end))
-    or not readings_at_end(words, before).is_empty()
+  ends_at_break(before)
+    or readings_at_end(words, before).any(((start, _)) => can_trust(words, before, start))
+}
+
+// Whether the known form at `text[start..]` shows that a word ends there. A lone kana doesn't by
+// itself, since the き of 起き is also a form of くる.
+fn can_trust(words: Lexicon, text: Str, start: Size) -> Bool {
+  claim result == is_credible(words, text, start)
+
+  not is_lone_kana(text[start..])
+    or ends_at_break(text[..start])
+    or not readings_at_end(words, text[..start]).is_empty()
+}
+
+// Whether a word is likely to start after this text, whatever words are known.
+fn ends_at_break(text: Str) -> Bool {
+  claim result == is_at_break(text)
+
+  not ends_in_hiragana_or_kanji(text)
+    or (case_particles + word_ends).any(end => text.ends_with(end))
 }
 
 // Whether the form is built on one or two hiragana: the base, or a listed form like 有る's ない.
