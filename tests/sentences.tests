@@ -53,6 +53,11 @@ test "a sentence switches both ways, and stays as it is if it's already there" {
   }
 }
 
+test "a question that ends in an emoji mark drops its だ" {
+  expect everyday().with_politeness("学生です❓", :plain) == "学生❓"
+  expect everyday().with_politeness("静かです⁉️", :plain) == "静か⁉️"
+}
+
 test "readings that would give different sentences are all reported" {
   expect everyday().with_politeness("行った。", :polite) fails CannotSwitch.ambiguous([
     "行きました。", "行いました。",
