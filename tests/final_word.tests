@@ -1,6 +1,7 @@
 // The claims on a sentence take the lists of particles and the kinds of characters as given, so
 // these tests try each of them.
 import katsuyo { CannotSwitch, Ending, Lexicon, Politeness, Word }
+import unicode
 import ./samples
 
 fn known() -> Lexicon {
@@ -46,6 +47,18 @@ test "だ is dropped just in a question" {
   expect plain("学生でしたか。") == "学生だったか。"
   expect plain("学生だか。") == "学生だか。"
   expect plain("誰？学生です。") == "誰？学生だ。"
+}
+
+// Unicode says which characters are ways to write ?, apart from the emoji and the interrobang.
+test "a mark asks just if it's a kind of question mark" {
+  lexicon = Lexicon([Word("学生", :noun)])
+  for code in 0..0x20000 {
+    mark = Char.of(u32(code)) else continue
+    if not unicode.is_punctuation_or_symbol(mark) { continue }
+    asks = unicode.nfkc("{mark}").contains("?") or mark is '❓' | '❔' | '‽'
+    expect lexicon.with_politeness("学生です{mark}", :plain)
+      == if asks { "学生{mark}" } else { "学生だ{mark}" }
+  }
 }
 
 test "a particle that links clauses doesn't follow a bare noun or a request" {
