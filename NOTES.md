@@ -25,7 +25,8 @@
 - A sentence that already has the politeness comes back unchanged.
 - Negatives become 書きません and 高くありません, though 書かないです and 高くないです are read too.
 - A final te form is a request: 待って and 待ってください switch with each other.
-- A plain question drops だ: 学生ですか becomes 学生か.
+- A plain question drops だ: 学生ですか becomes 学生か. With no particle, a question mark among the
+  closing marks makes a question, and so does an emoji for one, such as ❓ or ⁉️.
 - No honorific word but ござる is swapped. いらっしゃいます becomes いらっしゃる, and the ください of
   水をください is a plain imperative.
 - The ある that replaces ござる is the built-in one, whatever forms are listed for the user's own.

@@ -140,7 +140,8 @@ The proofs take the first three of these as given, so a slip in one would leave 
 - Which words get built-in irregular forms, what those are, and that the verb that replaces ござる is
   spelled ある. Each spelling has an example.
 - What surrounds a final word: the lists of particles and word ends, which particles ask or link,
-  what may come before a linking one, and which characters are closing marks, hiragana or kanji. Each
-  entry of those lists has an example. Nothing shows that these rules pick the word a reader would.
+  what may come before a linking one, and which characters are closing marks, question marks,
+  hiragana or kanji. Each entry of those lists has an example. Nothing shows that these rules pick
+  the word a reader would.
 - That readings come once each, against a list of all the forms of 23 words.
 - What a `NotAccepted` names, and which `InvalidIrregular` a refused listing gets.

@@ -50,6 +50,9 @@ const final_particles: List<(Text, Role)> = [
   ("けれども", :link),
 ]
 
+// With no particle, any of these among the closing marks makes the sentence a question.
+const question_marks: List<Text> = ["?", "？", "﹖", "︖", "⁇", "⁈", "⁉", "‽", "❓", "❔"]
+
 // The particles that come between the words of a sentence.
 const case_particles: List<Text> = ["は", "が", "を", "に", "で", "と", "も", "へ", "の"]
 
@@ -142,7 +145,7 @@ fn final_words(words: Lexicon, sentence: Str) -> List<FinalWord> {
   claim every each in result { sentence.is_boundary(each.end) }
 
   (body, marks) = split_marks(sentence)
-  is_asked = marks.contains("?") or marks.contains("？")
+  is_asked = has_question_mark(marks)
   var found = List<FinalWord>()
   for at, (particle, usual_role) in final_particles {
     invariant every each: FinalWord {
@@ -224,6 +227,8 @@ fn split_marks(sentence: Str) -> (Str, Str) {
 
   unicode.split_suffix_where(sentence, is_closing_mark)
 }
+
+fn has_question_mark(marks: Str) -> Bool { question_marks.any(mark => marks.contains(mark)) }
 
 // Punctuation, spaces and emoji.
 fn is_closing_mark(c: Char) -> Bool {
@@ -420,7 +425,7 @@ spec fn is_final(words: Lexicon, sentence: Str, found: FinalWord) -> Bool {
 spec fn is_before(words: Lexicon, sentence: Str, found: FinalWord, follower: (Text, Role)) -> Bool {
   (particle, role) = follower
   (body, marks) = split_marks(sentence)
-  is_asked = particle.size == 0 and (marks.bytes.contains("?") or marks.bytes.contains("？"))
+  is_asked = particle.size == 0 and has_question_mark(marks)
   found.end + particle.size == body.size
     and body.bytes.ends_with(particle)
     and found.role == (if is_asked { Role.question } else { role })
