@@ -58,6 +58,15 @@ test "a question that ends in an emoji mark drops its だ" {
   expect everyday().with_politeness("静かです⁉️", :plain) == "静か⁉️"
 }
 
+test "a final word may end in a symbol" {
+  lexicon = Lexicon(words_of(:noun, "100% ％ C C++"))
+  expect lexicon.with_politeness("成功率は100%。", :polite) == "成功率は100%です。"
+  expect lexicon.with_politeness("成功率は五十％", :polite) == "成功率は五十％です"
+  expect lexicon.with_politeness("得意なのはC++。", :polite) fails CannotSwitch.ambiguous([
+    "得意なのはCです++。", "得意なのはC++です。",
+  ])
+}
+
 test "readings that would give different sentences are all reported" {
   expect everyday().with_politeness("行った。", :polite) fails CannotSwitch.ambiguous([
     "行きました。", "行いました。",
