@@ -419,7 +419,18 @@ spec fn starts_first(words: Lexicon, sentence: Str, start: Int) -> Bool {
 
 // Whether nothing follows the word but one of the final particles, or none, and closing marks.
 spec fn is_final(words: Lexicon, sentence: Str, found: FinalWord) -> Bool {
-  any follower in final_particles { is_before(words, sentence, found, follower) }
+  (any follower in final_particles { is_before(words, sentence, found, follower) })
+    or is_among_marks(words, sentence, found)
+}
+
+// Whether the word takes the first of the closing marks for its own, as C++ does.
+spec fn is_among_marks(words: Lexicon, sentence: Str, found: FinalWord) -> Bool {
+  (body, _) = split_marks(sentence)
+  found.start <= body.size < found.end
+    and is_word(words, sentence, found)
+    and sentence.is_boundary(found.end)
+    and found.role
+      == (if has_question_mark(sentence[found.end..]) { Role.question } else { Role.statement })
 }
 
 spec fn is_before(words: Lexicon, sentence: Str, found: FinalWord, follower: (Text, Role)) -> Bool {

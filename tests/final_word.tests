@@ -88,6 +88,26 @@ test "a letter or a digit after the word isn't a closing mark" {
   expect polite("食べる{each("w", "1", "ー", "。あ")}。") fails CannotSwitch.unknown_word
 }
 
+test "a noun is found whatever it's made of, and however the sentence closes" (
+  front: Text,
+  last: Char,
+  marks: List<u8>,
+  own_count: u8,
+) {
+  symbols = marks.map(pick => ["+", "％", "!", "？", "。", " ", "☆", "🙇"][Int(pick) % 8])
+  own = Int(own_count) % (symbols.size + 1)
+  base = "{front}{last}{symbols[..own].join("")}"
+  close = symbols[own..].join("")
+  lexicon = Lexicon([Word(base, :noun)])
+  polite = "{base}です{close}"
+  switched = lexicon.with_politeness(base + close, :polite) catch CannotSwitch(refusal) {
+    expect refusal is :ambiguous(choices) and choices.has(polite)
+    return
+  }
+
+  expect switched == polite
+}
+
 test "a word of two hiragana is found after text that looks finished" {
   before = each(
     "は が を に で と も へ の て く う つ ん から しか まだ また あまり".words()
