@@ -34,6 +34,8 @@
   そうである with ござる or with でござる.
 - Punctuation, spaces, emoji and the common particles (よ, ね, わ, か, が, し, から, けど and their
   usual variants) may follow the final word. With others, such as ぞ, な and ので, it isn't found.
+- A bare noun or na-adjective may end in characters that could be closing marks, as 100% does, so
+  C++。 is ambiguous if C is known too. One that starts after the first such mark isn't found.
 - The final word is the longest that fits. One that starts just a particle later counts too, so
   私はいる is ambiguous if both はいる and いる are known.
 - A word of one or two hiragana isn't found straight after kanji or hiragana, unless those end like

@@ -118,9 +118,11 @@ These hold for all words, chains and texts, in every call that returns.
 - A switched sentence differs only in one form of a known word, whose chain is switched in that way,
   except that a question's です leaves no だ. That word is a final one: nothing follows it but at most
   one final particle, and then closing marks.
-- A sentence is `unknown_word` just when it has no final word. Two kinds don't count as one: a word
-  or listed form of one or two hiragana that looks like the end of another, and a bare noun or
-  na-adjective, or a chain that ends in `te` or `without`, before a linking particle such as から.
+- A sentence is `unknown_word` just when it has no final word. Three kinds don't count as one: a
+  word or listed form of one or two hiragana that looks like the end of another; a bare noun or
+  na-adjective, or a chain that ends in `te` or `without`, before a linking particle such as から;
+  and a form that ends in a symbol with no particle after it, unless it's a bare noun or
+  na-adjective, such as 100%, that starts no later than the first of the closing symbols.
 - Of the final words, those that start first are used, with any that start just a case particle
   later. If the ones that can be switched agree, you get their sentence. If they don't, it's
   `ambiguous` with each choice once. It's `no_counterpart` only if none of them can be switched.

@@ -7,6 +7,11 @@ import ./word { Listing, Stem, Word }
 // One way to read a form: `word.build(chain)` gives it.
 pub data Reading { word: Word, chain: List<Ending> }
 
+// Whether it's a noun or a na-adjective with no ending.
+internal fn Reading.is_bare_noun(self) -> Bool {
+  @chain.is_empty() and @word.class is :noun | :na_adjective
+}
+
 // Holds each word under its root's stem, and again under the stem of each irregular form. Those are
 // the stems at which unwinding can stop.
 pub type Lexicon { origins: Origins, longest_stem: Size }
@@ -122,6 +127,27 @@ pub fn Lexicon.with_politeness(self, text: Str, target: Politeness) -> Text fail
   claim terminates
 
   sentence.switched(self, text, target)
+}
+
+// Each noun or na-adjective that has this base.
+internal fn Lexicon.nouns(self, base: Str) -> List<Reading> {
+  claim every reading: Reading {
+    result.has(reading)
+      == (@has(reading.word) and reading.is_bare_noun() and reading.word.base == base)
+  }
+
+  nouns = @origins.get(Stem { text: base, class: :noun }) else []
+  adjectives = @origins.get(Stem { text: base, class: :na_adjective }) else []
+  (nouns + adjectives).filter(reading => reading.is_bare_noun())
+}
+
+// No noun or na-adjective has more bytes than this.
+internal fn Lexicon.longest_noun(self) -> Size {
+  claim every reading: Reading {
+    if @has(reading.word) and reading.is_bare_noun() { reading.word.base.size <= result }
+  }
+
+  @longest_stem
 }
 
 // No form of any of these words has more bytes than this.

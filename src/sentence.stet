@@ -145,7 +145,6 @@ fn final_words(words: Lexicon, sentence: Str) -> List<FinalWord> {
   claim every each in result { sentence.is_boundary(each.end) }
 
   (body, marks) = split_marks(sentence)
-  is_asked = has_question_mark(marks)
   var found = List<FinalWord>()
   for at, (particle, usual_role) in final_particles {
     invariant every each: FinalWord {
@@ -154,8 +153,38 @@ fn final_words(words: Lexicon, sentence: Str) -> List<FinalWord> {
     }
 
     front = body.strip_suffix(particle) else continue
-    role = if particle.is_empty() and is_asked { Role.question } else { usual_role }
+    role = if particle.is_empty() { role_of_marks(marks) } else { usual_role }
     found.append(words_at_end(words, front, role))
+  }
+
+  found + nouns_among_marks(words, sentence)
+}
+
+// The final nouns whose last characters only look like closing marks, as those of C++ do. They're
+// looked up, since unwinding at each of many marks would be slow.
+fn nouns_among_marks(words: Lexicon, sentence: Str) -> List<FinalWord> {
+  claim every each: FinalWord { result.has(each) == is_among_marks(words, sentence, each) }
+
+  (body, _) = split_marks(sentence)
+  longest = words.longest_noun()
+  var found = List<FinalWord>()
+  for end in body.size + 1..min(sentence.size, body.size + longest) + 1 {
+    invariant every each: FinalWord {
+      found.has(each) == (each.end < end and is_among_marks(words, sentence, each))
+    }
+
+    for start in max(0, end - longest)..body.size + 1 {
+      invariant every each: FinalWord {
+        found.has(each)
+          == ((each.end < end or (each.end == end and each.start < start))
+            and is_among_marks(words, sentence, each))
+      }
+
+      base = sentence.slice(start, end) else continue  // That's the middle of a character.
+      found.append(words.nouns(base).map(reading => {
+        FinalWord { start, end, role: role_of_marks(sentence[end..]), reading }
+      }))
+    }
   }
 
   found
@@ -228,7 +257,15 @@ fn split_marks(sentence: Str) -> (Str, Str) {
   unicode.split_suffix_where(sentence, is_closing_mark)
 }
 
-fn has_question_mark(marks: Str) -> Bool { question_marks.any(mark => marks.contains(mark)) }
+// The role of closing marks that follow no particle.
+fn role_of_marks(marks: Str) -> Role {
+  // The claims on a sentence use this function, so these hold it to its meaning.
+  claim if marks.bytes.contains("?") or marks.bytes.contains("？") { result == :question }
+  claim result == :statement or any mark in question_marks { marks.bytes.contains(mark) }
+  claim result != :link
+
+  if question_marks.any(mark => marks.contains(mark)) { :question } else { :statement }
+}
 
 // Punctuation, spaces and emoji.
 fn is_closing_mark(c: Char) -> Bool {
@@ -239,8 +276,7 @@ fn is_closing_mark(c: Char) -> Bool {
 // meaning.
 fn can_precede(reading: Reading, role: Role) -> Bool {
   if reading.chain.last() is some(:te | :without) { return role != :link }
-  is_bare_noun = reading.chain.is_empty() and reading.word.class is :noun | :na_adjective
-  not (is_bare_noun and role == :link)
+  not (reading.is_bare_noun() and role == :link)
 }
 
 // A form of a two-kana word is often just the end of a word that the lexicon lacks: 飲まない ends
@@ -423,23 +459,24 @@ spec fn is_final(words: Lexicon, sentence: Str, found: FinalWord) -> Bool {
     or is_among_marks(words, sentence, found)
 }
 
-// Whether the word takes the first of the closing marks for its own, as C++ does.
+// Whether it's a bare noun that takes the first of the closing marks for its own.
 spec fn is_among_marks(words: Lexicon, sentence: Str, found: FinalWord) -> Bool {
   (body, _) = split_marks(sentence)
-  found.start <= body.size < found.end
-    and is_word(words, sentence, found)
+  found.start <= body.size < found.end <= sentence.size
+    and sentence.is_boundary(found.start)
     and sentence.is_boundary(found.end)
-    and found.role
-      == (if has_question_mark(sentence[found.end..]) { Role.question } else { Role.statement })
+    and words.has(found.reading.word)
+    and found.reading.is_bare_noun()
+    and found.reading.word.base.bytes == sentence.bytes[found.start..found.end]
+    and found.role == role_of_marks(sentence[found.end..])
 }
 
 spec fn is_before(words: Lexicon, sentence: Str, found: FinalWord, follower: (Text, Role)) -> Bool {
   (particle, role) = follower
   (body, marks) = split_marks(sentence)
-  is_asked = particle.size == 0 and has_question_mark(marks)
   found.end + particle.size == body.size
     and body.bytes.ends_with(particle)
-    and found.role == (if is_asked { Role.question } else { role })
+    and found.role == (if particle.size == 0 { role_of_marks(marks) } else { role })
     and is_word(words, sentence, found)
 }
 

@@ -88,24 +88,36 @@ test "a letter or a digit after the word isn't a closing mark" {
   expect polite("食べる{each("w", "1", "ー", "。あ")}。") fails CannotSwitch.unknown_word
 }
 
+// A search takes longer the longer the longest word is, so these keep the noun to a word's size.
+type Spelling = Text where it.size <= 200
+type Picks = List<u8> where it.size <= 50
+
 test "a noun is found whatever it's made of, and however the sentence closes" (
-  front: Text,
+  front: Spelling,
   last: Char,
-  marks: List<u8>,
+  is_noun: Bool,
+  marks: Picks,
   own_count: u8,
 ) {
   symbols = marks.map(pick => ["+", "％", "!", "？", "。", " ", "☆", "🙇"][Int(pick) % 8])
   own = Int(own_count) % (symbols.size + 1)
   base = "{front}{last}{symbols[..own].join("")}"
   close = symbols[own..].join("")
-  lexicon = Lexicon([Word(base, :noun)])
-  polite = "{base}です{close}"
-  switched = lexicon.with_politeness(base + close, :polite) catch CannotSwitch(refusal) {
-    expect refusal is :ambiguous(choices) and choices.has(polite)
-    return
-  }
+  lexicon = Lexicon([Word(base, if is_noun { :noun } else { :na_adjective })])
+  expect lexicon.with_politeness(base + close, :polite) == "{base}です{close}"
+}
 
-  expect switched == polite
+test "a long noun that ends in a symbol is found on a padded line" {
+  base = "長".repeat(100) + "#"
+  padding = " ".repeat(10_000)
+  expect Lexicon([Word(base, :noun)]).with_politeness(base + padding, :polite)
+    == "{base}です{padding}"
+}
+
+test "a symbol that's a word is found only if it's the first of the closing marks" {
+  lexicon = Lexicon([Word("％", :noun)])
+  expect lexicon.with_politeness("五十％？", :polite) == "五十％です？"
+  expect lexicon.with_politeness("行く。％", :polite) fails CannotSwitch.unknown_word
 }
 
 test "a word of two hiragana is found after text that looks finished" {
