@@ -39,6 +39,16 @@ test "a word that's added twice is read once, and homographs are kept apart" {
   expect Lexicon(words).unwind("きれば").map(reading => reading.word.class) == [:godan, :ichidan]
 }
 
+test "a word is the same whichever of its forms was listed first" {
+  var first = Word("愛する", :suru), second = Word("愛する", :suru)
+  first.list_irregular([:negative], "愛さない")
+  first.list_irregular([:potential], "愛せる")
+  second.list_irregular([:potential], "愛せる")
+  second.list_irregular([:negative], "愛さない")
+  expect Lexicon([first]).has(second)
+  expect unwound([first, second], "愛さない") == ["愛する [negative]"]
+}
+
 // The model builds every form of every word, and looks the text up.
 test "unwinding agrees with a list of all the forms" {
   set_time_limit(120s)
