@@ -1,4 +1,4 @@
-import katsuyo { Lexicon, Reading, Word }
+import katsuyo { Ending, Lexicon, Reading, Word }
 import ./samples
 
 fn unwound(words: [Word], form: Str) -> List<Text> {
@@ -47,6 +47,53 @@ test "a word is the same whichever of its forms was listed first" {
   second.list_irregular([:negative], "愛さない")
   expect Lexicon([first]).has(second)
   expect unwound([first, second], "愛さない") == ["愛する [negative]"]
+}
+
+// Many of these collide with each other, with regular forms and with those built into 行く.
+const listable: List<(List<Ending>, Text)> = [
+  ([:past], "行った"),
+  ([:past], "行いた"),
+  ([:te], "行って"),
+  ([:negative], "行けない"),
+  ([:potential], "行かれる"),
+  ([:passive], "行かれる"),
+  ([:past, :conditional], "行ったら"),
+  ([:negative, :past], "行かなんだ"),
+  ([:potential, :negative], "行けない"),
+]
+
+test "words are equal just if they have the same forms listed, and are read once each" (
+  picks: List<u8>,
+  other_picks: List<u8>,
+) {
+  (word, forms) = with_listings(picks)
+  (other, other_forms) = with_listings(other_picks)
+  expect (word == other) == (forms == other_forms)
+
+  // The same forms again, each listed just once and in the opposite order.
+  var twin = Word("行く", :godan)
+  for entry in forms.entry_list().reversed() { twin.list_irregular(entry.key, entry.value) }
+  expect twin == word
+
+  lexicon = Lexicon([word, twin, other])
+  for (chain, _) in listable {
+    readings = lexicon.unwind(word.build(chain))
+    expect readings.all(reading => readings.count(each => each == reading) == 1)
+  }
+}
+
+// 行く with the picked forms listed, and a model of the forms that it then has.
+fn with_listings(picks: [u8]) -> (Word, Map<List<Ending>, Text>) {
+  var word = Word("行く", :godan), forms = Map<List<Ending>, Text>()
+  forms[[:te]] = "行って"
+  forms[[:past]] = "行った"
+  for pick in picks {
+    (chain, form) = listable[Int(pick) % listable.size]
+    word.list_irregular(chain, form)
+    forms[chain] = form
+  }
+
+  (word, forms)
 }
 
 // The model builds every form of every word, and looks the text up.
