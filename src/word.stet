@@ -111,8 +111,13 @@ pub fn Word.list_irregular(edit self, chain: [Ending], form: Str)
   class = @stem(chain).class
   text = form.strip_suffix(class.tail) else fail InvalidIrregular.needs_tail(class.tail)
   @listings.retain(listing => listing.chain != chain)
-  @listings.push(Listing { chain, stem: Stem { text, class } })
+
+  // Words are compared by this list, so its order mustn't depend on the order of the calls.
+  at = @listings.partition_point(listing => sort_key(listing.chain) < sort_key(chain))
+  @listings.insert(at, Listing { chain, stem: Stem { text, class } })
 }
+
+fn sort_key(chain: [Ending]) -> List<Int> { chain.map(ending => Int(ending)) }
 
 // Attaches each ending in turn. An empty chain builds the base.
 pub fn Word.build(self, chain: [Ending]) -> Text fails NotAccepted {
