@@ -33,13 +33,28 @@ pub fn a_listed_form_wins(take entry: Word, chain: [Ending], form: Str, other: S
 
 // Only a verb has a voice or can be an order, and nothing negates or repeats a past tense.
 pub proof fn the_table_refuses_nonsense(class: Class, ending: Ending) {
-  claim if class is :i_adjective | :na_adjective | :noun | :verb_negative | :negative | :masu
-      and ending is :causative | :passive | :potential | :imperative {
-    grammar.joint(class, ending) is none
+  claim if grammar.joint(class, ending) is not none
+      and ending is :causative | :passive | :short_causative_passive | :potential
+        | :casual_potential | :imperative {
+    is_verb(class)
   }
 
-  claim if grammar.joint(class, :past) is some(next)
-      and ending is :past | :negative | :casual_negative {
-    grammar.joint(next.class, ending) is none
+  claim if grammar.joint(class, ending) is some(next) and (ending == :past or is_past(class)) {
+    is_past(next.class)
   }
+
+  claim if is_past(class) and ending is :past | :negative | :casual_negative {
+    grammar.joint(class, ending) is none
+  }
+}
+
+spec fn is_verb(class: Class) -> Bool {
+  Int(class) < Int(Class.i_adjective)
+    or class is :causative | :passive | :potential | :excessive | :progressive
+    or class is :helper_u | :helper_ku | :helper_ru | :helper_potential
+}
+
+// Whether a form can be of this class anywhere after its past ending.
+spec fn is_past(class: Class) -> Bool {
+  class is :past | :adjective_past | :polite_past | :presumptive | :closed
 }
