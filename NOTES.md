@@ -3,6 +3,17 @@
 ## Open questions
 - An adjective in kana can end in もう before ございます, as おもう (重う) and せもう (狭う) do. The
   exception for もう goes by spelling, so おもうございます becomes おもうある. Should those be refused?
+- The longest final word wins even if it takes a kana from a known word before it. With 誰, 誰か,
+  いる and かく, 誰かいた becomes 誰かきました. Should that be `ambiguous`? More would be refused.
+- A missing verb whose stem ends like a particle is read as a short word, so with ある, 泳がない
+  becomes 泳がありません. Only refusing お金がない, unless お金 is known, would stop that. Should it?
+- ので isn't a final particle, so with the noun の, 行きますので comes back from a switch to plain
+  unchanged. Should ので and のに be added? 学生ですので would have to become 学生なので.
+- With である known, 本ではない becomes 本でありません. Should it be ではありません? A chain has one
+  form, so でありません would no longer unwind to である.
+- Built-in irregular forms go by spelling, and can be replaced but not removed. So かあいい is taken
+  for a compound of いい (かあよかった), and とう in kana is regular (とった). Should a word be able to
+  do without them?
 
 ## Rules that must always hold
 1. If I build a form of a word, unwinding that form gives me back that word and that chain.
@@ -18,7 +29,9 @@
   such as 食べすぎさせる and triple negatives. A user who needs one can add 食べすぎる as a word of
   its own.
 - Text is compared as it's written. 食べる and たべる are two words, and nothing is normalized.
-- A chain has one form, so listing it again replaces the earlier form, even a built-in one.
+- A chain has one form, so listing it again replaces the earlier form, even a built-in one. A longer
+  chain keeps its own listing, so いい with よろしいです listed still has よくありません.
+- Two words are the same if they have the same base, class and listed forms, in whatever order.
 - An irregular form has to end as the regular one does where later endings replace that end, so a
   listed negative ends in い.
 - A lexicon keeps its own copy of a word, so list a word's irregular forms before adding it.
@@ -33,7 +46,8 @@
 - What counts before a longer word's ござる is all the text up to it, so そうでございます becomes
   そうである with ござる or with でござる.
 - Punctuation, spaces, emoji and the common particles (よ, ね, わ, か, が, し, から, けど and their
-  usual variants) may follow the final word. With others, such as ぞ, な and ので, it isn't found.
+  usual variants) may follow the final word. With others, such as ぞ, な and ので, it isn't found,
+  though a known word that's spelled like the particle may be.
 - A bare noun or na-adjective may end in characters that could be closing marks, as 100% does, so
   C++。 is ambiguous if C is known too. One that starts after the first such mark isn't found.
 - The final word is the longest that fits. One that starts just a particle later counts too, so

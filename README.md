@@ -91,7 +91,8 @@ Switching a chain doesn't swap it.
 ### Speed
 
 With 300,000 words, which load in 0.1 s, a form unwinds in about 10 µs and a sentence switches in
-about 0.4 ms.
+about 0.4 ms. A longer longest word slows every switch: one of 40 kanji doubles that time, and one
+of 1,000 characters makes it 10 ms, or 0.1 s if thousands of marks close the sentence.
 
 ## What's proved
 
@@ -104,8 +105,10 @@ These hold for all words, chains and texts, in every call that returns.
   Shorter chains come first.
 - Building fails exactly when an ending meets a class that doesn't accept it in the table, and
   `chains()` has just the chains that build.
-- Once you list an irregular form, its chain builds it, later endings attach to it, and no other
-  text unwinds to that chain. The word's base, class and other listed forms stay as they were.
+- In the table, only a verb has a voice or an imperative, and no past or negative follows a past.
+- Once you list an irregular form, its chain builds it, and no other text unwinds to that chain.
+  Later endings attach to it, unless the longer chain has a listed or built-in form of its own. The
+  word's base, class and other listed forms stay as they were.
 - A switched chain can be built, has the politeness that you asked for, and keeps every ending but
   `polite` and `copula` in order, so it keeps tense and negation. A noun's or na-adjective's bare
   です and だ switch with each other, and no other switch adds or loses a `copula`.
@@ -142,8 +145,10 @@ The proofs take the first three of these as given, so a slip in one would leave 
 - Which words get built-in irregular forms, what those are, and that the verb that replaces ござる is
   spelled ある. Each spelling has an example.
 - What surrounds a final word: the lists of particles and word ends, which particles ask or link,
-  what may come before a linking one, and which characters are closing marks, question marks,
-  hiragana or kanji. Each entry of those lists has an example. Nothing shows that these rules pick
-  the word a reader would.
-- That readings come once each, against a list of all the forms of 23 words.
+  what may come before a linking one, which words and listed forms count as short, and which
+  characters are closing marks, question marks, hiragana or kanji. Each entry of those lists has an
+  example. Nothing shows that these rules pick the word a reader would, and NOTES.md has cases where
+  they don't.
+- That readings come once each, against a list of all the forms of 23 words, and with drawn listings.
+  Those also test that the order of listing doesn't make another word.
 - What a `NotAccepted` names, and which `InvalidIrregular` a refused listing gets.
