@@ -99,6 +99,7 @@ proof fn polite_places(first: Class, core: [Ending]) {
       no_place_without_form(first, core, at)
     }
 
+    // Nor does it fit at the end.
     prove class_with_polite(first, core, core.size) is none
   }
 }
@@ -134,6 +135,8 @@ proof fn no_place_without_form(first: Class, core: [Ending], at: Int) {
   claim class_with_polite(first, core, at) is none
 
   size = core.size
+
+  // The last ending would attach to a polite class, and of these only `conditional` does.
   polite_stays(first, core[..size - 1], at)
   if core[size - 1] != :conditional or at == size - 1 { return }
   polite_stays(first, core[..size - 2], at)
