@@ -10,6 +10,7 @@ test "a polite form of ござる becomes the matching form of ある" {
   expect plain("質問がございます。") == "質問がある。"
   expect plain("質問がございました。") == "質問があった。"
   expect plain("質問はございますか。") == "質問はあるか。"
+  expect plain("質問がございますので、") == "質問があるので、"
   expect plain("申し訳ございません。") == "申し訳ない。"
   expect plain("問題はございませんでした。") == "問題はなかった。"
   expect plain("もうございません。") == "もうない。"

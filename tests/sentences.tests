@@ -53,6 +53,28 @@ test "a sentence switches both ways, and stays as it is if it's already there" {
   }
 }
 
+test "a word before ので or のに switches, though the noun の is known" {
+  (plain, polite) = each(
+    ("明日行くので。", "明日行きますので。"),
+    ("行かなかったのに…", "行きませんでしたのに…"),
+    ("読んだので。", "読みましたので。"),
+    ("学生なので、", "学生ですので、"),
+    ("静かなのに。", "静かですのに。"),
+    ("雨だったので。", "雨でしたので。"),
+    ("学生ではないので。", "学生ではありませんので。"),
+    ("行くのだ。", "行くのです。"),
+    ("学生だから。", "学生ですから。"),
+  )
+
+  lexicon = Lexicon(
+    words_of(:godan, "行く 読む") + words_of(:noun, "学生 雨 の") + words_of(:na_adjective, "静か")
+  )
+  for sentence in [polite, plain] {
+    expect lexicon.with_politeness(sentence, :plain) == plain
+    expect lexicon.with_politeness(sentence, :polite) == polite
+  }
+}
+
 test "a question that ends in an emoji mark drops its だ" {
   expect everyday().with_politeness("学生です❓", :plain) == "学生❓"
   expect everyday().with_politeness("静かです⁉️", :plain) == "静か⁉️"
