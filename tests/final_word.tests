@@ -1,6 +1,6 @@
 // The claims on a sentence take the lists of particles and the kinds of characters as given, so
 // these tests try each of them.
-import katsuyo { CannotSwitch, Ending, Lexicon, Politeness, Word }
+import katsuyo { CannotSwitch, Ending, Lexicon, Politeness, Word, WordClass }
 import unicode
 import ./samples
 
@@ -22,6 +22,7 @@ fn plain(sentence: Str) -> Text { known().with_politeness(sentence, :plain) }
 const statements: List<Text> = ["", "よ", "ね", "ねえ", "よね", "わ", "わよ", "わね"]
 const questions: List<Text> = ["か", "かね"]
 const links: List<Text> = ["が", "し", "から", "からね", "けど", "けどね", "けれど", "けれども"]
+const na_links: List<Text> = ["ので", "のに"]
 
 test "each final particle may follow the word" {
   particle = each(statements + questions + links)
@@ -258,4 +259,55 @@ test "a sentence that ends in a form with a counterpart gets it, or has it among
   }
 
   expect switched == expected
+}
+
+// A word of the class that's spelled as the particle, and as each start of it.
+fn lookalikes(particle: Str, class: WordClass) -> List<Word> {
+  kana = particle.char_list().map(c => "{c}")
+  List.filled_by(kana.size, last => Word(kana[..=last].join(""), class))
+}
+
+test "a polite word is made plain before each particle, whatever is spelled like that particle" {
+  particle = each(statements + questions + links + na_links)
+  lexicon = Lexicon(words + lookalikes(particle, each(WordClass.noun, WordClass.na_adjective)))
+  for word in words {
+    past = word.with_politeness([:past], :polite) else panic("a past has a polite form")
+    expect lexicon.with_politeness("、{word.build(past)}{particle}。", :plain)
+      == "、{word.build([:past])}{particle}。"
+  }
+}
+
+// How the form is written straight before ので or のに.
+fn before_no(word: Word, chain: [Ending]) -> Text {
+  if chain == [:copula] { "{word.base}な" } else { word.build(chain) }
+}
+
+test "every predicate switches before ので and のに, where only a noun's own だ is な" (
+  front: Text,
+  word_pick: u8,
+  picks: List<u8>,
+  knows_no: Bool,
+  target: Politeness,
+) {
+  word = words[Int(word_pick) % words.size]
+  lexicon = Lexicon(if knows_no { [word, Word("の", :noun)] } else { [word] })
+
+  // Drawn chains are mostly long, so each start of one is tried too.
+  drawn = chain_of(word, picks)
+  for size in 0..=drawn.size {
+    chain = drawn[..size]
+    is_bare = chain.is_empty() and word.class is :noun | :na_adjective
+    if is_bare or chain.last() is some(:te | :without) { continue }
+    other = word.with_politeness(chain, target) else continue
+    for close in ["ので、", "のに？"] {
+      sentence = "{front}、{before_no(word, chain)}{close}"
+      expected = "{front}、{before_no(word, other)}{close}"
+      switched = lexicon.with_politeness(sentence, target) catch CannotSwitch(refusal) {
+        expect refusal is :ambiguous(choices) and choices.has(expected)
+        continue
+      }
+
+      expect switched == expected
+    }
+  }
 }
