@@ -7,8 +7,8 @@
   いる and かく, 誰かいた becomes 誰かきました. Should that be `ambiguous`? More would be refused.
 - A missing verb whose stem ends like a particle is read as a short word, so with ある, 泳がない
   becomes 泳がありません. Only refusing お金がない, unless お金 is known, would stop that. Should it?
-- ので isn't a final particle, so with the noun の, 行きますので comes back from a switch to plain
-  unchanged. Should ので and のに be added? 学生ですので would have to become 学生なので.
+- からね is a final particle, but のでね and のにね aren't. So with the noun の, 行きますのでね comes
+  back from a switch to plain unchanged. Should they be added?
 - With である known, 本ではない becomes 本でありません. Should it be ではありません? A chain has one
   form, so でありません would no longer unwind to である.
 - Built-in irregular forms go by spelling, and can be replaced but not removed. So かあいい is taken
@@ -46,8 +46,10 @@
 - What counts before a longer word's ござる is all the text up to it, so そうでございます becomes
   そうである with ござる or with でござる.
 - Punctuation, spaces, emoji and the common particles (よ, ね, わ, か, が, し, から, けど and their
-  usual variants) may follow the final word. With others, such as ぞ, な and ので, it isn't found,
-  though a known word that's spelled like the particle may be.
+  usual variants, ので and のに) may follow the final word. With others, such as ぞ and な, it isn't
+  found, though a known word that's spelled like the particle may be.
+- Before ので and のに, a listed `copula` has な for its last だ, and is used as it is if it has none.
+  The old-fashioned 学生だのに is read too, and counts as plain already.
 - A bare noun or na-adjective may end in characters that could be closing marks, as 100% does, so
   C++。 is ambiguous if C is known too. One that starts after the first such mark isn't found.
 - The final word is the longest that fits. One that starts just a particle later counts too, so

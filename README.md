@@ -70,6 +70,9 @@ choice if its readings disagree, as 行った does for 行く and 行う. There'
 the end of a word that's missing can be mistaken for one that you gave, as おもいます for おも and
 います. NOTES.md has the details.
 
+Straight before ので or のに, the だ of a noun or na-adjective is written な, so 学生ですので and
+学生なので switch with each other. That's only in sentences: 学生な doesn't build or unwind.
+
 ### ござる
 
 Plain speech doesn't use ござる. So when a sentence is switched to plain, and its final word is a
@@ -119,8 +122,9 @@ These hold for all words, chains and texts, in every call that returns.
 - `polite` follows a final `te`, and otherwise comes as early as the table lets it. That's what
   chooses 書きません over 書かないです.
 - A switched sentence differs only in one form of a known word, whose chain is switched in that way,
-  except that a question's です leaves no だ. That word is a final one: nothing follows it but at most
-  one final particle, and then closing marks.
+  except that a question's です leaves no だ, and the `copula`'s だ is written and read as な before
+  ので and のに. That word is a final one: nothing follows it but at most one final particle, and
+  then closing marks.
 - A sentence is `unknown_word` just when it has no final word. Three kinds don't count as one: a
   word or listed form of one or two hiragana that looks like the end of another; a bare noun or
   na-adjective, or a chain that ends in `te` or `without`, before a linking particle such as から;
@@ -144,8 +148,8 @@ The proofs take the first three of these as given, so a slip in one would leave 
   nobody would say.
 - Which words get built-in irregular forms, what those are, and that the verb that replaces ござる is
   spelled ある. Each spelling has an example.
-- What surrounds a final word: the lists of particles and word ends, which particles ask or link,
-  what may come before a linking one, which words and listed forms count as short, and which
+- What surrounds a final word: the lists of particles and word ends, which particles ask, link or
+  take な, what may come before a linking one, which words and listed forms count as short, and which
   characters are closing marks, question marks, hiragana or kanji. Each entry of those lists has an
   example. Nothing shows that these rules pick the word a reader would, and NOTES.md has cases where
   they don't.

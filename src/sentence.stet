@@ -24,7 +24,8 @@ pub CannotSwitch is Shown {
 }
 
 // What follows the final word: it ends a statement, ends a question, or links to another clause.
-type Role = statement | question | link
+// A `na_link` is a link before which a noun's or na-adjective's だ is written な.
+type Role = statement | question | link | na_link
 
 // The final word is `sentence[start..end]`.
 data FinalWord { start: Size, end: Size, role: Role, reading: Reading }
@@ -48,6 +49,8 @@ const final_particles: List<(Text, Role)> = [
   ("けどね", :link),
   ("けれど", :link),
   ("けれども", :link),
+  ("ので", :na_link),
+  ("のに", :na_link),
 ]
 
 // With no particle, any of these among the closing marks makes the sentence a question.
@@ -120,6 +123,7 @@ fn rewritten(sentence: Str, found: FinalWord, target: Politeness) -> Text? {
   claim if result is some(text) { is_rewrite(sentence, text, found, target) }
 
   Reading { word, chain } = found.reading
+  if politeness.of(chain) == target { return sentence }
   var new_chain = try politeness.switched(word.root.class, chain, target)
 
   // A plain question has no だ: 学生ですか becomes 学生か.
@@ -127,12 +131,15 @@ fn rewritten(sentence: Str, found: FinalWord, target: Politeness) -> Text? {
     new_chain.retain(ending => ending != :copula)
   }
 
-  is_made_plain = target == :plain and politeness.of(chain) == :polite
-  form = if is_made_plain and gozaru.front_of(word) is some(front) {
+  var form = if target == :plain and gozaru.front_of(word) is some(front) {
     before = sentence[..found.start] + front
     front + try gozaru.plain_form(before, sentence[found.start..found.end], new_chain)
   } else {
     word.build(new_chain) catch _ { panic("a switched chain is accepted") }
+  }
+
+  if found.role == :na_link and new_chain == [:copula] and form.strip_suffix("だ") is some(noun) {
+    form = noun + "な"
   }
 
   sentence[..found.start] + form + sentence[found.end..]
@@ -197,7 +204,7 @@ fn words_at_end(words: Lexicon, text: Str, role: Role) -> List<FinalWord> {
   }
 
   var found = List<FinalWord>()
-  readings = readings_at_end(words, text)
+  readings = readings_at_end(words, text) + copulas_as_na(words, text, role)
   for at, (start, reading) in readings {
     invariant every each: FinalWord {
       found.has(each)
@@ -213,6 +220,17 @@ fn words_at_end(words: Lexicon, text: Str, role: Role) -> List<FinalWord> {
   }
 
   found
+}
+
+// Reads the な of 学生なので as the だ that it stands for.
+fn copulas_as_na(words: Lexicon, text: Str, role: Role) -> List<(Size, Reading)> {
+  claim every each: (Size, Reading) {
+    result.has(each) == (role == :na_link and ends_in_na(words, text, each.0, each.1))
+  }
+
+  if role != :na_link { return [] }
+  front = text.strip_suffix("な") else return []
+  readings_at_end(words, front + "だ").filter(((_, reading)) => reading.chain == [:copula])
 }
 
 // Every reading of every suffix of the text, with where that suffix starts.
@@ -262,7 +280,7 @@ fn role_of_marks(marks: Str) -> Role {
   // The claims on a sentence use this function, so these hold it to its meaning.
   claim if marks.bytes.contains("?") or marks.bytes.contains("？") { result == :question }
   claim result == :statement or any mark in question_marks { marks.bytes.contains(mark) }
-  claim result != :link
+  claim result is :statement | :question
 
   if question_marks.any(mark => marks.contains(mark)) { :question } else { :statement }
 }
@@ -275,8 +293,8 @@ fn is_closing_mark(c: Char) -> Bool {
 // In 東京から and 食べてから the word isn't a predicate, and making it one would change the
 // meaning.
 fn can_precede(reading: Reading, role: Role) -> Bool {
-  if reading.chain.last() is some(:te | :without) { return role != :link }
-  not (reading.is_bare_noun() and role == :link)
+  if role is not :link | :na_link { return true }
+  not (reading.is_bare_noun() or reading.chain.last() is some(:te | :without))
 }
 
 // A form of a two-kana word is often just the end of a word that the lexicon lacks: 飲まない ends
@@ -417,15 +435,30 @@ spec fn switched_chain(found: FinalWord, target: Politeness) -> [Ending] {
   politeness.counterpart(word.root.class, chain, target)
 }
 
-// Whether `form` is how the found word is said with its new chain. That's the word's own form,
-// unless a polite ござる is being made plain.
+// Whether `form` is how the found word is said with the politeness `target`. It stays as written if
+// it has that already. Otherwise it's the word's own form with the new chain, unless that's a だ
+// before ので or のに, or a polite ござる is being made plain.
 spec fn is_said_as(sentence: [u8], found: FinalWord, form: [u8], target: Politeness) -> Bool {
   chain = switched_chain(found, target)
+  if found.reading.chain.has(:polite) == (target == :polite) {
+    return found.start <= found.end <= sentence.size and form == sentence[found.start..found.end]
+  }
+
+  if found.role == :na_link and chain == [:copula] {
+    return found.reading.word.class_after(chain) is some(class)
+      and form == with_na(found.reading.word.stem_text(chain) + class.tail.bytes)
+  }
+
   if not loses_gozaru(found.reading, target) { return found.reading.word.spells(chain, form) }
   kept = gozaru.kept_of(found.reading.word)
   found.start <= sentence.size
     and form.starts_with(kept)
     and gozaru.is_plain_form(sentence[..found.start] + kept, chain, form[kept.size..])
+}
+
+// A listed form that doesn't end in だ has none to change.
+spec fn with_na(form: [u8]) -> [u8] {
+  if form.ends_with("だ") { form[..form.size - "だ".size] + "な".bytes } else { form }
 }
 
 spec fn loses_gozaru(reading: Reading, target: Politeness) -> Bool {
@@ -483,7 +516,9 @@ spec fn is_before(words: Lexicon, sentence: Str, found: FinalWord, follower: (Te
 // Whether the text has that form of a known word there, and it isn't just the end of another word.
 spec fn is_word(words: Lexicon, text: Str, found: FinalWord) -> Bool {
   found.end <= text.size
-    and ends_in(words, text.bytes[..found.end], found.start, found.reading)
+    and (ends_in(words, text.bytes[..found.end], found.start, found.reading)
+      or (found.role == :na_link
+        and ends_in_na(words, text.bytes[..found.end], found.start, found.reading)))
     and can_precede(found.reading, found.role)
     and is_alone(words, text[..found.start], found.reading)
 }
@@ -510,6 +545,13 @@ spec fn is_at_break(text: Str) -> Bool {
   not ends_in_hiragana_or_kanji(text)
     or (any end in case_particles { text.ends_with(end) })
     or (any end in word_ends { text.ends_with(end) })
+}
+
+// Whether the text would end in that noun's or na-adjective's plain form, if its last な were だ.
+spec fn ends_in_na(words: Lexicon, text: [u8], start: Int, reading: Reading) -> Bool {
+  reading.chain == [:copula]
+    and text.ends_with("な")
+    and ends_in(words, text[..text.size - "な".size] + "だ".bytes, start, reading)
 }
 
 spec fn ends_in(words: Lexicon, text: [u8], start: Int, reading: Reading) -> Bool {

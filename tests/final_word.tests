@@ -1,6 +1,6 @@
 // The claims on a sentence take the lists of particles and the kinds of characters as given, so
 // these tests try each of them.
-import katsuyo { CannotSwitch, Ending, Lexicon, Politeness, Word, WordClass }
+import katsuyo { CannotSwitch, Ending, Lexicon, NotAccepted, Politeness, Word, WordClass }
 import unicode
 import ./samples
 
@@ -25,13 +25,13 @@ const links: List<Text> = ["が", "し", "から", "からね", "けど", "け�
 const na_links: List<Text> = ["ので", "のに"]
 
 test "each final particle may follow the word" {
-  particle = each(statements + questions + links)
+  particle = each(statements + questions + links + na_links)
   expect polite("パンを食べた{particle}。") == "パンを食べました{particle}。"
   expect plain("パンを食べました{particle}。") == "パンを食べた{particle}。"
 }
 
 test "no other particle may, and nor may two" {
-  particle = each("ぞ", "な", "ので", "かよ", "よ、ね")
+  particle = each("ぞ", "な", "のでね", "かよ", "よ、ね")
   expect plain("パンを食べました{particle}。") fails CannotSwitch.unknown_word
 }
 
@@ -71,13 +71,46 @@ test "a particle that links clauses doesn't follow a bare noun or a request" {
   )
 
   for particle in statements + questions { expect polite(before + particle) == after + particle }
-  for particle in links.filter(link => link != "し") {
+  for particle in links.filter(link => link != "し") + na_links {
     expect polite(before + particle) fails CannotSwitch.unknown_word
   }
 
   // Here し is also a form of する, so this lexicon leaves that out.
   lexicon = Lexicon([Word("食べる", :ichidan), Word("学生", :noun), Word("静か", :na_adjective)])
   expect lexicon.with_politeness("{before}し", :polite) fails CannotSwitch.unknown_word
+}
+
+test "な stands for だ just before ので and のに, and only in a sentence" {
+  for particle in statements + questions + links {
+    expect polite("学生な{particle}。") fails CannotSwitch.unknown_word
+  }
+
+  expect polite("静かなから。") fails CannotSwitch.no_counterpart
+  expect known().unwind("学生な") == []
+  expect known().unwind("静かな").map(reading => reading.chain) == [[:attributive]]
+  expect Word("学生", :noun).build([:attributive]) fails NotAccepted { .. }
+}
+
+test "no other だ is written な, or is read from one" {
+  lexicon = Lexicon([Word("読む", :godan), Word("ただ", :noun)])
+  expect lexicon.with_politeness("読んなので", :polite) fails CannotSwitch.unknown_word
+  expect lexicon.with_politeness("たなので", :polite) fails CannotSwitch.unknown_word
+  expect lexicon.with_politeness("ただですので", :plain) == "ただなので"
+}
+
+test "the old-fashioned だのに is read too, and is left as it is if it's to be plain" {
+  expect polite("学生だのに") == "学生ですのに"
+  expect plain("学生だのに") == "学生だのに"
+}
+
+test "a listed copula is used before ので, with な for any だ that it ends in" {
+  (listed, written) = each(("学生や", "学生やので"), ("學生だ", "學生なので"))
+  var word = Word("学生", :noun)
+  word.list_irregular([:copula], listed)
+  lexicon = Lexicon([word])
+  expect lexicon.with_politeness("学生ですので", :plain) == written
+  expect lexicon.with_politeness(written, :polite) == "学生ですので"
+  expect lexicon.with_politeness("学生なので", :polite) fails CannotSwitch.unknown_word
 }
 
 test "spaces, punctuation, symbols and invisible characters may close a sentence" {
@@ -290,7 +323,7 @@ test "every predicate switches before ので and のに, where only a noun's own
   target: Politeness,
 ) {
   word = words[Int(word_pick) % words.size]
-  lexicon = Lexicon(if knows_no { [word, Word("の", :noun)] } else { [word] })
+  lexicon = Lexicon(if knows_no { words + [Word("の", :noun)] } else { [word] })
 
   // Drawn chains are mostly long, so each start of one is tried too.
   drawn = chain_of(word, picks)
