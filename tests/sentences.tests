@@ -98,6 +98,23 @@ test "readings that would give different sentences are all reported" {
   ])
 }
 
+test "a verb that takes the last kana of a known noun isn't the only reading" {
+  verbs = words_of(:ichidan, "いる") + words_of(:godan, "かく")
+  lexicon = Lexicon(verbs + words_of(:noun, "誰 誰か"))
+  expect lexicon.with_politeness("誰かいた。", :polite) fails CannotSwitch.ambiguous([
+    "誰かきました。", "誰かいました。",
+  ])
+  expect lexicon.with_politeness("絵をかいた。", :polite) == "絵をかきました。"
+  expect lexicon.with_politeness("誰かいる？", :polite) == "誰かいます？"
+  expect Lexicon(verbs + words_of(:noun, "誰")).with_politeness("誰かいた。", :polite)
+    == "誰かきました。"
+}
+
+test "a verb that takes the last kanji of a known noun is the only reading" {
+  lexicon = Lexicon(words_of(:noun, "部分") + words_of(:godan, "分かる かう"))
+  expect lexicon.with_politeness("全部分かった。", :polite) == "全部分かりました。"
+}
+
 test "the end of an unknown word isn't taken for a known one" {
   sentence = each(
     "",
