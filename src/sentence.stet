@@ -7,6 +7,7 @@ import ./gozaru
 import ./grammar { Ending }
 import ./lexicon { Lexicon, Reading }
 import ./politeness { Politeness }
+import ./word { Word }
 
 pub type CannotSwitch =
   | unknown_word           // The sentence doesn't end in a form of any word in the lexicon.
@@ -469,14 +470,27 @@ pub spec fn has_final_word(words: Lexicon, sentence: Str) -> Bool {
   any found: FinalWord { is_final(words, sentence, found) }
 }
 
-// Whether it's a final word that starts first, or just a case particle later.
+// Whether it's a final word that starts first, or just a case particle later, or just after a known
+// noun whose last hiragana is where the first one starts.
 spec fn is_likeliest(words: Lexicon, sentence: Str, found: FinalWord) -> Bool {
   is_final(words, sentence, found) and any first: Size {
     starts_first(words, sentence, first)
       and first <= found.start <= sentence.size
       and (first == found.start
-        or any particle in case_particles { sentence.bytes[first..found.start] == particle.bytes })
+        or (any particle in case_particles { sentence.bytes[first..found.start] == particle.bytes })
+        or is_end_of_noun(words, sentence, first, found.start))
   }
+}
+
+// Whether `sentence[first..end]` is one hiragana, and the end of a known noun that starts earlier.
+spec fn is_end_of_noun(words: Lexicon, sentence: Str, first: Size, end: Size) -> Bool {
+  sentence.slice(first, end) is some(kana) and is_lone_kana(kana) and any noun: (Size, Word) {
+    noun.0 < first and is_noun_at(words, sentence.bytes[..end], noun.0, noun.1)
+  }
+}
+
+spec fn is_noun_at(words: Lexicon, text: [u8], start: Size, noun: Word) -> Bool {
+  text.is_boundary(start) and words.has(noun) and noun.class == :noun and noun.base.bytes == text[start..]
 }
 
 spec fn starts_first(words: Lexicon, sentence: Str, start: Int) -> Bool {

@@ -254,6 +254,53 @@ test "a word that starts just a case particle later is as likely, and no other i
   expect lexicon.with_politeness("ている", :polite) == "ていります"
 }
 
+// The overlap both ends the other word and starts a godan verb. After it comes the ichidan 見る.
+test "a word after a known noun is as likely as one that takes that noun's last hiragana" (
+  front: Spelling,
+  own: Spelling,
+  pick: u8,
+  is_noun: Bool,
+) {
+  kana = "かきしつなゆりんぁゔ".char_list()
+  (overlap, is_one_hiragana) = each(
+    ("{kana[Int(pick) % kana.size]}", true),
+    ("\u{1b002}", true),  // A hiragana of four bytes.
+    ("かき", false),
+    ("カ", false),
+    ("分", false),
+    ("ー", false),
+  )
+
+  other = Word(own + overlap, if is_noun { :noun } else { :na_adjective })
+  lexicon = Lexicon([other, Word("{overlap}見る", :godan), Word("見る", :ichidan)])
+  before = front + other.base
+  if is_noun and is_one_hiragana and not own.is_empty() {
+    expect lexicon.with_politeness("{before}見る。", :polite) fails CannotSwitch.ambiguous([
+      "{before}見ります。",
+      "{before}見ます。",
+    ])
+  } else {
+    expect lexicon.with_politeness("{before}見る。", :polite) == "{before}見ります。"
+  }
+}
+
+test "the noun has to end on the longest word's first kana, and the other word has to follow it" {
+  verbs = [Word("かき見る", :godan), Word("見る", :ichidan)]
+  lexicon = Lexicon(verbs + [Word(each("誰", "誰か", "誰かき", "誰かき見", "何か"), :noun)])
+  expect lexicon.with_politeness("誰かき見る", :polite) == "誰かき見ります"
+}
+
+test "a word after a noun counts before each particle, and when switching to plain" {
+  nouns = [Word("誰", :noun), Word("誰か", :noun)]
+  lexicon = Lexicon(nouns + [Word("かく", :godan), Word("くる", :kuru)])
+  particle = each(statements + questions + links + na_links)
+  expect lexicon.with_politeness("誰かきました{particle}", :plain) fails CannotSwitch.ambiguous([
+    "誰かいた{particle}",
+    "誰かきた{particle}",
+  ])
+  expect lexicon.with_politeness("誰かきました{particle}", :polite) == "誰かきました{particle}"
+}
+
 const words: List<Word> = samples.words()
 
 // Follows the picks through the endings that each form accepts.
