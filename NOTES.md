@@ -3,8 +3,6 @@
 ## Open questions
 - An adjective in kana can end in もう before ございます, as おもう (重う) and せもう (狭う) do. The
   exception for もう goes by spelling, so おもうございます becomes おもうある. Should those be refused?
-- The longest final word wins even if it takes a kana from a known word before it. With 誰, 誰か,
-  いる and かく, 誰かいた becomes 誰かきました. Should that be `ambiguous`? More would be refused.
 - A missing verb whose stem ends like a particle is read as a short word, so with ある, 泳がない
   becomes 泳がありません. Only refusing お金がない, unless お金 is known, would stop that. Should it?
 - からね is a final particle, but のでね and のにね aren't. So with the noun の, 行きますのでね comes
@@ -20,8 +18,10 @@
 2. Unwinding never invents: each answer is one of my words, with a chain that builds the very form I gave.
 3. An ending attaches only to a class that accepts it. Anything else is refused, not guessed at.
 4. A listed irregular form beats the regular one, in both directions, and later endings attach to it.
-5. Changing politeness keeps tense and negation, and touches nothing but the sentence's final word.
+5. Changing politeness keeps tense and negation, and touches nothing but the sentence's final word,
+   before ので and のに too.
 6. Switching a sentence to plain never turns a polite form of ござる into a plain form of ござる.
+7. When the final words that count disagree, I get each choice, and never a guess.
 
 ## Other rules
 - The table of endings is built in, and users supply only words and irregular forms.
@@ -53,7 +53,8 @@
 - A bare noun or na-adjective may end in characters that could be closing marks, as 100% does, so
   C++。 is ambiguous if C is known too. One that starts after the first such mark isn't found.
 - The final word is the longest that fits. One that starts just a particle later counts too, so
-  私はいる is ambiguous if both はいる and いる are known.
+  私はいる is ambiguous if both はいる and いる are known. README.md gives the other that counts,
+  which follows a known noun. A na-adjective isn't a noun for that rule.
 - A word of one or two hiragana isn't found straight after kanji or hiragana, unless those end like
   a particle, an adverb or a known word. So 勉強した needs 勉強する, or both 勉強 and する. The same
   goes for a listed form that short, such as the ない of 有る. A known form of just one hiragana

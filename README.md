@@ -70,6 +70,10 @@ choice if its readings disagree, as 行った does for 行く and 行う. There'
 the end of a word that's missing can be mistaken for one that you gave, as おもいます for おも and
 います. NOTES.md has the details.
 
+If the longest final word starts on the last hiragana of a longer noun, a word that starts straight
+after that noun counts too. So with 誰, 誰か, いる and かく, 誰かいた is `ambiguous`. The noun has to
+be among your words: without 誰か, it becomes 誰かきました.
+
 Straight before ので or のに, the だ of a noun or na-adjective is written な, so 学生ですので and
 学生なので switch with each other. That's only in sentences: 学生な doesn't build or unwind.
 
@@ -131,8 +135,9 @@ These hold for all words, chains and texts, in every call that returns.
   and a form that ends in a symbol with no particle after it, unless it's a bare noun or
   na-adjective, such as 100%, that starts no later than the first of the closing symbols.
 - Of the final words, those that start first are used, with any that start just a case particle
-  later. If the ones that can be switched agree, you get their sentence. If they don't, it's
-  `ambiguous` with each choice once. It's `no_counterpart` only if none of them can be switched.
+  later, or one hiragana later if that ends a known noun that starts earlier. If the ones that can
+  be switched agree, you get their sentence. If they don't, it's `ambiguous` with each choice once.
+  It's `no_counterpart` only if none of them can be switched.
 - If the word is a polite form of ござる and the switch is to plain, its ござる becomes the form of
   ある with the switched chain, which ある always accepts. Straight after う, other than もう, it never
   does: a bare ございます after one of the five greetings is dropped, and any other can't be switched.

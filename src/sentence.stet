@@ -353,7 +353,8 @@ fn ends_in_hiragana_or_kanji(text: Str) -> Bool {
 fn is_hiragana(c: Char) -> Bool { unicode.script(c) == :hiragana }
 
 // Keeps the readings that start first, so that 食べない isn't read as the ない of ある. One that
-// starts just a particle later is as likely: 私はいる may be は and いる, or はいる.
+// starts just a particle later is as likely: 私はいる may be は and いる, or はいる. So is one that
+// leaves a known noun its last hiragana: 誰かいた may be 誰か and いた, or 誰 and かいた.
 fn likeliest_words(words: Lexicon, sentence: Str) -> List<FinalWord> {
   claim every each: FinalWord { result.has(each) == is_likeliest(words, sentence, each) }
   claim result.is_empty() == not has_final_word(words, sentence)
@@ -366,7 +367,25 @@ fn likeliest_words(words: Lexicon, sentence: Str) -> List<FinalWord> {
     if starts_first(words, sentence, other) { other == first }
   }
 
-  found.filter(each => each.start == first or case_particles.has(sentence[first..each.start]))
+  found.filter(each => {
+    each.start == first
+      or case_particles.has(sentence[first..each.start])
+      or ends_a_noun(words, sentence, first, each.start)
+  })
+}
+
+// Whether `sentence[first..end]` is the last hiragana of a longer noun that's known.
+fn ends_a_noun(words: Lexicon, sentence: Str, first: Size, end: Size) -> Bool {
+  proved require sentence.slice(first, end) is not none
+  claim result == is_end_of_noun(words, sentence, first, end)
+
+  if not is_lone_kana(sentence[first..end]) { return false }
+  for start in max(0, end - words.longest_noun())..first {
+    base = sentence.slice(start, end) else continue  // That's the middle of a character.
+    if words.nouns(base).any(reading => reading.word.class == :noun) { return true }
+  }
+
+  false
 }
 
 // The claims are written in these terms.
@@ -484,13 +503,14 @@ spec fn is_likeliest(words: Lexicon, sentence: Str, found: FinalWord) -> Bool {
 
 // Whether `sentence[first..end]` is one hiragana, and the end of a known noun that starts earlier.
 spec fn is_end_of_noun(words: Lexicon, sentence: Str, first: Size, end: Size) -> Bool {
-  sentence.slice(first, end) is some(kana) and is_lone_kana(kana) and any noun: (Size, Word) {
-    noun.0 < first and is_noun_at(words, sentence.bytes[..end], noun.0, noun.1)
+  sentence.slice(first, end) is some(kana) and is_lone_kana(kana) and any noun: Word {
+    start = end - noun.base.size
+    words.has(noun)
+      and noun.class == :noun
+      and 0 <= start < first
+      and sentence.is_boundary(start)
+      and sentence.bytes[start..end] == noun.base.bytes
   }
-}
-
-spec fn is_noun_at(words: Lexicon, text: [u8], start: Size, noun: Word) -> Bool {
-  text.is_boundary(start) and words.has(noun) and noun.class == :noun and noun.base.bytes == text[start..]
 }
 
 spec fn starts_first(words: Lexicon, sentence: Str, start: Int) -> Bool {
