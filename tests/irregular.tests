@@ -1,4 +1,4 @@
-import katsuyo { InvalidIrregular, NotAccepted, Word }
+import katsuyo { Ending, InvalidIrregular, Lexicon, NotAccepted, Reading, Word }
 
 test "well-known irregular verbs" {
   expect Word("行く", :godan).build([:past, :conditional]) == "行ったら"
@@ -11,6 +11,14 @@ test "well-known irregular verbs" {
   expect Word("なさる", :godan).build([:polite, :past]) == "なさいました"
   expect Word("くださる", :godan).build([:imperative]) == "ください"
   expect Word("くれる", :ichidan).build([:imperative]) == "くれ"
+}
+
+test "the polite negative of である is ではありません" {
+  word = Word("である", :godan)
+  chain: List<Ending> = [:polite, :negative, :past]
+  expect word.build(chain) == "ではありませんでした"
+  expect Lexicon([word]).unwind("ではありませんでした") == [Reading { word, chain }]
+  expect Lexicon([word]).unwind("でありません") == []
 }
 
 test "well-known irregular adjectives" {

@@ -75,6 +75,17 @@ test "a word before ので or のに switches, though the noun の is known" {
   }
 }
 
+test "the negative of である keeps its は" {
+  alone = Lexicon(words_of(:godan, "である"))
+  expect alone.with_politeness("本ではない。", :polite) == "本ではありません。"
+  expect alone.with_politeness("本ではありません。", :plain) == "本ではない。"
+  expect alone.with_politeness("本である。", :polite) == "本であります。"
+
+  with_aru = Lexicon(words_of(:godan, "である ある"))
+  expect with_aru.with_politeness("本でありません。", :plain) == "本でない。"
+  expect with_aru.with_politeness("本ではありませんでした。", :plain) == "本ではなかった。"
+}
+
 test "a question that ends in an emoji mark drops its だ" {
   expect everyday().with_politeness("学生です❓", :plain) == "学生❓"
   expect everyday().with_politeness("静かです⁉️", :plain) == "静か⁉️"
