@@ -1,4 +1,4 @@
-import katsuyo { Ending, NotAccepted, Politeness, Word }
+import katsuyo { Ending, Lexicon, NotAccepted, Politeness, Word }
 import ./samples
 
 fn switched(word: Word, chain: [Ending], target: Politeness) -> Text? {
@@ -52,6 +52,23 @@ test "every chain that switches keeps its other endings, and can be built" {
       expect meaning(other) == meaning(chain)
       expect word.build(other) != word.build(chain)
     }
+  }
+}
+
+// ありません is the polite ない, so nothing before it may come or go.
+test "a negative that becomes ありません changes only its ない, whatever follows" {
+  word = each(
+    "ある である 読んである 書いてある".words().map(base => Word(base, :godan))
+      + "高い いい かっこいい かわいい ない".words().map(base => Word(base, :i_adjective))
+      + [Word("静か", :na_adjective), Word("学生", :noun)]
+  )
+
+  front = word.build([:negative]).trim_suffix("ない")
+  lexicon = Lexicon([word])
+  for chain in word.chains().filter(chain => chain.starts_with([:polite, :negative])) {
+    polite = word.build(chain)
+    expect polite.starts_with("{front}ありません")
+    expect lexicon.with_politeness(polite, :plain).starts_with("{front}な")
   }
 }
 
