@@ -7,8 +7,6 @@
   becomes 泳がありません. Only refusing お金がない, unless お金 is known, would stop that. Should it?
 - からね is a final particle, but のでね and のにね aren't. So with the noun の, 行きますのでね comes
   back from a switch to plain unchanged. Should they be added?
-- With である known, 本ではない becomes 本でありません. Should it be ではありません? A chain has one
-  form, so でありません would no longer unwind to である.
 - Built-in irregular forms go by spelling, and can be replaced but not removed. So かあいい is taken
   for a compound of いい (かあよかった), and とう in kana is regular (とった). Should a word be able to
   do without them?

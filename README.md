@@ -41,7 +41,8 @@ demo/main.stet is another small program. Build it with `stet build demo/main.ste
 
 The classes are `godan`, `ichidan`, `suru`, `kuru`, `i_adjective`, `na_adjective` and `noun`. Give a
 suru verb with its する, and a na-adjective without な or だ. The irregular forms of 行く, 問う, ある,
-くれる, いい and honorific verbs such as なさる are listed for you, in their compounds too.
+くれる, いい and honorific verbs such as なさる are listed for you, in their compounds too. The
+word である has the negatives ではない and ではありません, so でありません doesn't unwind to it.
 
 ## Endings
 

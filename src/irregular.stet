@@ -46,7 +46,10 @@ fn of_godan(base: Str) -> List<Irregular> {
     return [Irregular([:polite], "{front}います"), Irregular([:imperative], "{front}い")]
   }
 
-  if base == "である" { return [Irregular([:negative], "ではない")] }
+  if base == "である" {
+    return [Irregular([:negative], "ではない"), Irregular([:polite, :negative], "ではありません")]
+  }
+
   aru.filter_map(name => Irregular([:negative], "{try base.strip_suffix(name)}ない"))
 }
 
