@@ -41,8 +41,9 @@ demo/main.stet is another small program. Build it with `stet build demo/main.ste
 
 The classes are `godan`, `ichidan`, `suru`, `kuru`, `i_adjective`, `na_adjective` and `noun`. Give a
 suru verb with its する, and a na-adjective without な or だ. The irregular forms of 行く, 問う, ある,
-くれる, いい and honorific verbs such as なさる are listed for you, in their compounds too. The
-word である has the negatives ではない and ではありません, so でありません doesn't unwind to it.
+くれる, いい and honorific verbs such as なさる are listed for you, in their compounds too. Only the
+word ない (or 無い) has なさすぎる. Only the word である has ではない and ではありません, and
+でありません doesn't unwind to it. かわいい and its compounds are regular.
 
 ## Endings
 
@@ -153,7 +154,7 @@ The proofs take the first three of these as given, so a slip in one would leave 
   has a hand-written example. The table knows classes and not meanings, so it also builds forms that
   nobody would say.
 - Which words get built-in irregular forms, what those are, and that the verb that replaces ござる is
-  spelled ある. Each spelling has an example.
+  spelled ある. Each spelling is tried alone, inside longer words and in other classes.
 - What surrounds a final word: the lists of particles and word ends, which particles ask, link or
   take な, what may come before a linking one, which words and listed forms count as short, and which
   characters are closing marks, question marks, hiragana or kanji. Each entry of those lists has an

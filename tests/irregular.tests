@@ -75,6 +75,10 @@ expect Word("無い", :i_adjective).build([:excessive]) == "無さすぎる"
 
 test "words that only look like irregular ones" {
   expect Word("かわいい", :i_adjective).build([:negative]) == "かわいくない"
+  expect Word("ぶさかわいい", :i_adjective).build([:past]) == "ぶさかわいかった"
+  expect Word("少ない", :i_adjective).build([:excessive]) == "少なすぎる"
+  expect Word("読んである", :godan).build([:negative]) == "読んでない"
+  expect Word("読んである", :godan).build([:polite, :negative]) == "読んでありません"
   expect Word("かくれる", :ichidan).build([:imperative]) == "かくれろ"
   expect Word("仰有る", :godan).build([:negative]) == "仰有らない"
   expect Word("つくる", :godan).build([:negative]) == "つくらない"
