@@ -1,15 +1,8 @@
 # Notes
 
 ## Open questions
-- An adjective in kana can end in もう before ございます, as おもう (重う) and せもう (狭う) do. The
-  exception for もう goes by spelling, so おもうございます becomes おもうある. Should those be refused?
-- A missing verb whose stem ends like a particle is read as a short word, so with ある, 泳がない
-  becomes 泳がありません. Only refusing お金がない, unless お金 is known, would stop that. Should it?
 - からね is a final particle, but のでね and のにね aren't. So with the noun の, 行きますのでね comes
   back from a switch to plain unchanged. Should they be added?
-- Built-in irregular forms go by spelling, and can be replaced but not removed. So かあいい is taken
-  for a compound of いい (かあよかった), and とう in kana is regular (とった). Should a word be able to
-  do without them?
 
 ## Rules that must always hold
 1. If I build a form of a word, unwinding that form gives me back that word and that chain.

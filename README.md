@@ -93,15 +93,23 @@ polite form of the godan verb ござる (or 御座る, or a longer word such as 
   もうございません becomes もうない.
 
 These rules go by spelling alone, and don't know the word before ござる. So お早うございます and
-ひつようございません are refused, while おもうございます (重うございます) and ありがとーございます
-get ある. ござる still has to be among your words to be found, in each spelling that you use.
-Switching a chain doesn't swap it.
+ひつようございません are refused, while ありがとーございます gets ある. ござる still has to be among
+your words to be found, in each spelling that you use. Switching a chain doesn't swap it.
 
 ### Speed
 
 With 300,000 words, which load in 0.1 s, a form unwinds in about 10 µs and a sentence switches in
 about 0.4 ms. A longer longest word slows every switch: one of 40 kanji doubles that time, and one
 of 1,000 characters makes it 10 ms, or 0.1 s if thousands of marks close the sentence.
+
+## Limits
+
+- The exception for もう goes by spelling, so おもうございます (重うございます) becomes おもうある.
+- A missing verb whose stem ends like a particle is misread. If 泳ぐ is missing and ある is known,
+  泳がない is read as 泳が and the ない of ある, and becomes 泳がありません. Refusing it would refuse
+  お金がない too.
+- Built-in forms go by spelling and can't be removed. So かあいい is taken for a compound of いい
+  (かあよかった), and とう in kana is regular (とった). List the forms that you want for such words.
 
 ## What's proved
 
@@ -158,8 +166,8 @@ The proofs take the first three of these as given, so a slip in one would leave 
 - What surrounds a final word: the lists of particles and word ends, which particles ask, link or
   take な, what may come before a linking one, which words and listed forms count as short, and which
   characters are closing marks, question marks, hiragana or kanji. Each entry of those lists has an
-  example. Nothing shows that these rules pick the word a reader would, and NOTES.md has cases where
-  they don't.
+  example. Nothing shows that these rules pick the word a reader would, and the limits above have
+  cases where they don't.
 - That readings come once each, against a list of all the forms of 23 words, and with drawn listings.
   Those also test that the order of listing doesn't make another word.
 - What a `NotAccepted` names, and which `InvalidIrregular` a refused listing gets.
