@@ -1,8 +1,12 @@
 # Notes
 
 ## Open questions
-- からね is a final particle, but のでね and のにね aren't. So with the noun の, 行きますのでね comes
-  back from a switch to plain unchanged. Should they be added?
+- Should a bracket pair with one of the other width, as in 行きます（笑)? I took the four pairs for
+  four kinds, so those two are ordinary marks, and that sentence has no known word.
+- Is a bare na-adjective a heading? The ticket says a noun, so 静か on a line of its own gets です.
+- If 学生や is listed as the `copula` of 学生, then 学生だ has no known word, so it's now switched as
+  a name is, with regular endings. I took rule 4 to be about the words that are found, since 大学生だ
+  looks the same. Should it stay refused?
 
 ## Rules that must always hold
 1. If I build a form of a word, unwinding that form gives me back that word and that chain.
@@ -10,9 +14,13 @@
 3. An ending attaches only to a class that accepts it. Anything else is refused, not guessed at.
 4. A listed irregular form beats the regular one, in both directions, and later endings attach to it.
 5. Changing politeness keeps tense and negation, and touches nothing but the sentence's final word,
-   before ので and のに too.
+   before ので and のに too, and after names and numbers.
 6. Switching a sentence to plain never turns a polite form of ござる into a plain form of ござる.
 7. When the final words that count disagree, I get each choice, and never a guess.
+8. Nothing in a message changes but its sentences' final words, and nothing inside a pair of brackets
+   ever changes.
+9. Every sentence of a message is switched, has the politeness already, or is left as written and
+   reported.
 
 ## Other rules
 - The table of endings is built in, and users supply only words and irregular forms.
@@ -37,8 +45,8 @@
 - What counts before a longer word's ござる is all the text up to it, so そうでございます becomes
   そうである with ござる or with でござる.
 - Punctuation, spaces, emoji and the common particles (よ, ね, わ, か, が, し, から, けど and their
-  usual variants, ので and のに) may follow the final word. With others, such as ぞ and な, it isn't
-  found, though a known word that's spelled like the particle may be.
+  usual variants, ので, のに, のでね and のにね) may follow the final word. With others, such as ぞ and
+  な, it isn't found, though a known word that's spelled like the particle may be.
 - Before ので and のに, a listed `copula` has な for its last だ, and is used as it is if it has none.
   The old-fashioned 学生だのに is read too, and counts as plain already.
 - A bare noun or na-adjective may end in characters that could be closing marks, as 100% does, so
@@ -50,3 +58,15 @@
   a particle, an adverb or a known word. So 勉強した needs 勉強する, or both 勉強 and する. The same
   goes for a listed form that short, such as the ない of 有る. A known form of just one hiragana
   has to pass that test itself, so くる doesn't make 起きない end in the ない of ある.
+- A name takes all of a noun's endings, and none that only a na-adjective has. So 田中で and 田中なら
+  are plain already and have no polite form, and 綺麗な has no known word.
+- A name may end in the half-width ﾞ, ﾟ or ｣, but ｢｣ isn't a pair of brackets in a message.
+- A line break is LF, CR LF, CR, or another of Unicode's: VT, FF, NEL, U+2028 or U+2029.
+- A line runs on only if 、 is its very last character, and only to the next line, even an empty one.
+- A reported sentence has any spaces around it, but not the line break that ends it.
+- Brackets are closing marks too, so (^_^) or 「…」 by itself is no sentence, and isn't reported.
+- Pairs of different kinds may cross, as in 「あ（い」う）. They then count as one pair, which is a
+  remark only if it both opens and closes as one.
+- A heading may end in a remark, as 田中先生（担当） does.
+- If a word has brackets in it, and its listed form would change what's in a pair, the sentence is
+  left as quoted.
