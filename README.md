@@ -76,8 +76,9 @@ If the longest final word starts on the last hiragana of a longer noun, a word t
 after that noun counts too. So with 誰, 誰か, いる and かく, 誰かいた is `ambiguous`. The noun has to
 be among your words: without 誰か, it becomes 誰かきました.
 
-Straight before ので or のに, the だ of a noun or na-adjective is written な, so 学生ですので and
-学生なので switch with each other. That's only in sentences: 学生な doesn't build or unwind.
+Straight before ので or のに, with or without ね, the だ of a noun or na-adjective is written な, so
+学生ですので and 学生なので switch with each other. That's only in sentences: 学生な doesn't build or
+unwind.
 
 ### ござる
 

@@ -51,7 +51,9 @@ const final_particles: List<(Text, Role)> = [
   ("けれど", :link),
   ("けれども", :link),
   ("ので", :na_link),
+  ("のでね", :na_link),
   ("のに", :na_link),
+  ("のにね", :na_link),
 ]
 
 // With no particle, any of these among the closing marks makes the sentence a question.

@@ -22,7 +22,7 @@ fn plain(sentence: Str) -> Text { known().with_politeness(sentence, :plain) }
 const statements: List<Text> = ["", "よ", "ね", "ねえ", "よね", "わ", "わよ", "わね"]
 const questions: List<Text> = ["か", "かね"]
 const links: List<Text> = ["が", "し", "から", "からね", "けど", "けどね", "けれど", "けれども"]
-const na_links: List<Text> = ["ので", "のに"]
+const na_links: List<Text> = ["ので", "のでね", "のに", "のにね"]
 
 test "each final particle may follow the word" {
   particle = each(statements + questions + links + na_links)
@@ -31,7 +31,7 @@ test "each final particle may follow the word" {
 }
 
 test "no other particle may, and nor may two" {
-  particle = each("ぞ", "な", "のでね", "かよ", "よ、ね")
+  particle = each("ぞ", "な", "のでよ", "かよ", "よ、ね")
   expect plain("パンを食べました{particle}。") fails CannotSwitch.unknown_word
 }
 
@@ -379,7 +379,7 @@ test "every predicate switches before ので and のに, where only a noun's own
     is_bare = chain.is_empty() and word.class is :noun | :na_adjective
     if is_bare or chain.last() is some(:te | :without) { continue }
     other = word.with_politeness(chain, target) else continue
-    for close in ["ので、", "のに？"] {
+    for close in ["ので、", "のに？", "のでね。", "のにね"] {
       sentence = "{front}、{before_no(word, chain)}{close}"
       expected = "{front}、{before_no(word, other)}{close}"
       switched = lexicon.with_politeness(sentence, target) catch CannotSwitch(refusal) {

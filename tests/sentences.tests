@@ -62,6 +62,8 @@ test "a word before ので or のに switches, though the noun の is known" {
     ("静かなのに。", "静かですのに。"),
     ("雨だったので。", "雨でしたので。"),
     ("学生ではないので。", "学生ではありませんので。"),
+    ("行くのでね。", "行きますのでね。"),
+    ("学生なのにね。", "学生ですのにね。"),
     ("行くのだ。", "行くのです。"),
     ("学生だから。", "学生ですから。"),
   )
