@@ -4,9 +4,9 @@
 - Should a bracket pair with one of the other width, as in 行きます（笑)? I took the four pairs for
   four kinds, so those two are ordinary marks, and that sentence has no known word.
 - Is a bare na-adjective a heading? The ticket says a noun, so 静か on a line of its own gets です.
-- If 学生や is listed as the `copula` of 学生, then 学生だ has no known word, so it's now switched as
-  a name is, with regular endings. I took rule 4 to be about the words that are found, since 大学生だ
-  looks the same. Should it stay refused?
+- If 学生や is listed as the `copula` of 学生, the rule for names would switch 学生だ, with regular
+  endings. Rule 4 outranks it, so a form that a listing has replaced is still refused, in 大学生だ
+  too. Should it be switched as a name?
 
 ## Rules that must always hold
 1. If I build a form of a word, unwinding that form gives me back that word and that chain.

@@ -66,7 +66,7 @@ is the exact table.
 
 ## Sentences
 
-The final word has to be in the lexicon, even if it's a noun before です. `CannotSwitch` is
+The final word has to be in the lexicon, unless it's a name or a number. `CannotSwitch` is
 `unknown_word` if it isn't found, `no_counterpart` for a form such as 書け, and `ambiguous` with each
 choice if its readings disagree, as 行った does for 行く and 行う. There's no full tokenizer here, so
 the end of a word that's missing can be mistaken for one that you gave, as おもいます for おも and
@@ -79,6 +79,21 @@ be among your words: without 誰か, it becomes 誰かきました.
 Straight before ので or のに, with or without ね, the だ of a noun or na-adjective is written な, so
 学生ですので and 学生なので switch with each other. That's only in sentences: 学生な doesn't build or
 unwind.
+
+### Names and numbers
+
+If no known word is final, a noun's endings are switched straight after a kanji, a katakana, ー, a
+Latin letter, a digit, % or one of 」』）, in either width. One さん, から or まで may come between. So
+田中です, 500円でした and 10時からですので need no words. Unwinding still gives only your own.
+
+This rule goes by one character, and doesn't know the word:
+
+- There has to be an ending, so 田中。 and 田中か？ are refused, though 田中ですか？ becomes 田中か？.
+- Anything else after hiragana is refused, as さくらです, 田中くんです, 3つです and 田中さんからです are.
+  So is a name that ends in another symbol, a space or a combining mark, such as C++ or 30℃.
+- What isn't a noun can be taken for one. 未だ。 becomes 未です。, and 高い（笑）です becomes 高い（笑）だ.
+- A known word comes first. If the adjective ない is known, 田中ではない becomes 田中ではないです.
+- A listed form still beats the regular one. If 学生や is listed as a `copula`, 学生だ is refused.
 
 ### ござる
 

@@ -6,11 +6,12 @@ import unicode
 import ./gozaru
 import ./grammar { Ending }
 import ./lexicon { Lexicon, Reading }
+import ./names
 import ./politeness { Politeness }
 import ./word { Word }
 
 pub type CannotSwitch =
-  | unknown_word           // The sentence doesn't end in a form of any word in the lexicon.
+  | unknown_word           // The sentence doesn't end in a known word, or in a name with endings.
   | no_counterpart         // The final word's form has none with the other politeness.
   | ambiguous(List<Text>)  // Each of these sentences could be the right one.
 
@@ -81,7 +82,7 @@ pub fn switched(words: Lexicon, sentence: Str, target: Politeness) -> Text fails
     choices.size >= 2 and are_switches(words, sentence, choices, target)
   }
 
-  candidates = likeliest_words(words, sentence)
+  candidates = words_that_count(words, sentence)
   if candidates.is_empty() { fail :unknown_word }
   choices = rewrites(sentence, candidates, target)
   match choices {
@@ -89,6 +90,36 @@ pub fn switched(words: Lexicon, sentence: Str, target: Politeness) -> Text fails
     [only] => only
     else => fail :ambiguous(choices)
   }
+}
+
+// The likeliest of the known final words, or else any name or number that has a noun's endings.
+fn words_that_count(words: Lexicon, sentence: Str) -> List<FinalWord> {
+  known = likeliest_words(words, sentence)
+  if not known.is_empty() { return known }
+  final_names(sentence).filter(name => not is_replaced(words, sentence, name))
+}
+
+// Every way to read the sentence's end as a name with endings, a particle and punctuation.
+fn final_names(sentence: Str) -> List<FinalWord> {
+  (start, last) = names.last_in(split_marks(sentence).0) else return []
+  final_words(names.stand_ins(last), sentence[start..])
+    .filter(found => not found.reading.chain.is_empty())
+    .map(found => FinalWord { ..found, start: start + found.start, end: start + found.end })
+}
+
+// Whether a known noun ends where the name does, and has a listed form in place of the name's
+// regular one. If 学生や is listed, 学生だ mustn't come back as a name.
+fn is_replaced(words: Lexicon, sentence: Str, name: FinalWord) -> Bool {
+  Reading { word, chain } = name.reading
+  end = name.start + word.base.size
+  for start in max(0, end - words.longest_noun())..end {
+    base = sentence.slice(start, end) else continue  // That's the middle of a character.
+    for noun in words.nouns(base) {
+      if noun.word.listings.any(listing => chain.starts_with(listing.chain)) { return true }
+    }
+  }
+
+  false
 }
 
 // The different sentences that come of switching each candidate.

@@ -234,8 +234,10 @@ fn can_list(take word: Word, chain: [Ending], form: Str) -> Bool {
 }
 
 test "でした isn't read as で and する, though other forms of する may follow で" {
-  expect plain("公園でした。") fails CannotSwitch.unknown_word
-  expect polite("公園でしたら") fails CannotSwitch.unknown_word
+  expect plain("こうえんでした。") fails CannotSwitch.unknown_word
+  expect polite("こうえんでしたら") fails CannotSwitch.unknown_word
+  expect plain("公園でした。") == "公園だった。"
+  expect polite("公園でしたら") == "公園でしたら"
   expect polite("公園でする。") == "公園でします。"
   expect polite("公園でいた。") == "公園でいました。"
   expect polite("宿題をした。") == "宿題をしました。"
