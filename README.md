@@ -38,6 +38,7 @@ demo/main.stet is another small program. Build it with `stet build demo/main.ste
 | `Lexicon(words)`, `add(word)`, `has(word)` | Holds the words that forms unwind to. | |
 | `lexicon.unwind(form)` | Gives every `Reading { word, chain }`, shortest chain first. | |
 | `lexicon.with_politeness(sentence, target)` | Rewrites the sentence's final word. | `CannotSwitch` |
+| `lexicon.switch_message(message, target)` | Switches each sentence, and reports those that it leaves. | |
 
 The classes are `godan`, `ichidan`, `suru`, `kuru`, `i_adjective`, `na_adjective` and `noun`. Give a
 suru verb with its する, and a na-adjective without な or だ. The irregular forms of 行く, 問う, ある,
@@ -112,7 +113,21 @@ These rules go by spelling alone, and don't know the word before ござる. So �
 ひつようございません are refused, while ありがとーございます gets ある. ござる still has to be among
 your words to be found, in each spelling that you use. Switching a chain doesn't swap it.
 
-### Speed
+## Messages
+
+`switch_message` never fails. Its result has the new `text`, and in `left` each sentence that was
+left as written, in order. That's `message[start..end]`, in bytes of the message that you gave, with
+a `reason`. One that has the politeness already isn't reported.
+
+| `reason` | The sentence |
+|-|-|
+| `refused(CannotSwitch)` | Is refused as it would be alone. Each `ambiguous` choice can take its place. |
+
+A sentence ends after a run of 。！？!?, at a line break, or at the message's end. A line that ends in
+、 runs on to the next. A run that ends in ! or ? straight before an ASCII letter or digit ends
+nothing, so links stay whole. A piece with nothing but closing marks is no sentence.
+
+## Speed
 
 With 300,000 words, which load in 0.1 s, a form unwinds in about 10 µs and a sentence switches in
 about 0.4 ms. A longer longest word slows every switch: one of 40 kanji doubles that time, and one

@@ -1,5 +1,6 @@
 // A user's words, and the way back from a form to them.
 import ./grammar { Class, Ending }
+import ./message { SwitchedMessage }
 import ./politeness { Politeness }
 import ./sentence { CannotSwitch }
 import ./word { Listing, Stem, Word }
@@ -127,6 +128,11 @@ pub fn Lexicon.with_politeness(self, text: Str, target: Politeness) -> Text fail
   claim terminates
 
   sentence.switched(self, text, target)
+}
+
+// Makes each sentence of a message plain or polite, and reports those that it leaves as written.
+pub fn Lexicon.switch_message(self, text: Str, target: Politeness) -> SwitchedMessage {
+  message.switched(self, text, target)
 }
 
 // Each noun or na-adjective that has this base.

@@ -309,6 +309,8 @@ fn split_marks(sentence: Str) -> (Str, Str) {
   unicode.split_suffix_where(sentence, is_closing_mark)
 }
 
+pub fn is_all_marks(text: Str) -> Bool { split_marks(text).0.is_empty() }
+
 // The role of closing marks that follow no particle.
 fn role_of_marks(marks: Str) -> Role {
   // The claims on a sentence use this function, so these hold it to its meaning.
