@@ -121,11 +121,16 @@ a `reason`. One that has the politeness already isn't reported.
 
 | `reason` | The sentence |
 |-|-|
+| `quoted` | Ends in a pair of brackets, closing marks aside. |
 | `refused(CannotSwitch)` | Is refused as it would be alone. Each `ambiguous` choice can take its place. |
 
 A sentence ends after a run of 。！？!?, at a line break, or at the message's end. A line that ends in
 、 runs on to the next. A run that ends in ! or ? straight before an ASCII letter or digit ends
 nothing, so links stay whole. A piece with nothing but closing marks is no sentence.
+
+「」 and 『』 hold quotations, and （） and () hold remarks. A closing bracket pairs with the nearest
+unpaired opening one of its kind, and one with no partner is an ordinary mark. Text inside a pair
+never changes, and ends no sentence. `with_politeness` doesn't mind brackets.
 
 ## Speed
 

@@ -1,22 +1,35 @@
 // Cuts a message into its sentences.
+import ./brackets { Pair }
 import ./sentence
 
-// The sentence is `message[start..end]`.
-pub data Sentence { start: Size, end: Size }
+// The sentence is `message[start..end]`, and has these outermost pairs of brackets.
+pub data Sentence { start: Size, end: Size, pairs: List<Pair> }
 
 pub fn sentences(message: Str) -> List<Sentence> {
+  pairs = brackets.pairs(message)
   var found = List<Sentence>(), start: Size = 0
+
+  // The piece so far has closed `pairs[first..next]`.
+  var first: Size = 0, next: Size = 0
   for end in 1..message.size + 1 {
+    if pairs.get(next) is some(pair) and pair.start < end {
+      if end < pair.end { continue }
+      next += 1
+    }
+
     if not is_cut(message, end) { continue }
-    if not sentence.is_all_marks(message[start..end]) { found.push(Sentence { start, end }) }
-    start = end
+    if not sentence.is_all_marks(message[start..end]) {
+      found.push(Sentence { start, end, pairs: pairs[first..next] })
+    }
+
+    (start, first) = (end, next)
   }
 
   found
 }
 
-// Whether one piece of the message ends at `at`. A line break is a piece of its own, which is no
-// sentence.
+// Whether one piece of the message ends at `at`, brackets aside. A line break is a piece of its
+// own, which is no sentence.
 fn is_cut(message: Str, at: Size) -> Bool {
   if not message.is_boundary(at) { return false }
   var before = message[..at], after = message[at..]

@@ -96,3 +96,49 @@ test "names and numbers switch in a message, with no words" {
   expect switched(Lexicon(), unknown, each(Politeness.all))
     == (unknown, [(unknown, :refused(:unknown_word))])
 }
+
+const pairs: List<(Char, Char)> = [('「', '」'), ('『', '』'), ('（', '）'), ('(', ')')]
+
+test "a quotation never changes, and a sentence that ends in one is left" {
+  quotation = "友達は「来ます。\n『行きます』と言いました。」と"
+  expect plain("{quotation}言いました。彼は「行きません」。")
+    == ("{quotation}言った。彼は「行きません」。", [("彼は「行きません」。", :quoted)])
+  expect plain("題は「こころ」です。") == ("題は「こころ」だ。", [])
+  expect switched(Lexicon(), "題は「こころ」だ。", :polite) == ("題は「こころ」です。", [])
+}
+
+test "the one-sentence call doesn't mind brackets" {
+  expect everyday().with_politeness("彼は「行かない」", :polite) == "彼は「行きません」"
+}
+
+test "nothing inside a pair ends a sentence" {
+  (open, close) = each(pairs)
+  expect sentences("あ{open}い。う\nえ!{close}お。か") == ["あ{open}い。う\nえ!{close}お。", "か"]
+}
+
+test "a bracket with no partner of its own kind is an ordinary mark" {
+  expect plain("「行きます。来ます。") == ("「行く。来る。", [])
+  ((open, own), (_, close)) = (each(pairs), each(pairs))
+  expect plain("行きます{close}。来ます{open}") == ("行く{close}。来る{open}", [])
+  if close != own {
+    expect plain("{open}行きます。来ます{close}") == ("{open}行く。来る{close}", [])
+  }
+}
+
+test "a closing bracket pairs with the nearest unpaired opening one" {
+  expect sentences("あ「い。う「え。」お。か") == ["あ「い。", "う「え。」お。", "か"]
+  expect sentences("あ「い「う」え。」お。」か") == ["あ「い「う」え。」お。", "」か"]
+}
+
+test "both of two pairs that cross are kept" {
+  expect plain("「行きます。（来ます。」帰ります。）と言います。")
+    == ("「行きます。（来ます。」帰ります。）と言う。", [])
+}
+
+test "a listed form can't change a pair that's part of its word" {
+  var word = Word("「心」", :noun)
+  word.list_irregular([:copula], "「こころ」だ")
+  lexicon = Lexicon(if each(false, true) { [word] } else { [word, Word("「心」", :noun)] })
+  expect switched(lexicon, "「心」です。", :plain) == ("「心」です。", [("「心」です。", :quoted)])
+  expect switched(lexicon, "「心」でした。", :plain) == ("「心」だった。", [])
+}
