@@ -121,7 +121,7 @@ a `reason`. One that has the politeness already isn't reported.
 
 | `reason` | The sentence |
 |-|-|
-| `quoted` | Ends in a pair of brackets, closing marks aside. |
+| `quoted` | Ends in a quotation, closing marks and remarks aside, or has only remarks. |
 | `refused(CannotSwitch)` | Is refused as it would be alone. Each `ambiguous` choice can take its place. |
 
 A sentence ends after a run of 。！？!?, at a line break, or at the message's end. A line that ends in
@@ -130,7 +130,8 @@ nothing, so links stay whole. A piece with nothing but closing marks is no sente
 
 「」 and 『』 hold quotations, and （） and () hold remarks. A closing bracket pairs with the nearest
 unpaired opening one of its kind, and one with no partner is an ordinary mark. Text inside a pair
-never changes, and ends no sentence. `with_politeness` doesn't mind brackets.
+never changes, and ends no sentence. A sentence that ends in remarks is switched as if they weren't
+there, so 行きます（笑） becomes 行く（笑）. `with_politeness` doesn't mind brackets.
 
 ## Speed
 

@@ -1,6 +1,7 @@
 // Switches each sentence of a message, and reports those that it leaves.
 import ./lexicon { Lexicon }
 import ./politeness { Politeness }
+import ./remarks { Edit }
 import ./sentence { CannotSwitch }
 import ./split { Sentence }
 
@@ -11,20 +12,17 @@ pub data SwitchedMessage { text: Text, left: List<LeftSentence> }
 pub data LeftSentence { start: Size, end: Size, reason: WhyLeft }
 
 pub type WhyLeft =
-  | quoted                 // It ends in a pair of brackets.
+  | quoted                 // It ends in a quotation, or has only remarks.
   | refused(CannotSwitch)  // Each choice of an ambiguous one can take the sentence's place.
 
 pub WhyLeft is Shown {
   fn text(self) -> Text {
     match self {
-      :quoted => "the sentence ends in a pair of brackets"
+      :quoted => "the sentence ends in a quotation, or has only remarks"
       :refused(refusal) => "{refusal}"
     }
   }
 }
-
-// Puts `text` in place of `message[start..end]`.
-data Edit { start: Size, end: Size, text: Text }
 
 type Outcome = edited(Edit) | left(WhyLeft)
 
@@ -46,27 +44,27 @@ pub fn switched(words: Lexicon, message: Str, target: Politeness) -> SwitchedMes
 }
 
 fn outcome(words: Lexicon, message: Str, whole: Sentence, target: Politeness) -> Outcome {
-  if ends_in_pair(message, whole) { return :left(:quoted) }
-  written = message[whole.start..whole.end]
-  choice = sentence.switched(words, written, target) catch refusal {
-    if refusal is :ambiguous(choices)
-        and choices.any(choice => edit_to(message, whole, choice) is none) {
-      return :left(:quoted)
-    }
+  // Before the closing remarks and marks, there may be a quotation or nothing at all.
+  first = remarks.first_closing(message, whole)
+  if remarks.is_gap_of_marks(message, whole, first) { return :left(:quoted) }
 
-    return :left(:refused(refusal))
+  spoken = remarks.without(message, whole.start, whole.end, whole.pairs[first..])
+  choice = sentence.switched(words, spoken, target) catch refusal {
+    :ambiguous(choices) = refusal else return :left(:refused(refusal))
+    placed = with_remarks(message, whole, first, choices) else return :left(:quoted)
+    return :left(:refused(:ambiguous(placed)))
   }
 
-  :edited(edit_to(message, whole, choice) else return :left(:quoted))
+  :edited(remarks.edit_to(message, whole, first, choice) else return :left(:quoted))
 }
 
-fn ends_in_pair(message: Str, whole: Sentence) -> Bool {
-  whole.pairs.last() is some(last) and sentence.is_all_marks(message[last.end..whole.end])
-}
+// Makes each choice ready to take the sentence's place.
+fn with_remarks(message: Str, whole: Sentence, first: Size, choices: [Text]) -> List<Text>? {
+  var placed = List<Text>()
+  for choice in choices {
+    Edit { start, end, text } = try remarks.edit_to(message, whole, first, choice)
+    placed.push(message[whole.start..start] + text + message[end..whole.end])
+  }
 
-// The edit after the sentence's last pair that makes it `choice`. There's none if a word has
-// brackets in it, and its listed form would change them.
-fn edit_to(message: Str, whole: Sentence, choice: Str) -> Edit? {
-  start = whole.pairs.last()?.end else whole.start
-  Edit { start, end: whole.end, text: try choice.strip_prefix(message[whole.start..start]) }
+  placed
 }

@@ -142,3 +142,57 @@ test "a listed form can't change a pair that's part of its word" {
   expect switched(lexicon, "「心」です。", :plain) == ("「心」です。", [("「心」です。", :quoted)])
   expect switched(lexicon, "「心」でした。", :plain) == ("「心」だった。", [])
 }
+
+test "a sentence is switched as if its closing remarks weren't there, and keeps them" {
+  expect plain("行きます（笑）\n来ますか(明日です。雨です)？\n（行きません。）")
+    == ("行く（笑）\n来るか(明日です。雨です)？\n（行きません。）", [("（行きません。）", :quoted)])
+
+  close = each("（笑）", " (^_^) ", "…（笑）、(泣)！", "（「行きます」）", "（あ(い）う)。")
+  expect plain("「はい」と（また）行きます{close}") == ("「はい」と（また）行く{close}", [])
+}
+
+test "a question mark asks after a remark, but not inside one" {
+  expect plain("田中です（笑）？") == ("田中（笑）？", [])
+  expect plain("田中です（本当？）。") == ("田中だ（本当？）。", [])
+}
+
+test "a remark before a particle or an ending doesn't close the sentence" {
+  expect plain("行きます（笑）よ")
+    == ("行きます（笑）よ", [("行きます（笑）よ", :refused(:unknown_word))])
+  expect plain("田中（仮）です（笑）") == ("田中（仮）だ（笑）", [])
+}
+
+test "a sentence is quoted if no more than a quotation or marks come before its remarks" {
+  message = each(
+    "行きます「」",
+    "「行きます」…（笑）",
+    "…（行きます）(来ます)！",
+    "「行きます（」）",
+    "行きます（あ「い）う」",
+  )
+  expect switched(everyday(), message, each(Politeness.all)) == (message, [(message, :quoted)])
+}
+
+test "a pair with only closing marks is no sentence" {
+  expect plain("行きます。(^_^)\n「…」") == ("行く。(^_^)\n「…」", [])
+}
+
+test "each choice of an ambiguous sentence has its remarks" {
+  var lexicon = everyday()
+  lexicon.add(Word("行う", :godan))
+  start = "学校に行った（昨日）。早く寝ろ。よく泳いだ。寝ます。"
+  choices: List<Text> = ["学校に行きました（昨日）。", "学校に行いました（昨日）。"]
+  (text, left) = switched(lexicon, "{start}もう帰る。", :polite)
+  expect text == "{start}もう帰ります。"
+  expect left == [
+    ("学校に行った（昨日）。", :refused(:ambiguous(choices))),
+    ("早く寝ろ。", :refused(:no_counterpart)),
+    ("よく泳いだ。", :refused(:unknown_word)),
+  ]
+}
+
+test "a noun that ends in a symbol gets its です on the right side of each remark" {
+  lexicon = Lexicon([Word("100%", :noun)])
+  expect switched(lexicon, "100%（笑）。", :polite) == ("100%です（笑）。", [])
+  expect switched(lexicon, "100（予定）%（笑）。", :polite) == ("100（予定）%です（笑）。", [])
+}
