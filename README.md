@@ -122,6 +122,7 @@ a `reason`. One that has the politeness already isn't reported.
 | `reason` | The sentence |
 |-|-|
 | `quoted` | Ends in a quotation, closing marks and remarks aside, or has only remarks. |
+| `heading` | Is to be polite, and may end in a bare noun with only spaces after it, as 田中先生 does. |
 | `refused(CannotSwitch)` | Is refused as it would be alone. Each `ambiguous` choice can take its place. |
 
 A sentence ends after a run of 。！？!?, at a line break, or at the message's end. A line that ends in

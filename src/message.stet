@@ -13,12 +13,14 @@ pub data LeftSentence { start: Size, end: Size, reason: WhyLeft }
 
 pub type WhyLeft =
   | quoted                 // It ends in a quotation, or has only remarks.
+  | heading                // It ends in a bare noun, with no punctuation, and would get です.
   | refused(CannotSwitch)  // Each choice of an ambiguous one can take the sentence's place.
 
 pub WhyLeft is Shown {
   fn text(self) -> Text {
     match self {
       :quoted => "the sentence ends in a quotation, or has only remarks"
+      :heading => "the sentence is a heading"
       :refused(refusal) => "{refusal}"
     }
   }
@@ -49,12 +51,13 @@ fn outcome(words: Lexicon, message: Str, whole: Sentence, target: Politeness) ->
   if remarks.is_gap_of_marks(message, whole, first) { return :left(:quoted) }
 
   spoken = remarks.without(message, whole.start, whole.end, whole.pairs[first..])
-  choice = sentence.switched(words, spoken, target) catch refusal {
+  switch = sentence.switched_unless_heading(words, spoken, target) catch refusal {
     :ambiguous(choices) = refusal else return :left(:refused(refusal))
     placed = with_remarks(message, whole, first, choices) else return :left(:quoted)
     return :left(:refused(:ambiguous(placed)))
   }
 
+  choice = switch else return :left(:heading)
   :edited(remarks.edit_to(message, whole, first, choice) else return :left(:quoted))
 }
 

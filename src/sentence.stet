@@ -82,7 +82,26 @@ pub fn switched(words: Lexicon, sentence: Str, target: Politeness) -> Text fails
     choices.size >= 2 and are_switches(words, sentence, choices, target)
   }
 
+  switched_at(sentence, words_that_count(words, sentence), target)
+}
+
+// The same for a sentence of a message, which returns none for a heading that would get です.
+pub fn switched_unless_heading(words: Lexicon, sentence: Str, target: Politeness) -> Text?
+    fails CannotSwitch {
   candidates = words_that_count(words, sentence)
+  if target == :polite and candidates.any(found => makes_heading(sentence, found)) { return none }
+  switched_at(sentence, candidates, target)
+}
+
+// Whether it's a bare noun with nothing but spaces after it.
+fn makes_heading(sentence: Str, found: FinalWord) -> Bool {
+  found.reading.word.class == :noun
+    and found.reading.chain.is_empty()
+    and sentence[found.end..].chars.all(c => c.is_space())
+}
+
+fn switched_at(sentence: Str, candidates: [FinalWord], target: Politeness) -> Text
+    fails CannotSwitch {
   if candidates.is_empty() { fail :unknown_word }
   choices = rewrites(sentence, candidates, target)
   match choices {

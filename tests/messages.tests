@@ -196,3 +196,51 @@ test "a noun that ends in a symbol gets its です on the right side of each rem
   expect switched(lexicon, "100%（笑）。", :polite) == ("100%です（笑）。", [])
   expect switched(lexicon, "100（予定）%（笑）。", :polite) == ("100（予定）%です（笑）。", [])
 }
+
+fn with_nouns() -> Lexicon {
+  Lexicon(
+    "先生 雨 休み C C++ ろしい".words().map(base => Word(base, :noun))
+      + [Word("行く", :godan), Word("休む", :godan), Word("恐ろしい", :i_adjective)]
+      + [Word("静か", :na_adjective)]
+  )
+}
+
+test "a heading gets no です, and is plain already" {
+  message = "田中先生\n今日は雨。\n明日行く"
+  expect switched(with_nouns(), message, :polite)
+    == ("田中先生\n今日は雨です。\n明日行きます", [("田中先生", :heading)])
+  expect switched(with_nouns(), message, :plain) == (message, [])
+}
+
+test "a heading may have spaces or remarks after its noun, or another reading" {
+  heading = each("先生", "先生 　\t", "先生 （担当）", "今日は休み", "C++")
+  message = heading + each("", "\r\n")
+  expect switched(with_nouns(), message, :polite) == (message, [(heading, :heading)])
+}
+
+test "anything else is no heading" {
+  (casual, formal) = each(
+    ("先生…", "先生です…"),
+    ("先生😀", "先生です😀"),
+    ("先生か", "先生ですか"),
+    ("先生だ", "先生です"),
+    ("先生（担当）。", "先生です（担当）。"),
+    ("静か", "静かです"),
+    ("恐ろしい", "恐ろしいです"),  // The noun ろしい starts too late to count.
+  )
+
+  expect switched(with_nouns(), casual, :polite) == (formal, [])
+}
+
+test "the one-sentence call knows no headings" {
+  expect Lexicon([Word("学生", :noun)]).with_politeness("学生", :polite) == "学生です"
+}
+
+test "each reason can be shown" {
+  reasons: List<WhyLeft> = [:quoted, :heading, :refused(:unknown_word)]
+  expect reasons.map(reason => "{reason}") == [
+    "the sentence ends in a quotation, or has only remarks",
+    "the sentence is a heading",
+    "the sentence doesn't end in a known word",
+  ]
+}
