@@ -66,7 +66,7 @@
 - A reported sentence has any spaces around it, but not the line break that ends it.
 - Brackets are closing marks too, so (^_^) or 「…」 by itself is no sentence, and isn't reported.
 - Pairs of different kinds may cross, as in 「あ（い」う）. They then count as one pair, which is a
-  remark only if it both opens and closes as one.
+  remark just if it both opens and closes as one.
 - A heading may end in a remark, as 田中先生（担当） does.
 - If a word has brackets in it, and its listed form would change what's in a pair, the sentence is
   left as quoted.

@@ -1,14 +1,20 @@
 // Pairs a message's brackets.
 
-table Kind     | opening: Char | closing: Char | is_remark: Bool {
-  corner       | '「'          | '」'          | false
-  white_corner | '『'          | '』'          | false
-  wide_round   | '（'          | '）'          | true
-  round        | '('           | ')'           | true
+table Kind     | opening: Char | closing: Char {
+  corner       | '「'          | '」'
+  white_corner | '『'          | '』'
+  wide_round   | '（'          | '）'
+  round        | '('           | ')'
 }
 
 // `message[start..end]` is a quotation or a remark, with its brackets.
-pub data Pair { start: Size, end: Size, is_remark: Bool }
+pub data Pair { start: Size, end: Size }
+
+// Whether the pair's text both opens and closes as a remark. Where pairs cross, it may do just one.
+pub fn is_remark(text: Str) -> Bool {
+  (text.starts_with("（") or text.starts_with("("))
+    and (text.ends_with("）") or text.ends_with(")"))
+}
 
 // Returns the outermost pairs, in order. Pairs that cross, as in 「あ（い」う）, count as one.
 pub fn pairs(message: Str) -> List<Pair> {
@@ -20,7 +26,7 @@ pub fn pairs(message: Str) -> List<Pair> {
     if c == kind.opening {
       unpaired[Int(kind)].push(at)
     } else if unpaired[Int(kind)].pop() is some(start) {
-      add(edit found, Pair { start, end: at + size, is_remark: kind.is_remark })
+      add(edit found, Pair { start, end: at + size })
     }
   }
 
@@ -30,11 +36,7 @@ pub fn pairs(message: Str) -> List<Pair> {
 // Adds the pair that closes last, in place of those that it holds or crosses.
 fn add(edit found: List<Pair>, take pair: Pair) {
   while found.last() is some(earlier) and earlier.end > pair.start {
-    if earlier.start < pair.start {
-      pair.start = earlier.start
-      pair.is_remark = pair.is_remark and earlier.is_remark
-    }
-
+    pair.start = min(pair.start, earlier.start)
     _ = found.pop()
   }
 

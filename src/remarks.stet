@@ -10,7 +10,9 @@ pub data Edit { start: Size, end: Size, text: Text }
 // them but closing marks and each other.
 pub fn first_closing(message: Str, whole: Sentence) -> Size {
   var first: Size = whole.pairs.size
-  while first > 0 and whole.pairs[first - 1].is_remark and is_gap_of_marks(message, whole, first) {
+  while first > 0 and is_gap_of_marks(message, whole, first) {
+    pair = whole.pairs[first - 1]
+    if not brackets.is_remark(message[pair.start..pair.end]) { break }
     first -= 1
   }
 

@@ -147,7 +147,15 @@ test "a sentence is switched as if its closing remarks weren't there, and keeps 
   expect plain("行きます（笑）\n来ますか(明日です。雨です)？\n（行きません。）")
     == ("行く（笑）\n来るか(明日です。雨です)？\n（行きません。）", [("（行きません。）", :quoted)])
 
-  close = each("（笑）", " (^_^) ", "…（笑）、(泣)！", "（「行きます」）", "（あ(い）う)。")
+  close = each(
+    "（笑）",
+    " (^_^) ",
+    "…（笑）、(泣)！",
+    "（「行きます」）",
+    "（あ(い）う)。",
+    "（「(あ」）)",
+    "（『）(あ』)",
+  )
   expect plain("「はい」と（また）行きます{close}") == ("「はい」と（また）行く{close}", [])
 }
 
