@@ -173,15 +173,19 @@ These hold for all words, chains and texts, in every call that returns.
   that has none (高かったら, 書きたかったら, 書かなくなかったら).
 - `polite` follows a final `te`, and otherwise comes as early as the table lets it. That's what
   chooses 書きません over 書かないです.
-- A switched sentence differs only in one form of a known word, whose chain is switched in that way,
-  except that a question's です leaves no だ, and the `copula`'s だ is written and read as な before
-  ので and のに. That word is a final one: nothing follows it but at most one final particle, and
-  then closing marks.
-- A sentence is `unknown_word` just when it has no final word. Three kinds don't count as one: a
-  word or listed form of one or two hiragana that looks like the end of another; a bare noun or
-  na-adjective, or a chain that ends in `te` or `without`, before a linking particle such as から;
-  and a form that ends in a symbol with no particle after it, unless it's a bare noun or
-  na-adjective, such as 100%, that starts no later than the first of the closing symbols.
+- A switched sentence differs only in one form of a known word or a name, whose chain is switched in
+  that way, except that a question's です leaves no だ, and the `copula`'s だ is written and read as な
+  before ので and のに. That word is a final one: nothing follows it but at most one final particle,
+  and then closing marks.
+- A sentence is `unknown_word` just when it has no final word, and no name that counts. Three kinds
+  of word don't count as final: a word or listed form of one or two hiragana that looks like the end
+  of another; a bare noun or na-adjective, or a chain that ends in `te` or `without`, before a
+  linking particle such as から; and a form that ends in a symbol with no particle after it, unless
+  it's a bare noun or na-adjective, such as 100%, that starts no later than the first of the closing
+  symbols.
+- A name counts only where no known word is final. It's read and switched as a regular noun with at
+  least one ending, and doesn't count where a known noun or na-adjective ends that has a listed form
+  for those endings. Where a name may end is only tested.
 - Of the final words, those that start first are used, with any that start just a case particle
   later, or one hiragana later if that ends a known noun that starts earlier. If the ones that can
   be switched agree, you get their sentence. If they don't, it's `ambiguous` with each choice once.
@@ -194,7 +198,7 @@ These hold for all words, chains and texts, in every call that returns.
 
 ## What's only tested
 
-The proofs take the first three of these as given, so a slip in one would leave them all true.
+The proofs take the first four of these as given, so a slip in one would leave them all true.
 
 - That the table is good Japanese, and so that a `past` or a `negative` is spelled as one. Every cell
   has a hand-written example. The table knows classes and not meanings, so it also builds forms that
@@ -206,6 +210,7 @@ The proofs take the first three of these as given, so a slip in one would leave 
   characters are closing marks, question marks, hiragana or kanji. Each entry of those lists has an
   example. Nothing shows that these rules pick the word a reader would, and the limits above have
   cases where they don't.
+- Which characters a name may end in, and that さん, から or まで may follow them.
 - That readings come once each, against a list of all the forms of 23 words, and with drawn listings.
   Those also test that the order of listing doesn't make another word.
 - What a `NotAccepted` names, and which `InvalidIrregular` a refused listing gets.

@@ -118,7 +118,7 @@ pub fn Lexicon.with_politeness(self, text: Str, target: Politeness) -> Text fail
   }
 
   // Each refusal has its reason, so a sentence that can be switched in just one way is.
-  claim (fails :unknown_word) == not sentence.has_final_word(self, text)
+  claim (fails :unknown_word) == not sentence.has_word_or_name(self, text)
   claim if fails :no_counterpart { not sentence.has_switch(self, text, target) }
   claim if fails :ambiguous(choices) {
     choices.size >= 2 and sentence.are_switches(self, text, choices, target)

@@ -6,7 +6,7 @@ import unicode
 import ./gozaru
 import ./grammar { Ending }
 import ./lexicon { Lexicon, Reading }
-import ./names
+import ./names { StandIns }
 import ./politeness { Politeness }
 import ./word { Word }
 
@@ -76,7 +76,7 @@ pub fn switched(words: Lexicon, sentence: Str, target: Politeness) -> Text fails
     }
   }
 
-  claim (fails :unknown_word) == not has_final_word(words, sentence)
+  claim (fails :unknown_word) == not has_word_or_name(words, sentence)
   claim if fails :no_counterpart { not has_switch(words, sentence, target) }
   claim if fails :ambiguous(choices) {
     choices.size >= 2 and are_switches(words, sentence, choices, target)
@@ -88,6 +88,10 @@ pub fn switched(words: Lexicon, sentence: Str, target: Politeness) -> Text fails
 // The same for a sentence of a message, which returns none for a heading that would get です.
 pub fn switched_unless_heading(words: Lexicon, sentence: Str, target: Politeness) -> Text?
     fails CannotSwitch {
+  claim (succeeds and result is none) == is_heading(words, sentence, target)
+  claim if succeeds and result is some(text) { is_only_switch(words, sentence, text, target) }
+  claim if fails refusal { is_refusal(words, sentence, refusal, target) }
+
   candidates = words_that_count(words, sentence)
   if target == :polite and candidates.any(found => makes_heading(sentence, found)) { return none }
   switched_at(sentence, candidates, target)
@@ -102,6 +106,8 @@ fn makes_heading(sentence: Str, found: FinalWord) -> Bool {
 
 fn switched_at(sentence: Str, candidates: [FinalWord], target: Politeness) -> Text
     fails CannotSwitch {
+  proved require every found in candidates { is_in(sentence, found) }
+
   if candidates.is_empty() { fail :unknown_word }
   choices = rewrites(sentence, candidates, target)
   match choices {
@@ -113,6 +119,10 @@ fn switched_at(sentence: Str, candidates: [FinalWord], target: Politeness) -> Te
 
 // The likeliest of the known final words, or else any name or number that has a noun's endings.
 fn words_that_count(words: Lexicon, sentence: Str) -> List<FinalWord> {
+  claim every each: FinalWord { result.has(each) == counts(words, sentence, each) }
+  claim result.is_empty() == not has_word_or_name(words, sentence)
+  claim every each in result { is_in(sentence, each) }
+
   known = likeliest_words(words, sentence)
   if not known.is_empty() { return known }
   final_names(sentence).filter(name => not is_replaced(words, sentence, name))
@@ -120,25 +130,65 @@ fn words_that_count(words: Lexicon, sentence: Str) -> List<FinalWord> {
 
 // Every way to read the sentence's end as a name with endings, a particle and punctuation.
 fn final_names(sentence: Str) -> List<FinalWord> {
-  (start, last) = names.last_in(split_marks(sentence).0) else return []
-  final_words(names.stand_ins(last), sentence[start..])
-    .filter(found => not found.reading.chain.is_empty())
-    .map(found => FinalWord { ..found, start: start + found.start, end: start + found.end })
+  claim every each: FinalWord { result.has(each) == is_final_name(sentence, each) }
+  claim every each in result { is_in(sentence, each) }
+
+  StandIns { start, nouns } = names.stand_ins(split_marks(sentence).0) else return []
+  candidates = final_words(nouns, sentence[start..])
+  prove every each in candidates { is_in(sentence[start..], each) }
+  prove every each: FinalWord {
+    is_final_name(sentence, each)
+      == (start <= each.start <= each.end
+        and each.reading.chain.size > 0
+        and is_final(nouns, sentence[start..], moved_back(each, start)))
+  }
+
+  prove every each: FinalWord {
+    if start <= each.start <= each.end {
+      candidates.has(moved_back(each, start))
+        == is_final(nouns, sentence[start..], moved_back(each, start))
+    }
+  }
+
+  var found = List<FinalWord>()
+  for at, name in candidates {
+    invariant every each: FinalWord {
+      found.has(each)
+        == (start <= each.start <= each.end
+          and each.reading.chain.size > 0
+          and candidates[..at].has(moved_back(each, start)))
+    }
+
+    if name.reading.chain.is_empty() { continue }
+    found.push(FinalWord { ..name, start: start + name.start, end: start + name.end })
+  }
+
+  found
 }
 
 // Whether a known noun ends where the name does, and has a listed form in place of the name's
 // regular one. If 学生や is listed, 学生だ mustn't come back as a name.
 fn is_replaced(words: Lexicon, sentence: Str, name: FinalWord) -> Bool {
+  claim result == has_listed_form(words, sentence, name)
+
   Reading { word, chain } = name.reading
   end = name.start + word.base.size
   for start in max(0, end - words.longest_noun())..end {
-    base = sentence.slice(start, end) else continue  // That's the middle of a character.
-    for noun in words.nouns(base) {
-      if noun.word.listings.any(listing => chain.starts_with(listing.chain)) { return true }
+    invariant every noun: Reading {
+      if end - noun.word.base.size < start { not replaces(words, sentence, noun, name) }
     }
+
+    base = sentence.slice(start, end) else continue  // That's the middle of a character.
+    if words.nouns(base).any(noun => lists_a_start_of(noun.word, chain)) { return true }
   }
 
   false
+}
+
+fn lists_a_start_of(noun: Word, chain: [Ending]) -> Bool {
+  claim result == any listing in noun.listings { listing.chain.is_prefix_of(chain) }
+
+  noun.listings.any(listing => chain.starts_with(listing.chain))
 }
 
 // The different sentences that come of switching each candidate.
@@ -447,7 +497,32 @@ fn ends_a_noun(words: Lexicon, sentence: Str, first: Size, end: Size) -> Bool {
 // Whether `after` is `before` with a final word replaced by its counterpart.
 pub spec fn is_switch(words: Lexicon, before: Str, after: [u8], target: Politeness) -> Bool {
   any found: FinalWord {
-    is_likeliest(words, before, found) and is_rewrite(before, after, found, target)
+    counts(words, before, found) and is_rewrite(before, after, found, target)
+  }
+}
+
+pub spec fn is_only_switch(words: Lexicon, before: Str, after: [u8], target: Politeness) -> Bool {
+  is_switch(words, before, after, target) and every other: Text {
+    if is_switch(words, before, other, target) { other == after }
+  }
+}
+
+pub spec fn is_refusal(
+  words: Lexicon,
+  sentence: Str,
+  refusal: CannotSwitch,
+  target: Politeness,
+) -> Bool {
+  match refusal {
+    :unknown_word => not has_word_or_name(words, sentence)
+    :no_counterpart => has_word_or_name(words, sentence) and not has_switch(words, sentence, target)
+    :ambiguous(choices) => choices.size >= 2 and are_switches(words, sentence, choices, target)
+  }
+}
+
+pub spec fn is_heading(words: Lexicon, sentence: Str, target: Politeness) -> Bool {
+  target == :polite and any found: FinalWord {
+    counts(words, sentence, found) and is_in(sentence, found) and makes_heading(sentence, found)
   }
 }
 
@@ -468,7 +543,7 @@ pub spec fn are_switches(
 
 pub spec fn has_switch(words: Lexicon, sentence: Str, target: Politeness) -> Bool {
   any found: FinalWord {
-    is_likeliest(words, sentence, found) and can_switch(sentence, found, target)
+    counts(words, sentence, found) and can_switch(sentence, found, target)
   }
 }
 
@@ -539,7 +614,47 @@ spec fn loses_gozaru(reading: Reading, target: Politeness) -> Bool {
   target == :plain and reading.chain.has(:polite) and gozaru.is_end_of(reading.word)
 }
 
-pub spec fn has_final_word(words: Lexicon, sentence: Str) -> Bool {
+pub spec fn has_word_or_name(words: Lexicon, sentence: Str) -> Bool {
+  has_final_word(words, sentence) or any found: FinalWord { counts(words, sentence, found) }
+}
+
+// A name counts only where no known word is final.
+spec fn counts(words: Lexicon, sentence: Str, found: FinalWord) -> Bool {
+  if has_final_word(words, sentence) { return is_likeliest(words, sentence, found) }
+  is_final_name(sentence, found) and not has_listed_form(words, sentence, found)
+}
+
+// Whether it has an ending, and would be a final word if the name's stand-ins were known.
+spec fn is_final_name(sentence: Str, found: FinalWord) -> Bool {
+  opaque
+  sentence.size <= Size.max_items()
+    and names.stand_ins(split_marks(sentence).0) is some(StandIns { start, nouns })
+    and start <= found.start <= found.end
+    and found.reading.chain.size > 0
+    and is_final(nouns, sentence[start..], moved_back(found, start))
+}
+
+spec fn moved_back(found: FinalWord, by: Size) -> FinalWord {
+  FinalWord { ..found, start: found.start - by, end: found.end - by }
+}
+
+spec fn has_listed_form(words: Lexicon, sentence: Str, name: FinalWord) -> Bool {
+  opaque
+  any noun: Reading { replaces(words, sentence, noun, name) }
+}
+
+// Whether it's a known noun that ends where the name does, with a listing on the name's chain.
+spec fn replaces(words: Lexicon, sentence: Str, noun: Reading, name: FinalWord) -> Bool {
+  end = name.start + name.reading.word.base.size
+  words.has(noun.word)
+    and noun.is_bare_noun()
+    and noun.word.base.size > 0
+    and sentence.slice(end - noun.word.base.size, end) is some(base)
+    and base == noun.word.base
+    and lists_a_start_of(noun.word, name.reading.chain)
+}
+
+spec fn has_final_word(words: Lexicon, sentence: Str) -> Bool {
   any found: FinalWord { is_final(words, sentence, found) }
 }
 

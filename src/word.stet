@@ -74,6 +74,7 @@ pub InvalidIrregular is Shown {
 pub fn Word.new(base: Str, class: WordClass) -> Word fails InvalidBase {
   claim succeeds == is_base(base, class)
   claim if succeeds { result.base == base and result.class == class }
+  claim if succeeds and class == :noun { result.listings.is_empty() }
   claim never panics
 
   root = root_of(base, class) else fail InvalidBase { base, class }
