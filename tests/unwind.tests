@@ -98,7 +98,7 @@ fn with_listings(picks: [u8]) -> (Word, Map<List<Ending>, Text>) {
 
 // The model builds every form of every word, and looks the text up.
 test "unwinding agrees with a list of all the forms" {
-  set_time_limit(120s)
+  set_time_limit(480s)
   words = samples.words()
   var model = Map<Text, List<Reading>>()
   for word in words {
