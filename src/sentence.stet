@@ -378,7 +378,11 @@ fn split_marks(sentence: Str) -> (Str, Str) {
   unicode.split_suffix_where(sentence, is_closing_mark)
 }
 
-pub fn is_all_marks(text: Str) -> Bool { split_marks(text).0.is_empty() }
+pub fn is_all_marks(text: Str) -> Bool {
+  claim result == every at in 0..text.size { starts_no_word(text, at) }
+
+  split_marks(text).0.is_empty()
+}
 
 // The role of closing marks that follow no particle.
 fn role_of_marks(marks: Str) -> Role {
@@ -762,4 +766,9 @@ spec fn ends_in(words: Lexicon, text: [u8], start: Int, reading: Reading) -> Boo
     and text.is_boundary(start)
     and words.has(reading.word)
     and reading.word.spells(reading.chain, text[start..])
+}
+
+// Whether no character starts here but a closing mark.
+pub spec fn starts_no_word(text: [u8], at: Int) -> Bool {
+  if text.decode_char(at) is some((c, _)) { is_closing_mark(c) } else { true }
 }

@@ -6,18 +6,40 @@ import ./sentence
 pub data Sentence { start: Size, end: Size, pairs: List<Pair> }
 
 pub fn sentences(message: Str) -> List<Sentence> {
+  claim are_sentences(message, result)
+
   pairs = brackets.pairs(message)
   var found = List<Sentence>(), start: Size = 0
 
   // The piece so far has closed `pairs[first..next]`.
   var first: Size = 0, next: Size = 0
   for end in 1..message.size + 1 {
+    invariant first <= next <= pairs.size and start < end and is_end(message, start)
+    invariant every at in start + 1..end { not is_end(message, at) }
+    invariant every i in 0..pairs.size {
+      (i < first) == (pairs[i].start < start) and (i < next) == (pairs[i].end < end)
+    }
+
+    invariant every each in found { is_whole(message, each) and each.end <= start }
+    invariant are_in_order(found) and skip_only_marks(message, found, start)
+    invariant every from in 0..start {
+      every to in 0..message.size + 1 {
+        if is_sentence(message, from, to) { has_span(found, from, to) }
+      }
+    }
+
     if pairs.get(next) is some(pair) and pair.start < end {
       if end < pair.end { continue }
       next += 1
     }
 
     if not is_cut(message, end) { continue }
+    prove every at in start..end {
+      if sentence.starts_no_word(message[start..end], at - start) {
+        sentence.starts_no_word(message, at)
+      }
+    }
+
     if not sentence.is_all_marks(message[start..end]) {
       found.push(Sentence { start, end, pairs: pairs[first..next] })
     }
@@ -31,6 +53,9 @@ pub fn sentences(message: Str) -> List<Sentence> {
 // Whether one piece of the message ends at `at`, brackets aside. A line break is a piece of its
 // own, which is no sentence.
 fn is_cut(message: Str, at: Size) -> Bool {
+  claim if result { at > 0 and message.is_boundary(at) }
+  claim if at > 0 and at == message.size { result }
+
   if not message.is_boundary(at) { return false }
   var before = message[..at], after = message[at..]
   last = before.next_back() else return false
@@ -52,3 +77,60 @@ fn ends_run(last: Char, next: Char) -> Bool {
 }
 
 fn is_stop(c: Char) -> Bool { c is '。' | '！' | '？' | '!' | '?' }
+
+// The claims are written in these terms.
+
+// Whether the list has each sentence of the message, in order, and nothing else.
+pub spec fn are_sentences(message: Str, sentences: [Sentence]) -> Bool {
+  (every each in sentences { is_whole(message, each) })
+    and are_in_order(sentences)
+    and skip_only_marks(message, sentences, message.size)
+    and every start in 0..message.size {
+      every end in 0..message.size + 1 {
+        if is_sentence(message, start, end) { has_span(sentences, start, end) }
+      }
+    }
+}
+
+spec fn are_in_order(sentences: [Sentence]) -> Bool {
+  every j in 0..sentences.size {
+    every i in 0..j { sentences[i].end <= sentences[j].start }
+  }
+}
+
+// Whether each character before `end` is in one of the sentences, unless it's a closing mark.
+spec fn skip_only_marks(message: [u8], sentences: [Sentence], end: Int) -> Bool {
+  every at in 0..end {
+    sentence.starts_no_word(message, at) or any each in sentences { each.start <= at < each.end }
+  }
+}
+
+spec fn has_span(sentences: [Sentence], start: Int, end: Int) -> Bool {
+  any each in sentences { each.start == start and each.end == end }
+}
+
+// Whether it's a sentence, with just the pairs that the message has there.
+pub spec fn is_whole(message: Str, whole: Sentence) -> Bool {
+  is_sentence(message, whole.start, whole.end)
+    and brackets.lie_in(message, whole.start, whole.end, whole.pairs)
+    and every at in whole.start..whole.end + 1 {
+      brackets.is_inside(message, at) == brackets.surround(whole.pairs, at)
+    }
+}
+
+// Whether it's one piece of the message, and has more than closing marks.
+spec fn is_sentence(message: Str, start: Int, end: Int) -> Bool {
+  start < end
+    and is_end(message, start)
+    and is_end(message, end)
+    and (every at in start + 1..end { not is_end(message, at) })
+    and not sentence.is_all_marks(message[start..end])
+}
+
+// Whether a piece starts or ends here. None does inside a pair.
+spec fn is_end(message: Str, at: Int) -> Bool {
+  0 <= at <= message.size <= Size.max_items()
+    and message.is_boundary(at)
+    and (at == 0 or is_cut(message, at))
+    and not brackets.is_inside(message, at)
+}
