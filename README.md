@@ -1,7 +1,7 @@
 # katsuyo
 
 A Stet package that builds and unwinds stacked Japanese verb and adjective endings, and switches a
-sentence's final word between plain and polite speech. You supply the words and their classes.
+sentence or a whole message between plain and polite speech. You supply the words and their classes.
 
 Add it with `stet add PATH/TO/THIS/FOLDER ja/katsuyo`, and then:
 
@@ -138,7 +138,8 @@ there, so 行きます（笑） becomes 行く（笑）. `with_politeness` doesn
 
 With 300,000 words, which load in 0.1 s, a form unwinds in about 10 µs and a sentence switches in
 about 0.4 ms. A longer longest word slows every switch: one of 40 kanji doubles that time, and one
-of 1,000 characters makes it 10 ms, or 0.1 s if thousands of marks close the sentence.
+of 1,000 characters makes it 10 ms, or 0.1 s if thousands of marks close the sentence. A message
+takes about as long as its sentences do one by one, however many brackets it has.
 
 ## Limits
 
@@ -193,12 +194,23 @@ These hold for all words, chains and texts, in every call that returns.
 - If the word is a polite form of ござる and the switch is to plain, its ござる becomes the form of
   ある with the switched chain, which ある always accepts. Straight after う, other than もう, it never
   does: a bare ございます after one of the five greetings is dropped, and any other can't be switched.
-- Switching a sentence always ends, and never panics or cuts a character in two. Running out of
-  memory or stack isn't covered.
+- A message's sentences come in order, don't overlap, and hold every character that isn't a closing
+  mark. None starts or ends inside a pair of brackets, paired as above. Which characters end a
+  sentence is only tested.
+- Each sentence is either switched, which changes nothing if it has the politeness already, or left
+  as written and reported. The report has just those, in order, each with its place.
+- Nothing inside a pair ever changes, and nor does anything between sentences. A switched sentence
+  changes in one stretch, and without its closing remarks it's then a switch of the sentence without
+  them, as above. So only its final word changes, and that keeps its tense and negation.
+- A refusal is the one that the sentence would get without its closing remarks, and each `ambiguous`
+  choice has them put back. A `heading` is one only in a switch to polite. A sentence that ends in a
+  quotation, or has only remarks, is `quoted`, and one with no pair never is.
+- Switching a sentence or a message always ends, and never panics or cuts a character in two.
+  Running out of memory or stack isn't covered.
 
 ## What's only tested
 
-The proofs take the first four of these as given, so a slip in one would leave them all true.
+The proofs take the first five of these as given, so a slip in one would leave them all true.
 
 - That the table is good Japanese, and so that a `past` or a `negative` is spelled as one. Every cell
   has a hand-written example. The table knows classes and not meanings, so it also builds forms that
@@ -211,6 +223,11 @@ The proofs take the first four of these as given, so a slip in one would leave t
   example. Nothing shows that these rules pick the word a reader would, and the limits above have
   cases where they don't.
 - Which characters a name may end in, and that さん, から or まで may follow them.
+- Which characters are brackets, which pairs are remarks, which ones a sentence ends in, where stops
+  and line breaks end it, and what makes a heading. Drawn messages, and all short ones of a few
+  characters, are compared with a slow model.
+- That a sentence with a pair elsewhere in it isn't left as `quoted`, against the same model.
+- That a long message takes about as long as its sentences do one by one.
 - That readings come once each, against a list of all the forms of 23 words, and with drawn listings.
   Those also test that the order of listing doesn't make another word.
 - What a `NotAccepted` names, and which `InvalidIrregular` a refused listing gets.

@@ -132,6 +132,10 @@ pub fn Lexicon.with_politeness(self, text: Str, target: Politeness) -> Text fail
 
 // Makes each sentence of a message plain or polite, and reports those that it leaves as written.
 pub fn Lexicon.switch_message(self, text: Str, target: Politeness) -> SwitchedMessage {
+  claim message.is_switch(self, text, result, target)
+  claim never panics except ["deep recursion"]
+  claim terminates
+
   message.switched(self, text, target)
 }
 

@@ -1,7 +1,8 @@
 // Switches each sentence of a message, and reports those that it leaves.
+import ./brackets
 import ./lexicon { Lexicon }
 import ./politeness { Politeness }
-import ./remarks { Edit }
+import ./remarks { Edit, Spoken }
 import ./sentence { CannotSwitch }
 import ./split { Sentence }
 
@@ -29,9 +30,20 @@ pub WhyLeft is Shown {
 type Outcome = edited(Edit) | left(WhyLeft)
 
 pub fn switched(words: Lexicon, message: Str, target: Politeness) -> SwitchedMessage {
+  claim is_switch(words, message, result, target)
+
+  sentences = split.sentences(message)
+  outcomes = sentences.map(each => outcome(words, message, each, target))
   var text = "", left = List<LeftSentence>(), done: Size = 0
-  for each in split.sentences(message) {
-    match outcome(words, message, each, target) {
+  for at, each in sentences {
+    invariant done <= message.size and message.is_boundary(done)
+    invariant every i in at..sentences.size { done <= sentences[i].start }
+    invariant left == report(sentences, outcomes[..at])
+    invariant every end in done..message.size + 1 {
+      edited(message, end, outcomes[..at]) == text.bytes + message.bytes[done..end]
+    }
+
+    match outcomes[at] {
       :edited(change) => {
         text.add(message[done..change.start])
         text.add(change.text)
@@ -46,11 +58,11 @@ pub fn switched(words: Lexicon, message: Str, target: Politeness) -> SwitchedMes
 }
 
 fn outcome(words: Lexicon, message: Str, whole: Sentence, target: Politeness) -> Outcome {
-  // Before the closing remarks and marks, there may be a quotation or nothing at all.
-  first = remarks.first_closing(message, whole)
-  if remarks.is_gap_of_marks(message, whole, first) { return :left(:quoted) }
+  proved require split.is_whole(message, whole)
+  claim is_outcome(words, message, whole, result, target)
+  claim if result is :edited(change) { is_between_pairs(message, whole, change) }
 
-  spoken = remarks.without(message, whole.start, whole.end, whole.pairs[first..])
+  Spoken { text: spoken, first } = remarks.spoken(message, whole) else return :left(:quoted)
   switch = sentence.switched_unless_heading(words, spoken, target) catch refusal {
     :ambiguous(choices) = refusal else return :left(:refused(refusal))
     placed = with_remarks(message, whole, first, choices) else return :left(:quoted)
@@ -63,11 +75,112 @@ fn outcome(words: Lexicon, message: Str, whole: Sentence, target: Politeness) ->
 
 // Makes each choice ready to take the sentence's place.
 fn with_remarks(message: Str, whole: Sentence, first: Size, choices: [Text]) -> List<Text>? {
+  proved require remarks.lies_in(message, whole) and first <= whole.pairs.size
+  claim if result is some(placed) { are_placed(message, whole, first, choices, placed) }
+  claim if whole.pairs.is_empty() { result is not none }
+
   var placed = List<Text>()
-  for choice in choices {
-    Edit { start, end, text } = try remarks.edit_to(message, whole, first, choice)
-    placed.push(message[whole.start..start] + text + message[end..whole.end])
+  for at, choice in choices {
+    invariant are_placed(message, whole, first, choices[..at], placed)
+
+    change = try remarks.edit_to(message, whole, first, choice)
+    placed.push(message[whole.start..change.start] + change.text + message[change.end..whole.end])
   }
 
   placed
+}
+
+// The claims are written in these terms.
+
+// Whether each sentence has its outcome, the text has just those edits, and the rest are reported.
+pub spec fn is_switch(
+  words: Lexicon,
+  message: Str,
+  after: SwitchedMessage,
+  target: Politeness,
+) -> Bool {
+  any sentences: List<Sentence> {
+    split.are_sentences(message, sentences) and any outcomes: List<Outcome> {
+      outcomes.size == sentences.size
+        and (every at, whole in sentences {
+          is_outcome(words, message, whole, outcomes[at], target)
+        })
+        and after.text == edited(message, message.size, outcomes)
+        and after.left == report(sentences, outcomes)
+    }
+  }
+}
+
+// `message[..end]`, with each of the edits made.
+spec fn edited(message: [u8], end: Int, outcomes: [Outcome]) -> [u8] {
+  last = outcomes.last() else return remarks.part(message, 0, end)
+  earlier = outcomes[..outcomes.size - 1]
+  :edited(change) = last else return edited(message, end, earlier)
+  edited(message, change.start, earlier)
+    + change.text.bytes
+    + remarks.part(message, change.end, end)
+}
+
+spec fn report(sentences: [Sentence], outcomes: [Outcome]) -> [LeftSentence] {
+  last = outcomes.last() else return []
+  earlier = report(sentences, outcomes[..outcomes.size - 1])
+  :left(reason) = last else return earlier
+  whole = sentences.get(outcomes.size - 1) else return earlier
+  earlier + [LeftSentence { start: whole.start, end: whole.end, reason }]
+}
+
+// Whether the edit is of whole characters in this sentence, and touches no pair of brackets.
+spec fn is_between_pairs(message: [u8], whole: Sentence, change: Edit) -> Bool {
+  whole.start <= change.start <= change.end <= whole.end
+    and message.is_boundary(change.start)
+    and message.is_boundary(change.end)
+    and every at in change.start..change.end + 1 { not brackets.is_inside(message, at) }
+}
+
+// Whether it's quoted, or else goes as it would alone and without its closing remarks.
+spec fn is_outcome(
+  words: Lexicon,
+  message: Str,
+  whole: Sentence,
+  outcome: Outcome,
+  target: Politeness,
+) -> Bool {
+  if not remarks.lies_in(message, whole) { return false }
+  Spoken { text: spoken, first } =
+    remarks.spoken(message, whole) else return outcome is :left(:quoted)
+
+  // A word's listed form may have changed what's in a pair.
+  if outcome is :left(:quoted) { return whole.pairs.size > 0 }
+  switch = sentence.switched_unless_heading(words, spoken, target) catch refusal {
+    return outcome is :left(:refused(reported))
+      and if refusal is :ambiguous(choices) {
+        reported is :ambiguous(placed) and are_placed(message, whole, first, choices, placed)
+      } else {
+        reported == refusal
+      }
+  }
+
+  choice = switch else return outcome is :left(:heading)
+  outcome is :edited(change)
+    and is_between_pairs(message, whole, change)
+    and remarks.leads_to(message, whole, first, change, choice)
+}
+
+// Whether each text is the sentence, with the edit that leads to that choice.
+spec fn are_placed(
+  message: [u8],
+  whole: Sentence,
+  first: Int,
+  choices: [Text],
+  placed: [Text],
+) -> Bool {
+  placed.size == choices.size and every at, text in placed {
+    any change: Edit {
+      remarks.leads_to(message, whole, first, change, choices[at])
+        and text
+          == remarks.part(message, whole.start, change.start)
+            + change.text.bytes
+            + remarks.part(message, change.end, whole.end)
+    }
+  }
 }

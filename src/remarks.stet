@@ -6,9 +6,32 @@ import ./split { Sentence }
 // Puts `text` in place of `message[start..end]`.
 pub data Edit { start: Size, end: Size, text: Text }
 
+// A sentence without its closing remarks, which are its pairs from `first` on.
+pub data Spoken { text: Text, first: Size }
+
+// Returns none if a quotation, or nothing at all, comes before the closing remarks and marks.
+pub fn spoken(message: Str, whole: Sentence) -> Spoken? {
+  proved require lies_in(message, whole)
+  claim (result is none) == any first: Size {
+    is_first_closing(message, whole, first) and is_gap_of_marks(message, whole, first)
+  }
+
+  claim if result is some(Spoken { text, first }) {
+    is_first_closing(message, whole, first)
+      and text == outside(message, whole.start, whole.end, whole.pairs[first..])
+  }
+
+  first = first_closing(message, whole)
+  if is_gap_of_marks(message, whole, first) { return none }
+  Spoken { text: without(message, whole.start, whole.end, whole.pairs[first..]), first }
+}
+
 // Returns where the closing remarks start in `whole.pairs`. Those are the ones with nothing after
 // them but closing marks and each other.
-pub fn first_closing(message: Str, whole: Sentence) -> Size {
+fn first_closing(message: Str, whole: Sentence) -> Size {
+  proved require lies_in(message, whole)
+  claim is_first_closing(message, whole, result)
+
   var first: Size = whole.pairs.size
   while first > 0 and is_gap_of_marks(message, whole, first) {
     pair = whole.pairs[first - 1]
@@ -20,7 +43,7 @@ pub fn first_closing(message: Str, whole: Sentence) -> Size {
 }
 
 // Whether the gap before `whole.pairs[at]`, or after the last pair, has only closing marks.
-pub fn is_gap_of_marks(message: Str, whole: Sentence, at: Size) -> Bool {
+fn is_gap_of_marks(message: Str, whole: Sentence, at: Size) -> Bool {
   sentence.is_all_marks(message[gap_start(whole, at)..gap_end(whole, at)])
 }
 
@@ -33,9 +56,17 @@ fn gap_end(whole: Sentence, at: Size) -> Size {
 }
 
 // Returns `message[start..end]` without these pairs, which lie in it.
-pub fn without(message: Str, start: Size, end: Size, pairs: [Pair]) -> Text {
+fn without(message: Str, start: Size, end: Size, pairs: [Pair]) -> Text {
+  proved require brackets.lie_in(message, start, end, pairs)
+  claim result == outside(message, start, end, pairs)
+
   var text = "", done = start
-  for pair in pairs {
+  for at, pair in pairs {
+    invariant done == if at == 0 { start } else { pairs[at - 1].end }
+    invariant every to in done..end + 1 {
+      outside(message, start, to, pairs[..at]) == text.bytes + message.bytes[done..to]
+    }
+
     text.add(message[done..pair.start])
     done = pair.end
   }
@@ -47,10 +78,16 @@ pub fn without(message: Str, start: Size, end: Size, pairs: [Pair]) -> Text {
 // Returns the edit of one gap that makes the sentence `choice`, apart from the remarks from `first`
 // on. There's none if a word spans a pair, and its listed form changes more than that gap.
 pub fn edit_to(message: Str, whole: Sentence, first: Size, choice: Str) -> Edit? {
+  proved require lies_in(message, whole) and first <= whole.pairs.size
+  claim if result is some(change) { leads_to(message, whole, first, change, choice) }
+  claim if whole.pairs.is_empty() { result is not none }
+
   // The change comes before the remarks, unless a noun goes on after one, as in 100（予定）%.
-  spoken = without(message, whole.start, whole.end, whole.pairs[first..])
-  var at = first, unchanged_end = whole.start + spoken.common_prefix(choice).size
+  before = without(message, whole.start, whole.end, whole.pairs[first..])
+  var at = first, unchanged_end = whole.start + before.common_prefix(choice).size
   while whole.pairs.get(at) is some(remark) and remark.start < unchanged_end {
+    invariant first <= at and unchanged_end <= whole.start + before.size + gap_start(whole, at)
+
     unchanged_end += remark.end - remark.start
     at += 1
   }
@@ -59,4 +96,53 @@ pub fn edit_to(message: Str, whole: Sentence, first: Size, choice: Str) -> Edit?
   rest = try choice.strip_prefix(without(message, whole.start, start, whole.pairs[first..at]))
   text = try rest.strip_suffix(without(message, end, whole.end, whole.pairs[at..]))
   Edit { start, end, text }
+}
+
+// The claims are written in these terms.
+
+pub spec fn lies_in(message: [u8], whole: Sentence) -> Bool {
+  brackets.lie_in(message, whole.start, whole.end, whole.pairs)
+}
+
+spec fn is_first_closing(message: Str, whole: Sentence, first: Int) -> Bool {
+  lies_in(message, whole)
+    and 0 <= first <= whole.pairs.size
+    and not is_closing(message, whole, first - 1)
+    and every at in first..whole.pairs.size { is_closing(message, whole, at) }
+}
+
+// Whether `whole.pairs[at]` is a remark, with only closing marks from there to the next pair.
+spec fn is_closing(message: Str, whole: Sentence, at: Int) -> Bool {
+  whole.pairs.get(at) is some(pair)
+    and brackets.is_remark(message[pair.start..pair.end])
+    and is_gap_of_marks(message, whole, at + 1)
+}
+
+// Whether the edit replaces one gap, and then the sentence is `choice`, apart from its pairs from
+// `first` on.
+pub spec fn leads_to(
+  message: [u8],
+  whole: Sentence,
+  first: Int,
+  change: Edit,
+  choice: [u8],
+) -> Bool {
+  0 <= first and any at in first..whole.pairs.size + 1 {
+    change.start == gap_start(whole, at)
+      and change.end == gap_end(whole, at)
+      and choice
+        == outside(message, whole.start, change.start, whole.pairs[first..at])
+          + change.text.bytes
+          + outside(message, change.end, whole.end, whole.pairs[at..])
+  }
+}
+
+// What lies before, between and after these pairs in `message[start..end]`.
+spec fn outside(message: [u8], start: Int, end: Int, pairs: [Pair]) -> [u8] {
+  last = pairs.last() else return part(message, start, end)
+  outside(message, start, last.start, pairs[..pairs.size - 1]) + part(message, last.end, end)
+}
+
+pub spec fn part(message: [u8], start: Int, end: Int) -> [u8] {
+  if 0 <= start <= end <= message.size { message[start..end] } else { [] }
 }

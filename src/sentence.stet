@@ -505,13 +505,13 @@ pub spec fn is_switch(words: Lexicon, before: Str, after: [u8], target: Politene
   }
 }
 
-pub spec fn is_only_switch(words: Lexicon, before: Str, after: [u8], target: Politeness) -> Bool {
+spec fn is_only_switch(words: Lexicon, before: Str, after: [u8], target: Politeness) -> Bool {
   is_switch(words, before, after, target) and every other: Text {
     if is_switch(words, before, other, target) { other == after }
   }
 }
 
-pub spec fn is_refusal(
+spec fn is_refusal(
   words: Lexicon,
   sentence: Str,
   refusal: CannotSwitch,
@@ -524,7 +524,7 @@ pub spec fn is_refusal(
   }
 }
 
-pub spec fn is_heading(words: Lexicon, sentence: Str, target: Politeness) -> Bool {
+spec fn is_heading(words: Lexicon, sentence: Str, target: Politeness) -> Bool {
   target == :polite and any found: FinalWord {
     counts(words, sentence, found) and is_in(sentence, found) and makes_heading(sentence, found)
   }
