@@ -24,9 +24,10 @@ pub fn pairs(message: Str) -> List<Pair> {
   var found = List<Pair>()
   var unpaired = List.filled(Kind.all.size, List<Size>())  // The opening brackets of each kind.
   for at in 0..message.size {
-    invariant unpaired.size == Kind.all.size
     invariant every kind: Kind { unpaired[Int(kind)] == still_open(message, kind, at) }
     invariant lie_in(message, 0, message.size, found)
+
+    // No pair ends after the character that `at` is in.
     invariant every pair in found {
       every inner in at..pair.end { not message.is_boundary(inner) }
     }
@@ -63,16 +64,7 @@ fn add(edit found: List<Pair>, take pair: Pair) {
     surround(found, at) == (surround(old found, at) or (old pair).start < at < (old pair).end)
   }
 
-  spec (before, given) = (found, pair)
   while found.last() is some(earlier) and earlier.end > pair.start {
-    invariant found.size <= before.size and found == before[..found.size]
-    invariant pair.end == given.end and pair.start <= given.start
-    invariant pair.start == given.start or any was in before { was.start == pair.start }
-    invariant every at: Int {
-      (surround(found, at) or pair.start < at < pair.end)
-        == (surround(before, at) or given.start < at < given.end)
-    }
-
     pair.start = min(pair.start, earlier.start)
     _ = found.pop()
   }

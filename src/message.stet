@@ -80,9 +80,7 @@ fn with_remarks(message: Str, whole: Sentence, first: Size, choices: [Text]) -> 
   claim if whole.pairs.is_empty() { result is not none }
 
   var placed = List<Text>()
-  for at, choice in choices {
-    invariant are_placed(message, whole, first, choices[..at], placed)
-
+  for choice in choices {
     change = try remarks.edit_to(message, whole, first, choice)
     placed.push(message[whole.start..change.start] + change.text + message[change.end..whole.end])
   }

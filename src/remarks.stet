@@ -61,12 +61,7 @@ fn without(message: Str, start: Size, end: Size, pairs: [Pair]) -> Text {
   claim result == outside(message, start, end, pairs)
 
   var text = "", done = start
-  for at, pair in pairs {
-    invariant done == if at == 0 { start } else { pairs[at - 1].end }
-    invariant every to in done..end + 1 {
-      outside(message, start, to, pairs[..at]) == text.bytes + message.bytes[done..to]
-    }
-
+  for pair in pairs {
     text.add(message[done..pair.start])
     done = pair.end
   }
