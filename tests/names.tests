@@ -87,3 +87,9 @@ test "a form that a listing has replaced isn't read as a name" {
   expect lexicon.with_politeness("先生でした。", :plain) == "先生だった。"
   expect lexicon.with_politeness("学生さんでした。", :plain) == "学生さんだった。"
 }
+
+test "the rule for names has the limits that the README gives" {
+  expect plain("高い（笑）です") == "高い（笑）だ"
+  sentence = each("さくらです", "3つです", "C++です", "30℃です")
+  expect Lexicon().with_politeness(sentence, :plain) fails CannotSwitch.unknown_word
+}
