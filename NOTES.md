@@ -1,12 +1,8 @@
 # Notes
 
 ## Open questions
-- Should a bracket pair with one of the other width, as in 行きます（笑)? I took the four pairs for
-  four kinds, so those two are ordinary marks, and that sentence has no known word.
-- Is a bare na-adjective a heading? The ticket says a noun, so 静か on a line of its own gets です.
-- If 学生や is listed as the `copula` of 学生, the rule for names would switch 学生だ, with regular
-  endings. Rule 4 outranks it, so a form that a listing has replaced is still refused, in 大学生だ
-  too. Should it be switched as a name?
+- Should `unwind` leave out a rare word's reading when there's an ordinary one? Rule 1 needs it, so I
+  took "gives way" to mean that it comes last. A pop-up that lists every reading still shows it.
 
 ## Rules that must always hold
 1. If I build a form of a word, unwinding that form gives me back that word and that chain.
@@ -21,6 +17,9 @@
    ever changes.
 9. Every sentence of a message is switched, has the politeness already, or is left as written and
    reported.
+10. With no word marked as rare, every answer is as it was before there were marks.
+11. Where an ordinary word is among a sentence's final words that count, no answer or choice comes
+    from a rare one.
 
 ## Other rules
 - The table of endings is built in, and users supply only words and irregular forms.
@@ -30,10 +29,16 @@
 - Text is compared as it's written. 食べる and たべる are two words, and nothing is normalized.
 - A chain has one form, so listing it again replaces the earlier form, even a built-in one. A longer
   chain keeps its own listing, so いい with よろしいです listed still has よくありません.
-- Two words are the same if they have the same base, class and listed forms, in whatever order.
+- Two words are the same if they have the same base, class, mark and listed forms, in whatever order.
+  So a word that's added both marked and unmarked unwinds as each, and `has` tells them apart.
 - An irregular form has to end as the regular one does where later endings replace that end, so a
   listed negative ends in い.
-- A lexicon keeps its own copy of a word, so list a word's irregular forms before adding it.
+- A lexicon keeps its own copy of a word, so list its irregular forms and mark it before adding it.
+- A mark can't be taken off. Make the word again instead.
+- Every ordinary reading of a form comes before every rare one, and each kind has its shortest
+  chains first.
+- A rare word gives way only among the final words that count. It still shows where another word
+  starts, as a rare 勉強 does in 勉強した, and a form that it has replaced still isn't a name's.
 - A sentence that already has the politeness comes back unchanged.
 - Negatives become 書きません and 高くありません, though 書かないです and 高くないです are read too.
 - A final te form is a request: 待って and 待ってください switch with each other.

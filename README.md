@@ -149,6 +149,8 @@ takes about as long as its sentences do one by one, however many brackets it has
   お金がない too.
 - Built-in forms go by spelling and can't be removed. So かあいい is taken for a compound of いい
   (かあよかった), and とう in kana is regular (とった). List the forms that you want for such words.
+- Brackets of different widths don't pair, so 行きます（笑) has no known word.
+- A bare na-adjective isn't a heading, so 静か on a line of its own gets です.
 
 ## What's proved
 
