@@ -32,11 +32,12 @@ demo/main.stet is another small program. Build it with `stet build demo/main.ste
 |-|-|-|
 | `Word(base, class)` | Makes a word from its dictionary form. | `InvalidBase` |
 | `word.list_irregular(chain, form)` | Lists a form, which longer chains carry on from. | `NotAccepted`, `InvalidIrregular` |
+| `word.mark_rare()` | Makes the word give way to ordinary ones, and sets `word.is_rare`. | |
 | `word.build(chain)` | Attaches the endings in order. | `NotAccepted` |
 | `word.chains()` | Lists every chain that the word accepts, about 30,000 for a verb. | |
 | `word.with_politeness(chain, target)` | Gives the `:plain` or `:polite` chain, or none if there isn't one. | `NotAccepted` |
 | `Lexicon(words)`, `add(word)`, `has(word)` | Holds the words that forms unwind to. | |
-| `lexicon.unwind(form)` | Gives every `Reading { word, chain }`, shortest chain first. | |
+| `lexicon.unwind(form)` | Gives every `Reading { word, chain }`: ordinary words first, and then by shortest chain. | |
 | `lexicon.with_politeness(sentence, target)` | Rewrites the sentence's final word. | `CannotSwitch` |
 | `lexicon.switch_message(message, target)` | Switches each sentence, and reports those that it leaves. | |
 
@@ -160,7 +161,7 @@ These hold for all words, chains and texts, in every call that returns.
   class does, or has no stem (する and 来る need none). Making one never panics.
 - Unwinding a built form includes the word and chain that built it, if that word is in the lexicon.
 - Every reading is one of your words, with a chain that builds exactly the text that you gave.
-  Shorter chains come first.
+  Ordinary words come before rare ones, and each kind has its shorter chains first.
 - Building fails exactly when an ending meets a class that doesn't accept it in the table, and
   `chains()` has just the chains that build.
 - In the table, only a verb has a voice or an imperative, and no past or negative follows a past.

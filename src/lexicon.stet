@@ -36,7 +36,7 @@ pub fn Lexicon.new(words: [Word] = []) -> Lexicon {
   lexicon
 }
 
-// Adding a word twice does nothing. Words that differ in class or irregular forms are both kept.
+// Adding a word twice does nothing. Words that differ in class, mark or irregular forms are kept.
 pub fn Lexicon.add(edit self, entry: Word) {
   claim every other: Word { @has(other) == (other == entry or (old self).has(other)) }
 
@@ -80,13 +80,16 @@ pub fn Lexicon.has(self, entry: Word) -> Bool {
   @origins.get(entry.root) is some(readings) and readings.has(Reading { word: entry, chain: [] })
 }
 
-// Returns every word and chain that builds `form`, with the shortest chains first.
+// Returns every word and chain that builds `form`. Ordinary words come before rare ones, and each
+// kind has its shortest chains first.
 pub fn Lexicon.unwind(self, form: Str) -> List<Reading> {
   claim every reading: Reading {
     result.has(reading) == (@has(reading.word) and reading.word.spells(reading.chain, form))
   }
 
-  claim every at in 1..result.size { result[at - 1].chain.size <= result[at].chain.size }
+  claim every j in 0..result.size {
+    every i in 0..j { may_come_before(result[i], result[j]) }
+  }
 
   var readings = List<Reading>()
   for at, class in Class.all {
@@ -102,7 +105,7 @@ pub fn Lexicon.unwind(self, form: Str) -> List<Reading> {
     readings.append(@readings_of(Stem { text, class }))
   }
 
-  readings.sort_by(reading => reading.chain.size)
+  readings.sort_by(reading => (reading.word.is_rare, reading.chain.size))
   readings
 }
 
@@ -260,6 +263,11 @@ fn extended(readings: [Reading], ending: Ending) -> List<Reading> {
 
 spec fn holds(origins: Origins, stem: Stem, reading: Reading) -> Bool {
   origins.get(stem) is some(readings) and readings.has(reading)
+}
+
+spec fn may_come_before(first: Reading, second: Reading) -> Bool {
+  if first.word.is_rare != second.word.is_rare { return second.word.is_rare }
+  first.chain.size <= second.chain.size
 }
 
 // Whether `stem` is the reading's root or a stem that's listed for it.

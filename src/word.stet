@@ -18,10 +18,11 @@ pub data Stem { text: Text, class: Class }
 
 pub data Listing { chain: List<Ending>, stem: Stem }
 
-// A dictionary form, with its class and any irregular forms.
+// A dictionary form, with its class, any irregular forms, and whether it's marked as rare.
 pub type Word {
   pub readonly base: Text,
   pub readonly class: WordClass,
+  pub readonly is_rare: Bool,
   internal readonly root: Stem,
   internal readonly listings: List<Listing>,
 }
@@ -73,12 +74,15 @@ pub InvalidIrregular is Shown {
 // The forms of well-known irregular words, such as 行く, ある and いい, are listed from the start.
 pub fn Word.new(base: Str, class: WordClass) -> Word fails InvalidBase {
   claim succeeds == is_base(base, class)
-  claim if succeeds { result.base == base and result.class == class }
+  claim if succeeds {
+    result.base == base and result.class == class and not result.is_rare
+  }
+
   claim if succeeds and class == :noun { result.listings.is_empty() }
   claim never panics
 
   root = root_of(base, class) else fail InvalidBase { base, class }
-  var word = Word { base, class, root, listings: [] }
+  var word = Word { base, class, is_rare: false, root, listings: [] }
   for known in irregular.well_known(base, class) {
     word.list_irregular(known.chain, known.form) catch _ {
       panic("a well-known form fits its word")
@@ -119,6 +123,13 @@ pub fn Word.list_irregular(edit self, chain: [Ending], form: Str)
 }
 
 fn sort_key(chain: [Ending]) -> List<Int> { chain.map(ending => Int(ending)) }
+
+// Makes the word give way to an ordinary one, wherever a text can be read as either.
+pub fn Word.mark_rare(edit self) {
+  claim identical(self, Word { ..old self, is_rare: true })
+
+  @is_rare = true
+}
 
 // Attaches each ending in turn. An empty chain builds the base.
 pub fn Word.build(self, chain: [Ending]) -> Text fails NotAccepted {
