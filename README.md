@@ -70,9 +70,9 @@ is the exact table.
 
 The final word has to be in the lexicon, unless it's a name or a number. `CannotSwitch` is
 `unknown_word` if it isn't found, `no_counterpart` for a form such as 書け, and `ambiguous` with each
-choice if its readings disagree, as 行った does for 行く and 行う. There's no full tokenizer here, so
-the end of a word that's missing can be mistaken for one that you gave, as おもいます for おも and
-います. NOTES.md has the details.
+choice if its readings disagree, as 行った does for 行く and 行う unless one is marked as rare.
+There's no full tokenizer here, so the end of a word that's missing can be mistaken for one that you
+gave, as おもいます for おも and います. NOTES.md has the details.
 
 If the longest final word starts on the last hiragana of a longer noun, a word that starts straight
 after that noun counts too. So with 誰, 誰か, いる and かく, 誰かいた is `ambiguous`. The noun has to
@@ -134,6 +134,33 @@ nothing, so links stay whole. A piece with nothing but closing marks is no sente
 unpaired opening one of its kind, and one with no partner is an ordinary mark. Text inside a pair
 never changes, and ends no sentence. A sentence that ends in remarks is switched as if they weren't
 there, so 行きます（笑） becomes 行く（笑）. `with_politeness` doesn't mind brackets.
+
+## Rare words
+
+With a full word list, common sentences are ambiguous: 学校に行った could be 行く or 行う. Mark the
+less likely word before you add it. Any other word is ordinary, and the mark changes no form.
+
+```stet
+var hold = Word("行う", :godan)
+hold.mark_rare()
+
+lexicon = Lexicon([hold, Word("行く", :godan)])
+Console.print(lexicon.with_politeness("学校に行った。", :polite))  // 学校に行きました。
+Console.print(lexicon.with_politeness("会議を行う。", :polite))    // 会議を行います。
+```
+
+**The mark has a cost.** The ordinary word wins even where you meant the rare one, and nothing is
+refused or reported. With 行う marked, 会議を行った becomes 会議を行きました.
+
+- `unwind` still gives a rare word's readings, after all the ordinary ones. So the top reading is an
+  ordinary word if there is one, however long its chain.
+- In a sentence or a message, the final words that count are found without regard to marks. If any
+  is ordinary, the rare ones give no choice and make no heading, even if no ordinary one can be
+  switched. So with する and the rare noun しろ, 早くしろ。 is `no_counterpart`.
+- If all of them are rare, they're used as ordinary ones would be, and come before a name. With ある
+  and the rare 仕方がない, 仕方がない。 becomes 仕方がないです。, as the ない of ある starts too late.
+- Ordinary words that disagree are still `ambiguous`.
+- A word that you add both marked and unmarked switches as an ordinary one.
 
 ## Speed
 

@@ -117,16 +117,20 @@ fn switched_at(sentence: Str, candidates: [FinalWord], target: Politeness) -> Te
   }
 }
 
-// The likeliest of the known final words, or else any name or number that has a noun's endings.
+// The likeliest of the known final words, without the rare ones if any is ordinary. Or else any
+// name or number that has a noun's endings.
 fn words_that_count(words: Lexicon, sentence: Str) -> List<FinalWord> {
   claim every each: FinalWord { result.has(each) == counts(words, sentence, each) }
   claim result.is_empty() == not has_word_or_name(words, sentence)
   claim every each in result { is_in(sentence, each) }
 
-  known = likeliest_words(words, sentence)
+  var known = likeliest_words(words, sentence)
+  if known.any(is_ordinary) { known.retain(is_ordinary) }
   if not known.is_empty() { return known }
   final_names(sentence).filter(name => not is_replaced(words, sentence, name))
 }
+
+fn is_ordinary(found: FinalWord) -> Bool { not found.reading.word.is_rare }
 
 // Every way to read the sentence's end as a name with endings, a particle and punctuation.
 fn final_names(sentence: Str) -> List<FinalWord> {
@@ -622,10 +626,20 @@ pub spec fn has_word_or_name(words: Lexicon, sentence: Str) -> Bool {
   has_final_word(words, sentence) or any found: FinalWord { counts(words, sentence, found) }
 }
 
-// A name counts only where no known word is final.
+// A rare word counts only where no ordinary one does, and a name only where no known word is final.
 spec fn counts(words: Lexicon, sentence: Str, found: FinalWord) -> Bool {
-  if has_final_word(words, sentence) { return is_likeliest(words, sentence, found) }
+  if has_final_word(words, sentence) {
+    return is_likeliest(words, sentence, found)
+      and not (found.reading.word.is_rare and has_ordinary_word(words, sentence))
+  }
+
   is_final_name(sentence, found) and not has_listed_form(words, sentence, found)
+}
+
+spec fn has_ordinary_word(words: Lexicon, sentence: Str) -> Bool {
+  any found: FinalWord {
+    is_likeliest(words, sentence, found) and not found.reading.word.is_rare
+  }
 }
 
 // Whether it has an ending, and would be a final word if the name's stand-ins were known.
