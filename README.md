@@ -186,6 +186,7 @@ These hold for all words, chains and texts, in every call that returns.
 
 - A word has the base and class that you gave, and is refused just when the base doesn't end as that
   class does, or has no stem (する and 来る need none). Making one never panics.
+- A word is ordinary until you mark it. It then builds the same forms, and refuses the same chains.
 - Unwinding a built form includes the word and chain that built it, if that word is in the lexicon.
 - Every reading is one of your words, with a chain that builds exactly the text that you gave.
   Ordinary words come before rare ones, and each kind has its shorter chains first.
@@ -194,7 +195,7 @@ These hold for all words, chains and texts, in every call that returns.
 - In the table, only a verb has a voice or an imperative, and no past or negative follows a past.
 - Once you list an irregular form, its chain builds it, and no other text unwinds to that chain.
   Later endings attach to it, unless the longer chain has a listed or built-in form of its own. The
-  word's base, class and other listed forms stay as they were.
+  word's base, class, mark and other listed forms stay as they were.
 - A switched chain can be built, has the politeness that you asked for, and keeps every ending but
   `polite` and `copula` in order, so it keeps tense and negation. A noun's or na-adjective's bare
   です and だ switch with each other, and no other switch adds or loses a `copula`.
@@ -218,9 +219,11 @@ These hold for all words, chains and texts, in every call that returns.
   least one ending, and doesn't count where a known noun or na-adjective ends that has a listed form
   for those endings. Where a name may end is only tested.
 - Of the final words, those that start first are used, with any that start just a case particle
-  later, or one hiragana later if that ends a known noun that starts earlier. If the ones that can
-  be switched agree, you get their sentence. If they don't, it's `ambiguous` with each choice once.
-  It's `no_counterpart` only if none of them can be switched.
+  later, or one hiragana later if that ends a known noun that starts earlier. If any of these is
+  ordinary, the rare ones are left out, and give no answer, choice or heading. Otherwise, and so
+  with no word marked, none is left out.
+- If the ones that remain and can be switched agree, you get their sentence. If they don't, it's
+  `ambiguous` with each choice once. It's `no_counterpart` only if none of them can be switched.
 - If the word is a polite form of ござる and the switch is to plain, its ござる becomes the form of
   ある with the switched chain, which ある always accepts. Straight after う, other than もう, it never
   does: a bare ございます after one of the five greetings is dropped, and any other can't be switched.
@@ -260,4 +263,6 @@ The proofs take the first five of these as given, so a slip in one would leave t
 - That a long message takes about as long as its sentences do one by one.
 - That readings come once each, against a list of all the forms of 23 words, and with drawn listings.
   Those also test that the order of listing doesn't make another word.
+- That marking every word, or adding a word both marked and unmarked, changes no switch, and that
+  marks don't reorder readings of the same kind. These are tried with drawn marks and messages.
 - What a `NotAccepted` names, and which `InvalidIrregular` a refused listing gets.

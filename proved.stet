@@ -31,6 +31,19 @@ pub fn a_listed_form_wins(take entry: Word, chain: [Ending], form: Str, other: S
   built == form and is_read == (other == form)
 }
 
+// A word builds the same forms after it's marked, and refuses the same chains.
+pub fn a_mark_changes_no_form(entry: Word, chain: [Ending]) -> Bool {
+  claim result
+
+  var rare = entry
+  rare.mark_rare()
+  form_of(rare, chain) == form_of(entry, chain)
+}
+
+fn form_of(entry: Word, chain: [Ending]) -> Text? {
+  entry.build(chain) catch _ { return none }
+}
+
 // Only a verb has a voice or can be an order, and nothing negates or repeats a past tense.
 pub proof fn the_table_refuses_nonsense(class: Class, ending: Ending) {
   claim if grammar.joint(class, ending) is not none

@@ -82,6 +82,15 @@ pub fn switched(words: Lexicon, sentence: Str, target: Politeness) -> Text fails
     choices.size >= 2 and are_switches(words, sentence, choices, target)
   }
 
+  // Where an ordinary word counts, no answer or choice comes from a rare one.
+  claim if succeeds and has_ordinary_word(words, sentence) {
+    is_ordinary_switch(words, sentence, result, target)
+  }
+
+  claim if fails :ambiguous(choices) and has_ordinary_word(words, sentence) {
+    every choice in choices { is_ordinary_switch(words, sentence, choice, target) }
+  }
+
   switched_at(sentence, words_that_count(words, sentence), target)
 }
 
@@ -124,8 +133,37 @@ fn words_that_count(words: Lexicon, sentence: Str) -> List<FinalWord> {
   claim result.is_empty() == not has_word_or_name(words, sentence)
   claim every each in result { is_in(sentence, each) }
 
+  // With no word marked, none of the likeliest is left out.
+  claim if (every entry: Word {
+    if words.has(entry) { not entry.is_rare }
+  }) {
+    every each: FinalWord {
+      if is_likeliest(words, sentence, each) { result.has(each) }
+    }
+  }
+
   var known = likeliest_words(words, sentence)
+  prove every each: FinalWord { known.has(each) == is_likeliest(words, sentence, each) }
+  prove every each in known { is_likeliest(words, sentence, each) }
+  prove every each: FinalWord {
+    if is_likeliest(words, sentence, each) and not each.reading.word.is_rare {
+      has_ordinary_word(words, sentence)
+    }
+  }
+
+  prove every each: FinalWord {
+    if known.has(each) and not each.reading.word.is_rare { known.any(is_ordinary) }
+  }
+
+  prove known.any(is_ordinary) == has_ordinary_word(words, sentence)
   if known.any(is_ordinary) { known.retain(is_ordinary) }
+  prove known.is_empty() == not has_final_word(words, sentence)
+  prove every each: FinalWord {
+    known.has(each)
+      == (is_likeliest(words, sentence, each)
+        and not (each.reading.word.is_rare and has_ordinary_word(words, sentence)))
+  }
+
   if not known.is_empty() { return known }
   final_names(sentence).filter(name => not is_replaced(words, sentence, name))
 }
@@ -473,6 +511,8 @@ fn likeliest_words(words: Lexicon, sentence: Str) -> List<FinalWord> {
   claim every each in result { is_in(sentence, each) }
 
   found = final_words(words, sentence)
+  prove every each in found { is_final(words, sentence, each) }
+  prove every each in found { is_in(sentence, each) }
   first = found.map(each => each.start).min() else return []
   prove starts_first(words, sentence, first)
   prove every other: Size {
@@ -500,12 +540,21 @@ fn ends_a_noun(words: Lexicon, sentence: Str, first: Size, end: Size) -> Bool {
   false
 }
 
-// The claims are written in these terms.
+// The claims are written in these terms. Some require a size that every real text has, which saves
+// the prover from looking inside them at each use.
 
 // Whether `after` is `before` with a final word replaced by its counterpart.
 pub spec fn is_switch(words: Lexicon, before: Str, after: [u8], target: Politeness) -> Bool {
   any found: FinalWord {
     counts(words, before, found) and is_rewrite(before, after, found, target)
+  }
+}
+
+spec fn is_ordinary_switch(words: Lexicon, before: Str, after: [u8], target: Politeness) -> Bool {
+  any found: FinalWord {
+    is_likeliest(words, before, found)
+      and not found.reading.word.is_rare
+      and is_rewrite(before, after, found, target)
   }
 }
 
@@ -628,6 +677,8 @@ pub spec fn has_word_or_name(words: Lexicon, sentence: Str) -> Bool {
 
 // A rare word counts only where no ordinary one does, and a name only where no known word is final.
 spec fn counts(words: Lexicon, sentence: Str, found: FinalWord) -> Bool {
+  require sentence.size <= Size.max_items()
+
   if has_final_word(words, sentence) {
     return is_likeliest(words, sentence, found)
       and not (found.reading.word.is_rare and has_ordinary_word(words, sentence))
@@ -637,6 +688,8 @@ spec fn counts(words: Lexicon, sentence: Str, found: FinalWord) -> Bool {
 }
 
 spec fn has_ordinary_word(words: Lexicon, sentence: Str) -> Bool {
+  require sentence.size <= Size.max_items()
+
   any found: FinalWord {
     is_likeliest(words, sentence, found) and not found.reading.word.is_rare
   }
@@ -673,12 +726,16 @@ spec fn replaces(words: Lexicon, sentence: Str, noun: Reading, name: FinalWord) 
 }
 
 spec fn has_final_word(words: Lexicon, sentence: Str) -> Bool {
+  require sentence.size <= Size.max_items()
+
   any found: FinalWord { is_final(words, sentence, found) }
 }
 
 // Whether it's a final word that starts first, or just a case particle later, or just after a known
 // noun whose last hiragana is where the first one starts.
 spec fn is_likeliest(words: Lexicon, sentence: Str, found: FinalWord) -> Bool {
+  require sentence.size <= Size.max_items()
+
   is_final(words, sentence, found) and any first: Size {
     starts_first(words, sentence, first)
       and first <= found.start <= sentence.size
@@ -701,6 +758,8 @@ spec fn is_end_of_noun(words: Lexicon, sentence: Str, first: Size, end: Size) ->
 }
 
 spec fn starts_first(words: Lexicon, sentence: Str, start: Int) -> Bool {
+  require sentence.size <= Size.max_items()
+
   (any found: FinalWord { is_final(words, sentence, found) and found.start == start })
     and every other: FinalWord {
       if is_final(words, sentence, other) { start <= other.start }
@@ -709,6 +768,8 @@ spec fn starts_first(words: Lexicon, sentence: Str, start: Int) -> Bool {
 
 // Whether nothing follows the word but one of the final particles, or none, and closing marks.
 spec fn is_final(words: Lexicon, sentence: Str, found: FinalWord) -> Bool {
+  require sentence.size <= Size.max_items()
+
   (any follower in final_particles { is_before(words, sentence, found, follower) })
     or is_among_marks(words, sentence, found)
 }
