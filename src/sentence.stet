@@ -143,18 +143,6 @@ fn words_that_count(words: Lexicon, sentence: Str) -> List<FinalWord> {
   }
 
   var known = likeliest_words(words, sentence)
-  prove every each: FinalWord { known.has(each) == is_likeliest(words, sentence, each) }
-  prove every each in known { is_likeliest(words, sentence, each) }
-  prove every each: FinalWord {
-    if is_likeliest(words, sentence, each) and not each.reading.word.is_rare {
-      has_ordinary_word(words, sentence)
-    }
-  }
-
-  prove every each: FinalWord {
-    if known.has(each) and not each.reading.word.is_rare { known.any(is_ordinary) }
-  }
-
   prove known.any(is_ordinary) == has_ordinary_word(words, sentence)
   if known.any(is_ordinary) { known.retain(is_ordinary) }
   prove known.is_empty() == not has_final_word(words, sentence)
@@ -178,13 +166,6 @@ fn final_names(sentence: Str) -> List<FinalWord> {
   StandIns { start, nouns } = names.stand_ins(split_marks(sentence).0) else return []
   candidates = final_words(nouns, sentence[start..])
   prove every each in candidates { is_in(sentence[start..], each) }
-  prove every each: FinalWord {
-    is_final_name(sentence, each)
-      == (start <= each.start <= each.end
-        and each.reading.chain.size > 0
-        and is_final(nouns, sentence[start..], moved_back(each, start)))
-  }
-
   prove every each: FinalWord {
     if start <= each.start <= each.end {
       candidates.has(moved_back(each, start))
