@@ -35,8 +35,6 @@
   listed negative ends in い.
 - A lexicon keeps its own copy of a word, so list its irregular forms and mark it before adding it.
 - A mark can't be taken off. Make the word again instead.
-- Every ordinary reading of a form comes before every rare one, and each kind has its shortest
-  chains first.
 - A rare word gives way only among the final words that count. It still shows where another word
   starts, as a rare 勉強 does in 勉強した, and a form that it has replaced still isn't a name's.
 - A sentence that already has the politeness comes back unchanged.
