@@ -184,6 +184,8 @@ takes about as long as its sentences do one by one, however many brackets it has
 
 These hold for all words, chains and texts, in every call that returns.
 
+### Words and forms
+
 - A word has the base and class that you gave, and is refused just when the base doesn't end as that
   class does, or has no stem (する and 来る need none). Making one never panics.
 - A word is ordinary until you mark it. It then builds the same forms, and refuses the same chains.
@@ -193,53 +195,72 @@ These hold for all words, chains and texts, in every call that returns.
 - Building fails exactly when an ending meets a class that doesn't accept it in the table, and
   `chains()` has just the chains that build.
 - In the table, only a verb has a voice or an imperative, and no past or negative follows a past.
-- Once you list an irregular form, its chain builds it, and no other text unwinds to that chain.
-  Later endings attach to it, unless the longer chain has a listed or built-in form of its own. The
-  word's base, class, mark and other listed forms stay as they were.
-- A switched chain can be built, has the politeness that you asked for, and keeps every ending but
-  `polite` and `copula` in order, so it keeps tense and negation. A noun's or na-adjective's bare
-  です and だ switch with each other, and no other switch adds or loses a `copula`.
+- Once you list an irregular form, its chain builds it, and no other text unwinds to that word and
+  chain. Later endings attach to it, unless the longer chain has a listed or built-in form of its
+  own. The word's base, class, mark and other listed forms stay as they were.
+
+### Switching a chain
+
+- A switched chain can be built, and has the politeness that you asked for. It keeps every ending
+  but `polite` and `copula` in order, so it keeps tense and negation.
+- A noun's or na-adjective's bare です and だ switch with each other. No other switch adds or loses
+  a `copula`.
 - A chain that already has the politeness comes back as it is, and every polite chain has a plain
   one. A plain chain has a polite one unless it ends in `imperative`, `provisional`, `continuative`,
   `representative` or `attributive`, in a `te` that isn't a request (高くて), or in a `conditional`
   that has none (高かったら, 書きたかったら, 書かなくなかったら).
 - `polite` follows a final `te`, and otherwise comes as early as the table lets it. That's what
   chooses 書きません over 書かないです.
-- A switched sentence differs only in one form of a known word or a name, whose chain is switched in
-  that way, except that a question's です leaves no だ, and the `copula`'s だ is written and read as な
-  before ので and のに. That word is a final one: nothing follows it but at most one final particle,
-  and then closing marks.
-- A sentence is `unknown_word` just when it has no final word, and no name that counts. Three kinds
-  of word don't count as final: a word or listed form of one or two hiragana that looks like the end
-  of another; a bare noun or na-adjective, or a chain that ends in `te` or `without`, before a
-  linking particle such as から; and a form that ends in a symbol with no particle after it, unless
-  it's a bare noun or na-adjective, such as 100%, that starts no later than the first of the closing
-  symbols.
-- A name counts only where no known word is final. It's read and switched as a regular noun with at
-  least one ending, and doesn't count where a known noun or na-adjective ends that has a listed form
-  for those endings. Where a name may end is only tested.
-- Of the final words, those that start first are used, with any that start just a case particle
-  later, or one hiragana later if that ends a known noun that starts earlier. If any of these is
-  ordinary, the rare ones are left out, and give no answer, choice or heading. Otherwise, and so
-  with no word marked, none is left out.
-- If the ones that remain and can be switched agree, you get their sentence. If they don't, it's
-  `ambiguous` with each choice once. It's `no_counterpart` only if none of them can be switched.
-- If the word is a polite form of ござる and the switch is to plain, its ござる becomes the form of
-  ある with the switched chain, which ある always accepts. Straight after う, other than もう, it never
-  does: a bare ございます after one of the five greetings is dropped, and any other can't be switched.
-- A message's sentences come in order, don't overlap, and hold every character that isn't a closing
-  mark. None starts or ends inside a pair of brackets, paired as above. Which characters end a
-  sentence is only tested.
-- Each sentence is either switched, which changes nothing if it has the politeness already, or left
-  as written and reported. The report has just those, in order, each with its place.
-- Nothing inside a pair ever changes, and nor does anything between sentences. A switched sentence
-  changes in one stretch, and without its closing remarks it's then a switch of the sentence without
-  them, as above. So only its final word changes, and that keeps its tense and negation.
-- A refusal is the one that the sentence would get without its closing remarks, and each `ambiguous`
-  choice has them put back. A `heading` is one only in a switch to polite. A sentence that ends in a
-  quotation, or has only remarks, is `quoted`, and one with no pair never is.
-- Switching a sentence or a message always ends, and never panics or cuts a character in two.
-  Running out of memory or stack isn't covered.
+
+### Switching a sentence or a message
+
+**These are about the final word that's found by spelling. It isn't proved that a reader would pick
+the same word.** Where the wrong one is found, the answer can be wrong with no refusal or report.
+With する and the noun の, 10時でしたので。 is taken to be plain already, and stays polite. With the
+noun した, 500円でした。 becomes 500円でしたです。 REVIEWS.md has more cases.
+
+Which word is used:
+
+- A final word is a form of a known word, followed by at most one final particle and then only
+  closing marks. Three kinds are passed over:
+  - A word or listed form of one or two hiragana that looks like the end of another word.
+  - A bare noun or na-adjective, or a `te` or `without` form, before a linking particle such as から.
+  - A form that ends in a symbol, with no particle after it. A bare noun or na-adjective such as
+    100% is still found, unless it starts after the first closing mark.
+- The final words that start first count. So does one that starts a case particle later, or one
+  hiragana later if that hiragana ends a longer known noun.
+- If any of those is ordinary, the rare ones give no answer, choice or heading. Otherwise, or with
+  no word marked, they all count.
+- A name counts only where no known word is final. It needs an ending, and switches as a regular
+  noun does. It doesn't count if a known noun or na-adjective ends there, and has a listed form for
+  those endings.
+
+What a sentence becomes:
+
+- Only the final word changes, and its chain is switched as above. But a question's です leaves no
+  だ, and before ので and のに the `copula`'s だ is written and read as な.
+- A reading that can't be switched is ignored. If the rest give one sentence, you get it. If they
+  give several, it's `ambiguous` with each choice once. If none is left, it's `no_counterpart`.
+- It's `unknown_word` just when no word or name counts.
+- In a switch to plain, a polite form of ござる becomes the matching form of ある, unless it comes
+  straight after う (other than もう). There, a bare ございます is dropped after one of the five
+  greetings, and anything else can't be switched.
+
+What a message becomes:
+
+- Its sentences come in order, don't overlap, and hold every character that isn't a closing mark.
+  None starts or ends inside a pair of brackets.
+- Nothing inside a pair ever changes, and nor does anything between sentences.
+- Each sentence is either switched, or left as written and reported. The report has just those that
+  were left, in order, each with its place. A sentence whose final word has the politeness already
+  counts as switched, and doesn't change.
+- A sentence that isn't `quoted` or a `heading` gets the answer or refusal that it would get alone,
+  without its closing remarks. The remarks are kept, in each `ambiguous` choice too.
+- A sentence that ends in a quotation, or has only remarks, is `quoted`, and one with no pair never
+  is. Only a switch to polite leaves a `heading`.
+
+Switching a sentence or a message always ends, and never panics or cuts a character in two. Running
+out of memory or stack isn't covered.
 
 ## What's only tested
 
@@ -253,8 +274,7 @@ The proofs take the first five of these as given, so a slip in one would leave t
 - What surrounds a final word: the lists of particles and word ends, which particles ask, link or
   take な, what may come before a linking one, which words and listed forms count as short, and which
   characters are closing marks, question marks, hiragana or kanji. Each entry of those lists has an
-  example. Nothing shows that these rules pick the word a reader would, and the limits above have
-  cases where they don't.
+  example.
 - Which characters a name may end in, and that さん, から or まで may follow them.
 - Which characters are brackets, which pairs are remarks, which ones a sentence ends in, where stops
   and line breaks end it, and what makes a heading. Drawn messages, and all short ones of a few
