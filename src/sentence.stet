@@ -91,6 +91,8 @@ pub fn switched(words: Lexicon, sentence: Str, target: Politeness) -> Text fails
     every choice in choices { is_ordinary_switch(words, sentence, choice, target) }
   }
 
+  claim if succeeds and target == :polite { asks_nothing(words, sentence, result) }
+
   switched_at(sentence, words_that_count(words, sentence), target)
 }
 
@@ -100,6 +102,9 @@ pub fn switched_unless_heading(words: Lexicon, sentence: Str, target: Politeness
   claim (succeeds and result is none) == is_heading(words, sentence, target)
   claim if succeeds and result is some(text) { is_only_switch(words, sentence, text, target) }
   claim if fails refusal { is_refusal(words, sentence, refusal, target) }
+  claim if succeeds and target == :polite and result is some(text) {
+    asks_nothing(words, sentence, text)
+  }
 
   candidates = words_that_count(words, sentence)
   if target == :polite and candidates.any(found => makes_heading(sentence, found)) { return none }
@@ -543,6 +548,31 @@ spec fn is_only_switch(words: Lexicon, before: Str, after: [u8], target: Politen
   is_switch(words, before, after, target) and every other: Text {
     if is_switch(words, before, other, target) { other == after }
   }
+}
+
+// Whether each te form that counts, and could take ください, is in まして in `after`.
+spec fn asks_nothing(words: Lexicon, before: Str, after: [u8]) -> Bool {
+  every found: FinalWord {
+    if counts(words, before, found) and could_ask(found.reading) {
+      is_in_mashite(before, after, found)
+    }
+  }
+}
+
+spec fn could_ask(reading: Reading) -> Bool {
+  reading.chain.last() == :te and reading.word.class_after(reading.chain + [:polite]) is not none
+}
+
+// Whether `after` is `before` with the found te form in まして.
+spec fn is_in_mashite(before: [u8], after: [u8], found: FinalWord) -> Bool {
+  Reading { word, chain } = found.reading
+  end = after.size - (before.size - found.end)
+  is_in(before, found)
+    and chain.last() == :te
+    and found.start <= end
+    and after[..found.start] == before[..found.start]
+    and after[end..] == before[found.end..]
+    and word.spells(chain[..chain.size - 1] + [:polite, :te], after[found.start..end])
 }
 
 spec fn is_refusal(
