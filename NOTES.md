@@ -17,9 +17,10 @@
    ever changes.
 9. Every sentence of a message is switched, has the politeness already, or is left as written and
    reported.
-10. With no word marked as rare, every answer is as it was before there were marks.
+10. With no word marked as rare, no answer is changed by the rules for marks.
 11. Where an ordinary word is among a sentence's final words that count, no answer or choice comes
     from a rare one.
+12. No sentence's final te form becomes a request unless I choose that.
 
 ## Other rules
 - The table of endings is built in, and users supply only words and irregular forms.
@@ -39,7 +40,7 @@
   starts, as a rare 勉強 does in 勉強した, and a form that it has replaced still isn't a name's.
 - A sentence that already has the politeness comes back unchanged.
 - Negatives become 書きません and 高くありません, though 書かないです and 高くないです are read too.
-- A final te form is a request: 待って and 待ってください switch with each other.
+- A te form's two choices are one answer if you list the same form for both.
 - A plain question drops だ: 学生ですか becomes 学生か. With no particle, a question mark among the
   closing marks makes a question, and so does an emoji for one, such as ❓ or ⁉️.
 - No honorific word but ござる is swapped. いらっしゃいます becomes いらっしゃる, and the ください of

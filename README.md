@@ -82,6 +82,15 @@ Straight before ので or のに, with or without ね, the だ of a noun or na-a
 学生ですので and 学生なので switch with each other. That's only in sentences: 学生な doesn't build or
 unwind.
 
+### A final te form
+
+Spelling can't tell a request from an apology. So in a switch to polite, a verb's final te form is
+`ambiguous`, with the request and the form in まして: 電車が遅れて。 gives 電車が遅れてください。 and
+電車が遅れまして。 **A true request such as 待って。 needs that choice too.**
+
+A final ないで becomes ないでください, and both 待ってください and 待ちまして become 待って in plain
+speech. The chain of 待って switches to that of 待ってください, with no choice.
+
 ### Names and numbers
 
 If no known word is final, a noun's endings are switched straight after a kanji, a katakana, ー, a
@@ -239,6 +248,8 @@ What a sentence becomes:
 
 - Only the final word changes, and its chain is switched as above. But a question's です leaves no
   だ, and before ので and のに the `copula`'s だ is written and read as な.
+- In a switch to polite, a te form that can take ください gives its form in まして too. If such a
+  form counts and the sentence is switched with no choice, it has come out in まして.
 - A reading that can't be switched is ignored. If the rest give one sentence, you get it. If they
   give several, it's `ambiguous` with each choice once. If none is left, it's `no_counterpart`.
 - It's `unknown_word` just when no word or name counts.

@@ -121,6 +121,11 @@ fn makes_heading(sentence: Str, found: FinalWord) -> Bool {
 fn switched_at(sentence: Str, candidates: [FinalWord], target: Politeness) -> Text
     fails CannotSwitch {
   proved require every found in candidates { is_in(sentence, found) }
+  claim if succeeds and target == :polite {
+    every found in candidates {
+      if could_ask(found.reading) { is_in_mashite(sentence, result, found) }
+    }
+  }
 
   if candidates.is_empty() { fail :unknown_word }
   choices = rewrites(sentence, candidates, target)
@@ -223,11 +228,17 @@ fn lists_a_start_of(noun: Word, chain: [Ending]) -> Bool {
 fn rewrites(sentence: Str, candidates: [FinalWord], target: Politeness) -> List<Text> {
   proved require every found in candidates { is_in(sentence, found) }
   claim every text: Text {
-    result.has(text) == any found in candidates { is_rewrite(sentence, text, found, target) }
+    result.has(text) == any found in candidates { is_choice(sentence, text, found, target) }
   }
 
   claim every found in candidates {
     if can_switch(sentence, found, target) { result.size > 0 }
+  }
+
+  claim every found in candidates {
+    if target == :polite and could_ask(found.reading) {
+      any text in result { is_in_mashite(sentence, text, found) }
+    }
   }
 
   claim every j in 0..result.size {
@@ -243,9 +254,30 @@ fn rewrites(sentence: Str, candidates: [FinalWord], target: Politeness) -> List<
 
       choices.push_unique(choice)
     }
+
+    if target == :polite and in_mashite(sentence, candidate) is some(choice) {
+      prove every text: Text {
+        if is_in_mashite(sentence, text, candidate) { text == choice }
+      }
+
+      choices.push_unique(choice)
+    }
   }
 
   choices
+}
+
+// Spelling can't tell the request 待って from the apology 遅れて, so a verb's te form may also
+// become まして. Returns none for any other form.
+fn in_mashite(sentence: Str, found: FinalWord) -> Text? {
+  proved require is_in(sentence, found)
+  claim (result is not none) == could_ask(found.reading)
+  claim if result is some(text) { is_in_mashite(sentence, text, found) }
+
+  Reading { word, chain } = found.reading
+  if chain.last() != :te { return none }
+  form = word.build(chain[..chain.size - 1] + [:polite, :te]) catch _ { return none }
+  sentence[..found.start] + form + sentence[found.end..]
 }
 
 fn rewritten(sentence: Str, found: FinalWord, target: Politeness) -> Text? {
@@ -532,7 +564,7 @@ fn ends_a_noun(words: Lexicon, sentence: Str, first: Size, end: Size) -> Bool {
 // Whether `after` is `before` with a final word replaced by its counterpart.
 pub spec fn is_switch(words: Lexicon, before: Str, after: [u8], target: Politeness) -> Bool {
   any found: FinalWord {
-    counts(words, before, found) and is_rewrite(before, after, found, target)
+    counts(words, before, found) and is_choice(before, after, found, target)
   }
 }
 
@@ -540,7 +572,7 @@ spec fn is_ordinary_switch(words: Lexicon, before: Str, after: [u8], target: Pol
   any found: FinalWord {
     is_likeliest(words, before, found)
       and not found.reading.word.is_rare
-      and is_rewrite(before, after, found, target)
+      and is_choice(before, after, found, target)
   }
 }
 
@@ -633,6 +665,11 @@ spec fn is_in(sentence: [u8], found: FinalWord) -> Bool {
     and sentence.is_boundary(found.start)
     and sentence.is_boundary(found.end)
     and found.reading.word.class_after(found.reading.chain) is not none
+}
+
+spec fn is_choice(before: [u8], after: [u8], found: FinalWord, target: Politeness) -> Bool {
+  is_rewrite(before, after, found, target)
+    or (target == :polite and could_ask(found.reading) and is_in_mashite(before, after, found))
 }
 
 spec fn is_rewrite(before: [u8], after: [u8], found: FinalWord, target: Politeness) -> Bool {

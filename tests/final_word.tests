@@ -70,7 +70,17 @@ test "a particle that links clauses doesn't follow a bare noun or a request" {
     ("食べないで", "食べないでください"),
   )
 
-  for particle in statements + questions { expect polite(before + particle) == after + particle }
+  for particle in statements + questions {
+    if before == "食べて" {
+      expect polite(before + particle) fails CannotSwitch.ambiguous([
+        after + particle,
+        "食べまして{particle}",
+      ])
+    } else {
+      expect polite(before + particle) == after + particle
+    }
+  }
+
   for particle in links.filter(link => link != "し") + na_links {
     expect polite(before + particle) fails CannotSwitch.unknown_word
   }

@@ -17,6 +17,35 @@ test "a final te form is a choice between a request and まして" {
   ])
 }
 
+test "each te form of a verb gives both choices, whatever follows it" {
+  (te, mashite) = each(
+    ("読んで", "読みまして"),
+    ("読まれて", "読まれまして"),
+    ("読んじゃって", "読んじゃいまして"),
+    ("読んでいて", "読んでいまして"),
+    ("行って", "行きまして"),
+    ("いらっしゃって", "いらっしゃいまして"),
+  )
+
+  close = each("", "、", "？", "か", "よね…", "🙇‍♀️")
+  lexicon = Lexicon("読む 行く いらっしゃる".words().map(base => Word(base, :godan)))
+  expect lexicon.with_politeness(te + close, :polite) fails CannotSwitch.ambiguous([
+    "{te}ください{close}",
+    mashite + close,
+  ])
+
+  for polite in ["{te}ください{close}", mashite + close] {
+    expect lexicon.with_politeness(polite, :polite) == polite
+    expect lexicon.with_politeness(polite, :plain) == te + close
+  }
+}
+
+test "a te form that can't ask still has no counterpart" {
+  lexicon = Lexicon([Word("待つ", :godan), Word("高い", :i_adjective), Word("雨", :noun)])
+  sentence = each("待たなくて。", "待ちたくて。", "高くて。", "雨で。")
+  expect lexicon.with_politeness(sentence, :polite) fails CannotSwitch.no_counterpart
+}
+
 test "a message leaves a te form as written, and reports both choices" {
   reason = CannotSwitch.ambiguous(["疲れてください", "疲れまして"])
   expect verbs().switch_message("疲れて\n寝た。", :polite) == SwitchedMessage {

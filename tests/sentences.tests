@@ -22,7 +22,7 @@ const pairs: List<(Text, Text)> = [
   ("まだ待っているよ！", "まだ待っていますよ！"),
   ("「行こうか？」", "「行きましょうか？」"),
   ("明日は来ないだろうね……\n", "明日は来ないでしょうね……\n"),
-  ("ちょっと待って🙇‍♀️", "ちょっと待ってください🙇‍♀️"),
+  ("もう待たないで🙇‍♀️", "もう待たないでください🙇‍♀️"),
   ("行かないでね。　", "行かないでくださいね。　"),
   ("待ってくれた。", "待ってくれました。"),
   ("よくわかった。", "よくわかりました。"),
