@@ -1,12 +1,5 @@
-import katsuyo { CannotSwitch, Lexicon, Politeness, Reading, SwitchedMessage, Word, WordClass }
-import ./samples
-
-fn marked(take word: Word) -> Word {
-  word.mark_rare()
-  word
-}
-
-fn rare(base: Str, class: WordClass) -> Word { marked(Word(base, class)) }
+import katsuyo { CannotSwitch, Lexicon, Politeness, Reading, SwitchedMessage, Word }
+import ./samples { marked, rare }
 
 fn in_either_order(words: [Word]) -> Lexicon { Lexicon(each(copy words, words.reversed())) }
 

@@ -1,11 +1,9 @@
 // Spelling can't tell a te form that asks from one that gives a reason.
 import katsuyo { CannotSwitch, LeftSentence, Lexicon, SwitchedMessage, Word }
+import ./samples { words_of }
 
 fn verbs() -> Lexicon {
-  Lexicon(
-    "遅れる 疲れる 寝る".words().map(base => Word(base, :ichidan))
-      + "待つ 行く".words().map(base => Word(base, :godan))
-  )
+  Lexicon(words_of(:ichidan, "遅れる 疲れる 寝る") + words_of(:godan, "待つ 行く"))
 }
 
 test "a final te form is a choice between a request and まして" {
@@ -28,7 +26,7 @@ test "each te form of a verb gives both choices, whatever follows it" {
   )
 
   close = each("", "、", "？", "か", "よね…", "🙇‍♀️")
-  lexicon = Lexicon("読む 行く いらっしゃる".words().map(base => Word(base, :godan)))
+  lexicon = Lexicon(words_of(:godan, "読む 行く いらっしゃる"))
   expect lexicon.with_politeness(te + close, :polite) fails CannotSwitch.ambiguous([
     "{te}ください{close}",
     mashite + close,

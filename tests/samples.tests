@@ -1,4 +1,15 @@
-import katsuyo { Word }
+import katsuyo { Word, WordClass }
+
+pub fn words_of(class: WordClass, bases: Str) -> List<Word> {
+  bases.words().map(base => Word(base, class))
+}
+
+pub fn marked(take word: Word) -> Word {
+  word.mark_rare()
+  word
+}
+
+pub fn rare(base: Str, class: WordClass) -> Word { marked(Word(base, class)) }
 
 // A word of every class and of every irregular kind, with several whose forms collide.
 pub fn words() -> List<Word> {

@@ -1,8 +1,5 @@
-import katsuyo { CannotSwitch, Lexicon, Politeness, Word, WordClass }
-
-fn words_of(class: WordClass, bases: Str) -> List<Word> {
-  bases.words().map(base => Word(base, class))
-}
+import katsuyo { CannotSwitch, Lexicon, Politeness, Word }
+import ./samples { words_of }
 
 fn everyday() -> Lexicon {
   verbs = words_of(:godan, "行く 行う 待つ 休む ある はいる わかる")
