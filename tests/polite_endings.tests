@@ -1,0 +1,46 @@
+// Many short words are spelled like a piece of a polite ending, or of what follows one.
+import katsuyo { CannotSwitch, LeftSentence, Lexicon, Politeness, SwitchedMessage, Word }
+import ./samples { rare, words_of }
+
+test "a polite sentence is read as the name or word that comes before its ending" {
+  lexicon = Lexicon(
+    words_of(:godan, "ある 励ます")
+      + words_of(:ichidan, "ねる みる")
+      + [Word("する", :suru), Word("の", :noun), rare("した", :noun)]
+  )
+
+  (polite, plain) = each(
+    ("500円でした。", "500円だった。"),
+    ("500円でしたし。", "500円だったし。"),
+    ("会議は10時でしたので。", "会議は10時だったので。"),
+    ("田中でしょうね。", "田中だろうね。"),
+    ("友達を励ましました。", "友達を励ました。"),
+    ("早くしました。", "早くした。"),
+  )
+
+  for sentence in [polite, plain] { expect lexicon.with_politeness(sentence, :polite) == polite }
+  expect lexicon.with_politeness(polite, :plain) == plain
+}
+
+test "with no such name or word, it's refused and reported" {
+  lexicon = Lexicon(
+    words_of(:godan, "ある 行く")
+      + words_of(:noun, "の もの 不在")
+      + [Word("する", :suru), rare("した", :noun)]
+  )
+
+  sentence = each(
+    "歩きませんでした。",
+    "在庫ありますので。",
+    "担当は不在でして。",
+    "行きますの？",
+    "行きますものね。",
+  )
+
+  target = each(Politeness.all)
+  expect lexicon.with_politeness(sentence, target) fails CannotSwitch.unknown_word
+  expect lexicon.switch_message(sentence, target) == SwitchedMessage {
+    text: sentence,
+    left: [LeftSentence { start: 0, end: sentence.size, reason: :refused(:unknown_word) }],
+  }
+}
