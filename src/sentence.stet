@@ -57,6 +57,15 @@ const final_particles: List<(Text, Role)> = [
   ("のにね", :na_link),
 ]
 
+const polite_endings: List<Text> = [
+  "です", "でした", "でして", "でしょう", "ます", "ました", "まして", "ましょう", "ません",
+  "ませんでした",
+]
+
+// How a polite sentence ends, before any final particle.
+const polite_closes: List<Text> =
+  polite_endings.flat_map(ending => [copy ending, "{ending}の", "{ending}もの"])
+
 // With no particle, any of these among the closing marks makes the sentence a question.
 const question_marks: List<Text> = ["?", "？", "﹖", "︖", "⁇", "⁈", "⁉", "‽", "❓", "❔"]
 
@@ -527,6 +536,7 @@ fn likeliest_words(words: Lexicon, sentence: Str) -> List<FinalWord> {
   claim every each: FinalWord { result.has(each) == is_likeliest(words, sentence, each) }
   claim result.is_empty() == not has_final_word(words, sentence)
   claim every each in result { is_in(sentence, each) }
+  claim every each in result { not is_in_polite_close(sentence, each.start) }
 
   found = final_words(words, sentence)
   prove every each in found { is_final(words, sentence, each) }
@@ -820,6 +830,16 @@ spec fn is_final(words: Lexicon, sentence: Str, found: FinalWord) -> Bool {
 
   (any follower in final_particles { is_before(words, sentence, found, follower) })
     or is_among_marks(words, sentence, found)
+}
+
+// Whether a polite ending closes the sentence, and starts no later than `at`.
+spec fn is_in_polite_close(sentence: Str, at: Int) -> Bool {
+  (body, _) = split_marks(sentence)
+  any follower in final_particles {
+    body.strip_suffix(follower.0) is some(front) and any close in polite_closes {
+      front.ends_with(close) and front.size - close.size <= at
+    }
+  }
 }
 
 // Whether it's a bare noun that takes the first of the closing marks for its own.

@@ -44,3 +44,42 @@ test "with no such name or word, it's refused and reported" {
     left: [LeftSentence { start: 0, end: sentence.size, reason: :refused(:unknown_word) }],
   }
 }
+
+// Each run of the text's characters as a noun, and the verbs that have such a run as a form.
+fn lookalikes(text: Str) -> List<Word> {
+  chars = text.char_list().map(c => "{c}")
+  var found = words_of(:godan, "ます かす") + words_of(:ichidan, "でる ねる にる")
+  found.push(Word("する", :suru))
+  for start in 0..chars.size {
+    for end in start + 1..=chars.size { found.push(Word(chars[start..end].join(""), :noun)) }
+  }
+
+  found
+}
+
+fn answer(words: [Word], sentence: Str, target: Politeness) -> Text {
+  Lexicon(words).with_politeness(sentence, target) catch refusal { "{refusal}" }
+}
+
+const particles: List<Text> = [""]
+  + "よ ね ねえ よね わ わよ わね か かね が し から からね けど けどね けれど けれども ので のでね のに のにね".words()
+    .map(text => copy text)
+
+test "no word that's spelled like a piece of a polite close changes an answer" (
+  particle_pick: u8,
+  marks_pick: u8,
+  target: Politeness,
+) {
+  known = [Word("行く", :godan), Word("雨", :noun)]
+  particle = particles[Int(particle_pick) % particles.size]
+  marks = ["", "。", "？", "％…"][Int(marks_pick) % 4]
+  for ending in "です でした でして でしょう ます ました まして ましょう ません ませんでした".words() {
+    for no in ["", "の", "もの"] {
+      close = ending + no + particle + marks
+      words = known + lookalikes(close)
+      for front in ["", "500円", "雨", "行き", "歩き"] {
+        expect answer(words, front + close, target) == answer(known, front + close, target)
+      }
+    }
+  }
+}
