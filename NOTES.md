@@ -21,6 +21,7 @@
 11. Where an ordinary word is among a sentence's final words that count, no answer or choice comes
     from a rare one.
 12. No sentence's final te form becomes a request unless I choose that.
+13. No piece of a closing polite ending, or of what follows it, is ever taken for a known final word.
 
 ## Other rules
 - The table of endings is built in, and users supply only words and irregular forms.

@@ -91,6 +91,17 @@ Spelling can't tell a request from an apology. So in a switch to polite, a verb'
 A final ないで becomes ないでください, and both 待ってください and 待ちまして become 待って in plain
 speech. The chain of 待って switches to that of 待ってください, with no choice.
 
+### Polite endings
+
+A sentence may close in です, でした, でして, でしょう, ます, ました, まして, ましょう, ません or
+ませんでした, then perhaps の or もの, then at most one final particle and closing marks. No known word
+that starts at that ending's first character, or later, is a final word, in either direction. So the
+した of 500円でした and the の of 行きますの？ are never taken for nouns.
+
+A word that starts earlier is still used, as 励ます is in 励ました, or else a name. With neither, the
+sentence is `unknown_word`, as 行きますの？ is. **So is a plain sentence that only looks polite, such
+as 自分でして。**
+
 ### Names and numbers
 
 If no known word is final, a noun's endings are switched straight after a kanji, a katakana, ー, a
@@ -225,13 +236,14 @@ These hold for all words, chains and texts, in every call that returns.
 
 **These are about the final word that's found by spelling. It isn't proved that a reader would pick
 the same word.** Where the wrong one is found, the answer can be wrong with no refusal or report.
-With する and the noun の, 10時でしたので。 is taken to be plain already, and stays polite. With the
-noun した, 500円でした。 becomes 500円でしたです。 REVIEWS.md has more cases.
+With the noun からだ, 会議は10時からだ。 becomes 会議は10時からだです。 With する and ある,
+全然してない。 becomes 全然してありません。 REVIEWS.md has more cases.
 
 Which word is used:
 
 - A final word is a form of a known word, followed by at most one final particle and then only
-  closing marks. Three kinds are passed over:
+  closing marks. Four kinds are passed over:
+  - One that starts in a closing polite ending, or after it.
   - A word or listed form of one or two hiragana that looks like the end of another word.
   - A bare noun or na-adjective, or a `te` or `without` form, before a linking particle such as から.
   - A form that ends in a symbol, with no particle after it. A bare noun or na-adjective such as
@@ -282,10 +294,10 @@ The proofs take the first five of these as given, so a slip in one would leave t
   nobody would say.
 - Which words get built-in irregular forms, what those are, and that the verb that replaces ござる is
   spelled ある. Each spelling is tried alone, inside longer words and in other classes.
-- What surrounds a final word: the lists of particles and word ends, which particles ask, link or
-  take な, what may come before a linking one, which words and listed forms count as short, and which
-  characters are closing marks, question marks, hiragana or kanji. Each entry of those lists has an
-  example.
+- What surrounds a final word: the lists of particles, polite endings and word ends, which particles
+  ask, link or take な, what may come before a linking one, which words and listed forms count as
+  short, and which characters are closing marks, question marks, hiragana or kanji. Each entry of
+  those lists has an example.
 - Which characters a name may end in, and that さん, から or まで may follow them.
 - Which characters are brackets, which pairs are remarks, which ones a sentence ends in, where stops
   and line breaks end it, and what makes a heading. Drawn messages, and all short ones of a few

@@ -336,7 +336,43 @@ fn final_words(words: Lexicon, sentence: Str) -> List<FinalWord> {
     found.append(words_at_end(words, front, role))
   }
 
-  found + nouns_among_marks(words, sentence)
+  found.append(nouns_among_marks(words, sentence))
+
+  // The した of 500円でした and the の of 行きますの only look like words.
+  if polite_start(sentence) is some(limit) { found.retain(each => each.start < limit) }
+  found
+}
+
+// Where the polite ending starts that closes the sentence. For ませんでした, that's at its ま.
+fn polite_start(sentence: Str) -> Size? {
+  claim every at: Int {
+    is_in_polite_close(sentence, at) == (result is some(start) and start <= at)
+  }
+
+  (body, _) = split_marks(sentence)
+  var first: Size? = none
+  for done, (particle, _) in final_particles {
+    invariant every at: Int {
+      (first is some(start) and start <= at) == any follower in final_particles[..done] {
+        any close in polite_closes { closes_by(body, close, follower.0, at) }
+      }
+    }
+
+    front = body.strip_suffix(particle) else continue
+    spec before = first
+    for tried, close in polite_closes {
+      invariant every at: Int {
+        (first is some(start) and start <= at)
+          == ((before is some(earlier) and earlier <= at)
+            or any other in polite_closes[..tried] { closes_by(body, other, particle, at) })
+      }
+
+      rest = front.strip_suffix(close) else continue
+      first = min(first else rest.size, rest.size)
+    }
+  }
+
+  first
 }
 
 // The final nouns whose last characters only look like closing marks, as those of C++ do. They're
@@ -824,22 +860,29 @@ spec fn starts_first(words: Lexicon, sentence: Str, start: Int) -> Bool {
     }
 }
 
-// Whether nothing follows the word but one of the final particles, or none, and closing marks.
+// Whether nothing follows the word but one of the final particles, or none, and closing marks, and
+// it starts before any polite ending that closes the sentence.
 spec fn is_final(words: Lexicon, sentence: Str, found: FinalWord) -> Bool {
   require sentence.size <= Size.max_items()
 
-  (any follower in final_particles { is_before(words, sentence, found, follower) })
-    or is_among_marks(words, sentence, found)
+  not is_in_polite_close(sentence, found.start)
+    and ((any follower in final_particles { is_before(words, sentence, found, follower) })
+      or is_among_marks(words, sentence, found))
 }
 
 // Whether a polite ending closes the sentence, and starts no later than `at`.
 spec fn is_in_polite_close(sentence: Str, at: Int) -> Bool {
   (body, _) = split_marks(sentence)
   any follower in final_particles {
-    body.strip_suffix(follower.0) is some(front) and any close in polite_closes {
-      front.ends_with(close) and front.size - close.size <= at
-    }
+    any close in polite_closes { closes_by(body, close, follower.0, at) }
   }
+}
+
+// Whether the text ends in `close` and then `particle`, and those start no later than `at`.
+spec fn closes_by(text: [u8], close: [u8], particle: [u8], at: Int) -> Bool {
+  text.ends_with(particle)
+    and text[..text.size - particle.size].ends_with(close)
+    and text.size - particle.size - close.size <= at
 }
 
 // Whether it's a bare noun that takes the first of the closing marks for its own.

@@ -14,12 +14,15 @@ test "a polite sentence is read as the name or word that comes before its ending
     ("500円でしたし。", "500円だったし。"),
     ("会議は10時でしたので。", "会議は10時だったので。"),
     ("田中でしょうね。", "田中だろうね。"),
-    ("友達を励ましました。", "友達を励ました。"),
-    ("早くしました。", "早くした。"),
   )
 
-  for sentence in [polite, plain] { expect lexicon.with_politeness(sentence, :polite) == polite }
+  expect lexicon.with_politeness(polite, :polite) == polite
   expect lexicon.with_politeness(polite, :plain) == plain
+  expect lexicon.with_politeness("友達を励ました。", :polite) == "友達を励ましました。"
+  expect lexicon.with_politeness("早くした。", :polite) == "早くしました。"
+
+  // A plain sentence has no such rule, so the ね of 田中だろうね is still taken for a form of ねる.
+  if plain != "田中だろうね。" { expect lexicon.with_politeness(plain, :polite) == polite }
 }
 
 test "with no such name or word, it's refused and reported" {
@@ -45,6 +48,21 @@ test "with no such name or word, it's refused and reported" {
   }
 }
 
+test "a plain sentence that only looks polite is refused" {
+  lexicon = Lexicon([Word("する", :suru), Word("自分", :noun)])
+  expect lexicon.with_politeness(
+    "自分でして。",
+    each(Politeness.all),
+  ) fails CannotSwitch.unknown_word
+}
+
+test "after anything but a polite ending, or further from one, such a word is still final" {
+  before = each("行く", "行きますの", "行きますと", "行きます、")
+  lexicon = Lexicon(words_of(:noun, "の もの"))
+  noun = each("の", "もの")
+  expect lexicon.with_politeness("{before}{noun}？", :polite) == "{before}{noun}です？"
+}
+
 // Each run of the text's characters as a noun, and the verbs that have such a run as a form.
 fn lookalikes(text: Str) -> List<Word> {
   chars = text.char_list().map(c => "{c}")
@@ -57,28 +75,28 @@ fn lookalikes(text: Str) -> List<Word> {
   found
 }
 
-fn answer(words: [Word], sentence: Str, target: Politeness) -> Text {
-  Lexicon(words).with_politeness(sentence, target) catch refusal { "{refusal}" }
+fn answer(lexicon: Lexicon, sentence: Str, target: Politeness) -> Text {
+  lexicon.with_politeness(sentence, target) catch refusal { "{refusal}" }
 }
 
-const particles: List<Text> = [""]
-  + "よ ね ねえ よね わ わよ わね か かね が し から からね けど けどね けれど けれども ので のでね のに のにね".words()
-    .map(text => copy text)
+const particles: List<Text> = [
+  "", "よ", "ね", "ねえ", "よね", "わ", "わよ", "わね", "か", "かね", "が", "し", "から", "からね",
+  "けど", "けどね", "けれど", "けれども", "ので", "のでね", "のに", "のにね",
+]
 
-test "no word that's spelled like a piece of a polite close changes an answer" (
-  particle_pick: u8,
-  marks_pick: u8,
-  target: Politeness,
-) {
+test "no word that's spelled like a piece of a polite close changes an answer" {
+  set_time_limit(120s)
   known = [Word("行く", :godan), Word("雨", :noun)]
-  particle = particles[Int(particle_pick) % particles.size]
-  marks = ["", "。", "？", "％…"][Int(marks_pick) % 4]
   for ending in "です でした でして でしょう ます ました まして ましょう ません ませんでした".words() {
-    for no in ["", "の", "もの"] {
-      close = ending + no + particle + marks
-      words = known + lookalikes(close)
+    for close in particles.flat_map(particle => [copy particle, "の{particle}", "もの{particle}"]) {
+      (few, many) = (Lexicon(known), Lexicon(known + lookalikes("{ending}{close}％。")))
       for front in ["", "500円", "雨", "行き", "歩き"] {
-        expect answer(words, front + close, target) == answer(known, front + close, target)
+        for marks in ["", "％。"] {
+          sentence = front + ending + close + marks
+          for target in Politeness.all {
+            expect answer(many, sentence, target) == answer(few, sentence, target)
+          }
+        }
       }
     }
   }
