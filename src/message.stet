@@ -1,6 +1,7 @@
 // Switches each sentence of a message, and reports those that it leaves.
 import ./brackets
 import ./lexicon { Lexicon }
+import ./links
 import ./politeness { Politeness }
 import ./remarks { Edit, Spoken }
 import ./sentence { CannotSwitch }
@@ -61,6 +62,7 @@ fn outcome(words: Lexicon, message: Str, whole: Sentence, target: Politeness) ->
   proved require split.is_whole(message, whole)
   claim is_outcome(words, message, whole, result, target)
   claim if result is :edited(change) { is_between_pairs(message, whole, change) }
+  claim if result is :edited(change) { spares_links(message, change) }
 
   Spoken { text: spoken, first } = remarks.spoken(message, whole) else return :left(:quoted)
   switch = sentence.switched_unless_heading(words, spoken, target) catch refusal {
@@ -133,6 +135,16 @@ spec fn is_between_pairs(message: [u8], whole: Sentence, change: Edit) -> Bool {
     and message.is_boundary(change.start)
     and message.is_boundary(change.end)
     and every at in change.start..change.end + 1 { not brackets.is_inside(message, at) }
+}
+
+// Whether the edit starts with whole characters that it doesn't change, and no link reaches the
+// rest. So it keeps each link, and the character that ends it.
+spec fn spares_links(message: Str, change: Edit) -> Bool {
+  change.end <= message.size and any from in change.start..change.end + 1 {
+    message.is_boundary(from)
+      and change.text.bytes.starts_with(message.bytes[change.start..from])
+      and every at in from..change.end + 1 { not links.reach(message, at) }
+  }
 }
 
 // Whether it's quoted, or else goes as it would alone and without its closing remarks.

@@ -36,14 +36,37 @@ fn is_stop(c: Char?) -> Bool { c is some('。' | '！' | '？' | '!' | '?') }
 
 fn text_of(chars: [Char]) -> Text { chars.map(c => "{c}").join("") }
 
+// Where each link starts and ends.
+fn links_of(chars: [Char], pairs: [(Int, Int)]) -> List<(Int, Int)> {
+  var links = List<(Int, Int)>()
+  for start, first in chars {
+    if first != 'h' { continue }
+    rest = text_of(chars[start..])
+    if not rest.starts_with("http://") and not rest.starts_with("https://") { continue }
+    var end = start
+    while chars.get(end) is some(c) and not c.is_space() and c is not '。' | '、' | '！' | '？' {
+      if pairs.any(((open, close)) => open < start and close == end) { break }
+      end += 1
+    }
+
+    links.push((start, end))
+  }
+
+  links
+}
+
+fn is_linked(chars: [Char], pairs: [(Int, Int)], at: Int) -> Bool {
+  links_of(chars, pairs).any(((start, end)) => start <= at < end)
+}
+
 // Where each piece starts and ends.
 fn pieces_of(chars: [Char], pairs: [(Int, Int)]) -> List<(Int, Int)> {
   var pieces = List<(Int, Int)>(), start = 0
   for at, c in chars {
     if pairs.any(((open, close)) => open < at < close) { continue }
     next = chars.get(at + 1)
-    is_link = c is '!' | '?' and next is some('a'..='z' | 'A'..='Z' | '0'..='9')
-    if is_stop(c) and not is_stop(next) and not is_link {
+    is_query = c is '!' | '?' and next is some('a'..='z' | 'A'..='Z' | '0'..='9')
+    if is_stop(c) and not is_stop(next) and not is_query and not is_linked(chars, pairs, at) {
       pieces.push((start, at + 1))
       start = at + 1
     }
@@ -80,7 +103,7 @@ fn answer(chars: [Char], pairs: [(Int, Int)], start: Int, end: Int, target: Poli
     }
   }
 
-  if cut == start { return :left(:quoted) }
+  if cut == start or is_linked(chars, pairs, cut - 1) { return :left(:quoted) }
   (body, close) = (text_of(chars[start..cut]), text_of(chars[cut..end]))
   if target == :polite and body.ends_with("雨") and marks.chars.all(c => c.is_space()) {
     return :left(:heading)
@@ -124,11 +147,16 @@ const punctuation: List<Text> = ["。", "？", "!", "?", "、", "\n", "\r", " ",
 const brackets: List<Text> = (openings + closings).map(c => "{c}")
 const tokens: List<Text> = words + punctuation + brackets
 
+// Links hide most of what follows them, so messages are drawn both with and without these.
+const link_tokens: List<Text> = ["http://", "https://", "/", "！", "\u{3000}"]
+
 type Picks = List<u8> where it.size <= 60
 
 test "a drawn message is switched as the model says" (picks: Picks, target: Politeness) {
-  message = picks.map(pick => tokens[Int(pick) % tokens.size]).join("")
-  expect lexicon.switch_message(message, target) == model(message, target)
+  for parts in [tokens, tokens + link_tokens] {
+    message = picks.map(pick => parts[Int(pick) % parts.size]).join("")
+    expect lexicon.switch_message(message, target) == model(message, target)
+  }
 }
 
 // Every text of up to this many of the parts.
@@ -149,6 +177,42 @@ test "every short message of stops and line breaks is switched as the model says
   for message in texts(["雨", "a", "。", "?", "、", "\n", "\r"], 5) {
     expect lexicon.switch_message(message, :polite) == model(message, :polite)
   }
+}
+
+test "every short message with a link is switched as the model says" {
+  set_time_limit(120s)
+  for message in texts(["http://", "雨", "?", " ", "。", "（", "）"], 5) {
+    if not message.contains("http://") { continue }
+    expect lexicon.switch_message(message, :polite) == model(message, :polite)
+  }
+}
+
+// Each of the nouns can span a link's end, and has a listed form that would change or move it.
+test "a message and its choices have the same links, whatever the words" {
+  set_time_limit(120s)
+  var spanning = lexicon
+  for base in ["雨 雪", " 雪", "、雪"] {
+    var noun = Word(base, :noun)
+    noun.list_irregular([:polite], "です")
+    spanning.add(noun)
+  }
+
+  for rest in texts(["雨", "雪。", "行った", "?", " ", "、", "（", "）"], 4) {
+    message = "http://{rest}"
+    SwitchedMessage { text, left } = spanning.switch_message(message, :polite)
+    expect linked(text) == linked(message)
+    for LeftSentence { start, end, reason } in left {
+      :refused(:ambiguous(choices)) = reason else continue
+      for choice in choices {
+        expect linked(message[..start] + choice + message[end..]) == linked(message)
+      }
+    }
+  }
+}
+
+fn linked(text: Str) -> List<Text> {
+  chars = text.char_list()
+  links_of(chars, pairs_of(chars)).map(((start, end)) => text_of(chars[start..end]))
 }
 
 test "any text at all keeps what's in its pairs, and its report lies in it" (
