@@ -22,6 +22,7 @@
     from a rare one.
 12. No sentence's final te form becomes a request unless I choose that.
 13. No piece of a closing polite ending, or of what follows it, is ever taken for a known final word.
+14. Nothing in a message's link ever changes, and nothing is put in at its end.
 
 ## Other rules
 - The table of endings is built in, and users supply only words and irregular forms.
@@ -74,4 +75,7 @@
   remark just if it both opens and closes as one.
 - A heading may end in a remark, as 田中先生（担当） does.
 - If a word has brackets in it, and its listed form would change what's in a pair, the sentence is
-  left as quoted.
+  left as quoted. So it is if a word spans a link's end, and would change the link or what ends it.
+- A link starts only at a lower-case http:// or https://, and a zero-width space doesn't end one.
+- A link that starts outside a pair runs on through it. One that starts inside ends before the
+  closing bracket, so 「https://example.com」です is switched.

@@ -142,18 +142,27 @@ a `reason`. One that has the politeness already isn't reported.
 
 | `reason` | The sentence |
 |-|-|
-| `quoted` | Ends in a quotation, closing marks and remarks aside, or has only remarks. |
+| `quoted` | Ends in a quotation or a link, closing marks and remarks aside, or has only remarks. |
 | `heading` | Is to be polite, and may end in a bare noun with only spaces after it, as 田中先生 does. |
 | `refused(CannotSwitch)` | Is refused as it would be alone. Each `ambiguous` choice can take its place. |
 
 A sentence ends after a run of 。！？!?, at a line break, or at the message's end. A line that ends in
 、 runs on to the next. A run that ends in ! or ? straight before an ASCII letter or digit ends
-nothing, so links stay whole. A piece with nothing but closing marks is no sentence.
+nothing, as in /map?id=3. A piece with nothing but closing marks is no sentence.
 
 「」 and 『』 hold quotations, and （） and () hold remarks. A closing bracket pairs with the nearest
 unpaired opening one of its kind, and one with no partner is an ordinary mark. Text inside a pair
 never changes, and ends no sentence. A sentence that ends in remarks is switched as if they weren't
 there, so 行きます（笑） becomes 行く（笑）. `with_politeness` doesn't mind brackets.
+
+A link starts at http:// or https://, and ends before the next space of any width, line break, 。, 、,
+！ or ？. One that starts inside a pair ends with that pair at the latest. Nothing in a link changes,
+nothing is put in at its end, and its ASCII ? and ! end no sentence. `with_politeness` doesn't mind
+links.
+
+- **Words that follow a link with no space are part of it.** `https://example.com/a を見た。` is
+  switched, but `https://example.com/aを見た。` is left as `quoted`.
+- **A folder's path is no link.** With the noun 資料, `/共有/資料/` becomes `/共有/資料です/`.
 
 ## Rare words
 
@@ -187,7 +196,7 @@ refused or reported. With 行う marked, 会議を行った becomes 会議を行
 With 300,000 words, which load in 0.1 s, a form unwinds in about 10 µs and a sentence switches in
 about 0.4 ms. A longer longest word slows every switch: one of 40 kanji doubles that time, and one
 of 1,000 characters makes it 10 ms, or 0.1 s if thousands of marks close the sentence. A message
-takes about as long as its sentences do one by one, however many brackets it has.
+takes about as long as its sentences do one by one, however many brackets and links it has.
 
 ## Limits
 
@@ -274,13 +283,15 @@ What a message becomes:
 - Its sentences come in order, don't overlap, and hold every character that isn't a closing mark.
   None starts or ends inside a pair of brackets.
 - Nothing inside a pair ever changes, and nor does anything between sentences.
+- Nothing changes in a link that starts outside every pair, and nor does the character that ends it.
+  Any other link lies inside a pair.
 - Each sentence is either switched, or left as written and reported. The report has just those that
   were left, in order, each with its place. A sentence whose final word has the politeness already
   counts as switched, and doesn't change.
 - A sentence that isn't `quoted` or a `heading` gets the answer or refusal that it would get alone,
   without its closing remarks. The remarks are kept, in each `ambiguous` choice too.
-- A sentence that ends in a quotation, or has only remarks, is `quoted`, and one with no pair never
-  is. Only a switch to polite leaves a `heading`.
+- A sentence that ends in a quotation or a link, or has only remarks, is `quoted`, and one with no
+  pair and no link never is. Only a switch to polite leaves a `heading`.
 
 Switching a sentence or a message always ends, and never panics or cuts a character in two. Running
 out of memory or stack isn't covered.
@@ -299,10 +310,10 @@ The proofs take the first five of these as given, so a slip in one would leave t
   short, and which characters are closing marks, question marks, hiragana or kanji. Each entry of
   those lists has an example.
 - Which characters a name may end in, and that さん, から or まで may follow them.
-- Which characters are brackets, which pairs are remarks, which ones a sentence ends in, where stops
-  and line breaks end it, and what makes a heading. Drawn messages, and all short ones of a few
-  characters, are compared with a slow model.
-- That a sentence with a pair elsewhere in it isn't left as `quoted`, against the same model.
+- Which characters are brackets, which pairs are remarks, what starts and ends a link, which pairs or
+  link a sentence ends in, where stops and line breaks end it, and what makes a heading. Drawn
+  messages, and all short ones of a few characters, are compared with a slow model.
+- That a sentence with a pair or a link elsewhere in it isn't left as `quoted`, against the same model.
 - That a long message takes about as long as its sentences do one by one.
 - That readings come once each, against a list of all the forms of 23 words, and with drawn listings.
   Those also test that the order of listing doesn't make another word.

@@ -14,7 +14,7 @@ pub data SwitchedMessage { text: Text, left: List<LeftSentence> }
 pub data LeftSentence { start: Size, end: Size, reason: WhyLeft }
 
 pub type WhyLeft =
-  | quoted                 // It ends in a quotation, or has only remarks.
+  | quoted                 // It ends in a quotation or a link, or has only remarks.
   | heading                // It ends in a bare noun, with no punctuation, and would get です.
   | refused(CannotSwitch)  // Each choice of an ambiguous one can take the sentence's place.
 
@@ -55,6 +55,7 @@ pub fn switched(words: Lexicon, message: Str, target: Politeness) -> SwitchedMes
   }
 
   text.add(message[done..])
+  prove text == edited(message, message.size, outcomes) and left == report(sentences, outcomes)
   SwitchedMessage { text, left }
 }
 
@@ -79,7 +80,7 @@ fn outcome(words: Lexicon, message: Str, whole: Sentence, target: Politeness) ->
 fn with_remarks(message: Str, whole: Sentence, first: Size, choices: [Text]) -> List<Text>? {
   proved require remarks.lies_in(message, whole) and first <= whole.pairs.size
   claim if result is some(placed) { are_placed(message, whole, first, choices, placed) }
-  claim if whole.pairs.is_empty() { result is not none }
+  claim if whole.pairs.is_empty() and whole.link_end is none { result is not none }
 
   var placed = List<Text>()
   for choice in choices {
@@ -140,9 +141,8 @@ spec fn is_between_pairs(message: [u8], whole: Sentence, change: Edit) -> Bool {
 // Whether the edit starts with whole characters that it doesn't change, and no link reaches the
 // rest. So it keeps each link, and the character that ends it.
 spec fn spares_links(message: Str, change: Edit) -> Bool {
-  change.end <= message.size and any from in change.start..change.end + 1 {
-    message.is_boundary(from)
-      and change.text.bytes.starts_with(message.bytes[change.start..from])
+  any from in change.start..change.end + 1 {
+    remarks.keeps_start(message, change, from)
       and every at in from..change.end + 1 { not links.reach(message, at) }
   }
 }
@@ -159,8 +159,8 @@ spec fn is_outcome(
   Spoken { text: spoken, first } =
     remarks.spoken(message, whole) else return outcome is :left(:quoted)
 
-  // A word's listed form may have changed what's in a pair.
-  if outcome is :left(:quoted) { return whole.pairs.size > 0 }
+  // A word's listed form may have changed what's in a pair or a link.
+  if outcome is :left(:quoted) { return whole.pairs.size > 0 or whole.link_end is not none }
   switch = sentence.switched_unless_heading(words, spoken, target) catch refusal {
     return outcome is :left(:refused(reported))
       and if refusal is :ambiguous(choices) {
@@ -173,6 +173,7 @@ spec fn is_outcome(
   choice = switch else return outcome is :left(:heading)
   outcome is :edited(change)
     and is_between_pairs(message, whole, change)
+    and spares_links(message, change)
     and remarks.leads_to(message, whole, first, change, choice)
 }
 

@@ -9,11 +9,12 @@ pub data Edit { start: Size, end: Size, text: Text }
 // A sentence without its closing remarks, which are its pairs from `first` on.
 pub data Spoken { text: Text, first: Size }
 
-// Returns none if a quotation, or nothing at all, comes before the closing remarks and marks.
+// Returns none if a quotation, a link or nothing at all comes before the closing remarks and marks.
 pub fn spoken(message: Str, whole: Sentence) -> Spoken? {
   proved require lies_in(message, whole)
   claim (result is none) == any first: Size {
-    is_first_closing(message, whole, first) and is_gap_of_marks(message, whole, first)
+    is_first_closing(message, whole, first)
+      and (is_gap_of_marks(message, whole, first) or ends_in_link(message, whole, first))
   }
 
   claim if result is some(Spoken { text, first }) {
@@ -22,7 +23,7 @@ pub fn spoken(message: Str, whole: Sentence) -> Spoken? {
   }
 
   first = first_closing(message, whole)
-  if is_gap_of_marks(message, whole, first) { return none }
+  if is_gap_of_marks(message, whole, first) or ends_in_link(message, whole, first) { return none }
   Spoken { text: without(message, whole.start, whole.end, whole.pairs[first..]), first }
 }
 
@@ -45,6 +46,12 @@ fn first_closing(message: Str, whole: Sentence) -> Size {
 // Whether the gap before `whole.pairs[at]`, or after the last pair, has only closing marks.
 fn is_gap_of_marks(message: Str, whole: Sentence, at: Size) -> Bool {
   sentence.is_all_marks(message[gap_start(whole, at)..gap_end(whole, at)])
+}
+
+// Whether only closing marks lie between the last link and the end of that gap.
+fn ends_in_link(message: Str, whole: Sentence, at: Size) -> Bool {
+  end = gap_end(whole, at)
+  whole.link_end is some(link_end) and sentence.is_all_marks(message[min(link_end, end)..end])
 }
 
 fn gap_start(whole: Sentence, at: Size) -> Size {
@@ -71,11 +78,12 @@ fn without(message: Str, start: Size, end: Size, pairs: [Pair]) -> Text {
 }
 
 // Returns the edit of one gap that makes the sentence `choice`, apart from the remarks from `first`
-// on. There's none if a word spans a pair, and its listed form changes more than that gap.
+// on. There's none if a word spans a pair, and its listed form changes more than that gap, or if it
+// spans a link's end and changes the link or the character that ends it.
 pub fn edit_to(message: Str, whole: Sentence, first: Size, choice: Str) -> Edit? {
   proved require lies_in(message, whole) and first <= whole.pairs.size
   claim if result is some(change) { leads_to(message, whole, first, change, choice) }
-  claim if whole.pairs.is_empty() { result is not none }
+  claim if whole.pairs.is_empty() and whole.link_end is none { result is not none }
 
   // The change comes before the remarks, unless a noun goes on after one, as in 100（予定）%.
   before = without(message, whole.start, whole.end, whole.pairs[first..])
@@ -90,6 +98,8 @@ pub fn edit_to(message: Str, whole: Sentence, first: Size, choice: Str) -> Edit?
   (start, end) = (gap_start(whole, at), gap_end(whole, at))
   rest = try choice.strip_prefix(without(message, whole.start, start, whole.pairs[first..at]))
   text = try rest.strip_suffix(without(message, end, whole.end, whole.pairs[at..]))
+  changed_from = start + message[start..end].common_prefix(text).size
+  if whole.link_end is some(link_end) and changed_from <= link_end { return none }
   Edit { start, end, text }
 }
 
@@ -97,6 +107,7 @@ pub fn edit_to(message: Str, whole: Sentence, first: Size, choice: Str) -> Edit?
 
 pub spec fn lies_in(message: [u8], whole: Sentence) -> Bool {
   brackets.lie_in(message, whole.start, whole.end, whole.pairs)
+    and if whole.link_end is some(link_end) { message.is_boundary(link_end) }
 }
 
 spec fn is_first_closing(message: Str, whole: Sentence, first: Int) -> Bool {
@@ -114,7 +125,7 @@ spec fn is_closing(message: Str, whole: Sentence, at: Int) -> Bool {
 }
 
 // Whether the edit replaces one gap, and then the sentence is `choice`, apart from its pairs from
-// `first` on.
+// `first` on. What it changes comes after any link.
 pub spec fn leads_to(
   message: [u8],
   whole: Sentence,
@@ -122,7 +133,7 @@ pub spec fn leads_to(
   change: Edit,
   choice: [u8],
 ) -> Bool {
-  0 <= first and any at in first..whole.pairs.size + 1 {
+  0 <= first and is_after_links(message, whole, change) and any at in first..whole.pairs.size + 1 {
     change.start == gap_start(whole, at)
       and change.end == gap_end(whole, at)
       and choice
@@ -130,6 +141,19 @@ pub spec fn leads_to(
           + change.text.bytes
           + outside(message, change.end, whole.end, whole.pairs[at..])
   }
+}
+
+spec fn is_after_links(message: [u8], whole: Sentence, change: Edit) -> Bool {
+  any from in change.start..change.end + 1 {
+    keeps_start(message, change, from) and if whole.link_end is some(link_end) { link_end < from }
+  }
+}
+
+// Whether the edit leaves the whole characters before `from` as they are.
+pub spec fn keeps_start(message: [u8], change: Edit, from: Int) -> Bool {
+  change.start <= from <= message.size
+    and message.is_boundary(from)
+    and change.text.bytes.starts_with(message[change.start..from])
 }
 
 // What lies before, between and after these pairs in `message[start..end]`.

@@ -1,14 +1,17 @@
 // Cuts a message into its sentences.
 import ./brackets { Pair }
+import ./links
 import ./sentence
 
-// The sentence is `message[start..end]`, and has these outermost pairs of brackets.
-pub data Sentence { start: Size, end: Size, pairs: List<Pair> }
+// The sentence is `message[start..end]`, and has these outermost pairs of brackets. If it has any
+// links, the last one ends at `link_end`.
+pub data Sentence { start: Size, end: Size, pairs: List<Pair>, link_end: Size? }
 
 pub fn sentences(message: Str) -> List<Sentence> {
   claim are_sentences(message, result)
 
   pairs = brackets.pairs(message)
+  linked = links.places(message, pairs)
   var found = List<Sentence>(), start: Size = 0
 
   // The piece so far has closed `pairs[first..next]`.
@@ -33,7 +36,7 @@ pub fn sentences(message: Str) -> List<Sentence> {
       next += 1
     }
 
-    if not is_cut(message, end) { continue }
+    if not is_cut(message, end, linked[end]) { continue }
     prove every at in start..end {
       if sentence.starts_no_word(message[start..end], at - start) {
         sentence.starts_no_word(message, at)
@@ -41,7 +44,8 @@ pub fn sentences(message: Str) -> List<Sentence> {
     }
 
     if not sentence.is_all_marks(message[start..end]) {
-      found.push(Sentence { start, end, pairs: pairs[first..next] })
+      link_end = links.last_end(message, linked, start, end)
+      found.push(Sentence { start, end, pairs: pairs[first..next], link_end })
     }
 
     (start, first) = (end, next)
@@ -51,8 +55,8 @@ pub fn sentences(message: Str) -> List<Sentence> {
 }
 
 // Whether one piece of the message ends at `at`, brackets aside. A line break is a piece of its
-// own, which is no sentence.
-fn is_cut(message: Str, at: Size) -> Bool {
+// own, which is no sentence. `is_linked` says whether the character before `at` is in a link.
+fn is_cut(message: Str, at: Size, is_linked: Bool) -> Bool {
   claim if result { at > 0 and message.is_boundary(at) }
   claim if at > 0 and at == message.size { result }
 
@@ -60,7 +64,9 @@ fn is_cut(message: Str, at: Size) -> Bool {
   var before = message[..at], after = message[at..]
   last = before.next_back() else return false
   next = after.next_char() else return true
-  ends_line(before, last) or ends_line(message[..at], next) or ends_run(last, next)
+  ends_line(before, last)
+    or ends_line(message[..at], next)
+    or (ends_run(last, next) and not is_linked)
 }
 
 // Whether `c` is a line break that the text before it doesn't run on past.
@@ -72,8 +78,8 @@ fn ends_line(before: Str, c: Char) -> Bool {
 
 // Whether a run of stops ends a sentence between these two. The ? of /map?id=3 doesn't.
 fn ends_run(last: Char, next: Char) -> Bool {
-  is_in_link = last is '!' | '?' and next is 'a'..='z' | 'A'..='Z' | '0'..='9'
-  is_stop(last) and not is_stop(next) and not is_in_link
+  is_query = last is '!' | '?' and next is 'a'..='z' | 'A'..='Z' | '0'..='9'
+  is_stop(last) and not is_stop(next) and not is_query
 }
 
 fn is_stop(c: Char) -> Bool { c is '。' | '！' | '？' | '!' | '?' }
@@ -109,10 +115,11 @@ spec fn has_span(sentences: [Sentence], start: Int, end: Int) -> Bool {
   any each in sentences { each.start == start and each.end == end }
 }
 
-// Whether it's a sentence, with just the pairs that the message has there.
+// Whether it's a sentence, with just the pairs and the last link that the message has there.
 pub spec fn is_whole(message: Str, whole: Sentence) -> Bool {
   is_sentence(message, whole.start, whole.end)
     and brackets.lie_in(message, whole.start, whole.end, whole.pairs)
+    and links.is_last_end(message, whole.start, whole.end, whole.link_end)
     and every at in whole.start..whole.end + 1 {
       brackets.is_inside(message, at) == brackets.surround(whole.pairs, at)
     }
@@ -131,6 +138,6 @@ spec fn is_sentence(message: Str, start: Int, end: Int) -> Bool {
 spec fn is_end(message: Str, at: Int) -> Bool {
   0 <= at <= message.size <= Size.max_items()
     and message.is_boundary(at)
-    and (at == 0 or is_cut(message, at))
+    and (at == 0 or is_cut(message, at, links.reach(message, at)))
     and not brackets.is_inside(message, at)
 }

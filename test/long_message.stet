@@ -1,5 +1,5 @@
 // A message of 100,000 sentences takes about as long as those sentences do one by one, however many
-// brackets it has.
+// brackets and links it has.
 import katsuyo { Lexicon, Word }
 
 const count = 100_000
@@ -8,7 +8,14 @@ fn main() -> u8 {
   (polite, plain) = ("行きます。".repeat(count), "行く。".repeat(count))
   deep = "「（".repeat(count) + polite + "」）".repeat(count)
   remarks = "（笑）".repeat(count)
+  links = "http://あ?".repeat(count) + " " + "（http://あ）".repeat(count)
   passed = [
+    keeps_up("行きます。", "{links}{polite}", "{links}{plain}"),
+    keeps_up(
+      "http://あ 行きます。",
+      "http://あ 行きます。".repeat(count),
+      "http://あ 行く。".repeat(count),
+    ),
     keeps_up("行きます。", "{deep}{polite}行きます{remarks}", "{deep}{plain}行く{remarks}"),
     keeps_up("「行きます）。", "「行きます）。".repeat(count), "「行く）。".repeat(count)),
     keeps_up(
