@@ -2,7 +2,7 @@
 // these tests try each of them.
 import katsuyo { CannotSwitch, Ending, Lexicon, NotAccepted, Politeness, Word, WordClass }
 import unicode
-import ./samples
+import ./samples { chain_of }
 
 fn known() -> Lexicon {
   Lexicon([
@@ -314,23 +314,6 @@ test "a word after a noun counts before each particle, and when switching to pla
 }
 
 const words: List<Word> = samples.words()
-
-// Follows the picks through the endings that each form accepts.
-fn chain_of(word: Word, picks: [u8]) -> List<Ending> {
-  var chain = List<Ending>()
-  for pick in picks {
-    accepted = Ending.all.filter(ending => builds(word, chain + [ending]))
-    if accepted.is_empty() { break }
-    chain.push(accepted[Int(pick) % accepted.size])
-  }
-
-  chain
-}
-
-fn builds(word: Word, chain: [Ending]) -> Bool {
-  _ = word.build(chain) catch _ { return false }
-  true
-}
 
 test "a sentence that ends in a form with a counterpart gets it, or has it among the choices" (
   front: Text,

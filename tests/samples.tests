@@ -1,4 +1,4 @@
-import katsuyo { Word, WordClass }
+import katsuyo { Ending, Word, WordClass }
 
 pub fn words_of(class: WordClass, bases: Str) -> List<Word> {
   bases.words().map(base => Word(base, class))
@@ -24,4 +24,21 @@ pub fn words() -> List<Word> {
     + "高い いい ない".words().map(base => Word(base, :i_adjective))
     + [love, Word("する", :suru), Word("くる", :kuru), Word("来る", :kuru)]
     + [Word("静か", :na_adjective), Word("学生", :noun)]
+}
+
+// Follows the picks through the endings that each form accepts.
+pub fn chain_of(word: Word, picks: [u8]) -> List<Ending> {
+  var chain = List<Ending>()
+  for pick in picks {
+    accepted = Ending.all.filter(ending => builds(word, chain + [ending]))
+    if accepted.is_empty() { break }
+    chain.push(accepted[Int(pick) % accepted.size])
+  }
+
+  chain
+}
+
+fn builds(word: Word, chain: [Ending]) -> Bool {
+  _ = word.build(chain) catch _ { return false }
+  true
 }
