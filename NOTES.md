@@ -1,8 +1,8 @@
 # Notes
 
 ## Open questions
-- Should `unwind` leave out a rare word's reading when there's an ordinary one? Rule 1 needs it, so I
-  took "gives way" to mean that it comes last. A pop-up that lists every reading still shows it.
+- Does a verb's "plain present or past" before ん take in stacked forms, such as 待っていた and 行きたい?
+  I took it that it does, since otherwise the rare いむ would turn 行きたいんだ into 行きたいみました.
 
 ## Rules that must always hold
 1. If I build a form of a word, unwinding that form gives me back that word and that chain.
@@ -58,8 +58,8 @@
 - A bare noun or na-adjective may end in characters that could be closing marks, as 100% does, so
   C++。 is ambiguous if C is known too. One that starts after the first such mark isn't found.
 - The final word is the longest that fits. One that starts just a particle later counts too, so
-  私はいる is ambiguous if both はいる and いる are known. README.md gives the other that counts,
-  which follows a known noun. A na-adjective isn't a noun for that rule.
+  私はいる is ambiguous if both はいる and いる are known. README.md gives the others that count.
+  A na-adjective isn't a noun for those rules.
 - A word of one or two hiragana isn't found straight after kanji or hiragana, unless those end like
   a particle, an adverb or a known word. So 勉強した needs 勉強する, or both 勉強 and する. The same
   goes for a listed form that short, such as the ない of 有る. A known form of just one hiragana

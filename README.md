@@ -78,6 +78,14 @@ If the longest final word starts on the last hiragana of a longer noun, a word t
 after that noun counts too. So with 誰, 誰か, いる and かく, 誰かいた is `ambiguous`. The noun has to
 be among your words: without 誰か, it becomes 誰かきました.
 
+Two more final words count beside the longest, so that a verb in kana doesn't swallow しかない or んだ:
+
+- One that starts just しか later. With ある and the rare しく, 行くしかない becomes 行くしかありません.
+- The noun ん, straight after a known verb's or i-adjective's plain present or past, negative or not.
+  That word may be rare, and may have other endings, as 待っていた does. With いる, ここにいたんだ
+  becomes ここにいたんです if いたむ is rare, and is `ambiguous` if it isn't. **ん has to be among your
+  words:** without it, that sentence becomes ここにいたみました.
+
 Straight before ので or のに, with or without ね, the だ of a noun or na-adjective is written な, so
 学生ですので and 学生なので switch with each other. That's only in sentences: 学生な doesn't build or
 unwind.
@@ -257,8 +265,9 @@ Which word is used:
   - A bare noun or na-adjective, or a `te` or `without` form, before a linking particle such as から.
   - A form that ends in a symbol, with no particle after it. A bare noun or na-adjective such as
     100% is still found, unless it starts after the first closing mark.
-- The final words that start first count. So does one that starts a case particle later, or one
-  hiragana later if that hiragana ends a longer known noun.
+- The final words that start first count. So does one that starts a case particle or しか later, or
+  one hiragana later if that hiragana ends a longer known noun, and so does the noun ん straight
+  after a known verb's or i-adjective's plain present or past.
 - If any of those is ordinary, the rare ones give no answer, choice or heading. Otherwise, or with
   no word marked, they all count.
 - A name counts only where no known word is final. It needs an ending, and switches as a regular
@@ -307,8 +316,8 @@ The proofs take the first five of these as given, so a slip in one would leave t
   spelled ある. Each spelling is tried alone, inside longer words and in other classes.
 - What surrounds a final word: the lists of particles, polite endings and word ends, which particles
   ask, link or take な, what may come before a linking one, which words and listed forms count as
-  short, and which characters are closing marks, question marks, hiragana or kanji. Each entry of
-  those lists has an example.
+  short, which forms are a plain present or past, and which characters are closing marks, question
+  marks, hiragana or kanji. Each entry of those lists has an example.
 - Which characters a name may end in, and that さん, から or まで may follow them.
 - Which characters are brackets, which pairs are remarks, what starts and ends a link, which pairs or
   link a sentence ends in, where stops and line breaks end it, and what makes a heading. Drawn

@@ -565,9 +565,8 @@ fn ends_in_hiragana_or_kanji(text: Str) -> Bool {
 
 fn is_hiragana(c: Char) -> Bool { unicode.script(c) == :hiragana }
 
-// Keeps the readings that start first, so that 食べない isn't read as the ない of ある. One that
-// starts just a particle later is as likely: 私はいる may be は and いる, or はいる. So is one that
-// leaves a known noun its last hiragana: 誰かいた may be 誰か and いた, or 誰 and かいた.
+// Keeps the readings that start first, so that 食べない isn't read as the ない of ある, and any
+// that are as likely as those.
 fn likeliest_words(words: Lexicon, sentence: Str) -> List<FinalWord> {
   claim every each: FinalWord { result.has(each) == is_likeliest(words, sentence, each) }
   claim result.is_empty() == not has_final_word(words, sentence)
@@ -583,11 +582,46 @@ fn likeliest_words(words: Lexicon, sentence: Str) -> List<FinalWord> {
     if starts_first(words, sentence, other) { other == first }
   }
 
-  found.filter(each => {
-    each.start == first
-      or case_particles.has(sentence[first..each.start])
-      or ends_a_noun(words, sentence, first, each.start)
-  })
+  likeliest = found.filter(each => is_as_likely(words, sentence, first, each))
+  prove every each: FinalWord {
+    likeliest.has(each) == (found.has(each) and counts_beside(words, sentence, first, each))
+  }
+
+  likeliest
+}
+
+// Whether the word is as likely as those that start at `first`. It is if it:
+// - starts just a particle later: 私はいる may be は and いる, or はいる
+// - leaves a known noun its last hiragana: 誰かいた may be 誰か and いた, or 誰 and かいた
+// - is a ん after a predicate: いたんだ may be いた and んだ, or the past of いたむ
+fn is_as_likely(words: Lexicon, sentence: Str, first: Size, found: FinalWord) -> Bool {
+  proved require is_in(sentence, found) and first <= found.start and sentence.is_boundary(first)
+  claim result == counts_beside(words, sentence, first, found)
+
+  word = found.reading.word
+  between = sentence[first..found.start]
+  between.is_empty()
+    or case_particles.has(between)
+    or between == "しか"
+    or ends_a_noun(words, sentence, first, found.start)
+    or (word.class == :noun
+      and word.base == "ん"
+      and ends_in_predicate(words, sentence[..found.start]))
+}
+
+// Whether the text ends in a known verb's or i-adjective's plain present or past.
+fn ends_in_predicate(words: Lexicon, text: Str) -> Bool {
+  claim result == has_last_predicate(words, text)
+
+  readings_at_end(words, text).any(((_, reading)) => is_plain_predicate(reading))
+}
+
+// A present is a form that the past could attach to, as 行く, 行かない and 行っている are.
+fn is_plain_predicate(reading: Reading) -> Bool {
+  Reading { word, chain } = reading
+  word.class is not :noun | :na_adjective
+    and not chain.has(:polite)
+    and (chain.last() == :past or grammar.class_after(word.root.class, chain + [:past]) is not none)
 }
 
 // Whether `sentence[first..end]` is the last hiragana of a longer noun that's known.
@@ -825,17 +859,30 @@ spec fn has_final_word(words: Lexicon, sentence: Str) -> Bool {
   any found: FinalWord { is_final(words, sentence, found) }
 }
 
-// Whether it's a final word that starts first, or just a case particle later, or just after a known
-// noun whose last hiragana is where the first one starts.
 spec fn is_likeliest(words: Lexicon, sentence: Str, found: FinalWord) -> Bool {
   require sentence.size <= Size.max_items()
 
   is_final(words, sentence, found) and any first: Size {
-    starts_first(words, sentence, first)
-      and first <= found.start <= sentence.size
-      and (first == found.start
-        or (any particle in case_particles { sentence.bytes[first..found.start] == particle.bytes })
-        or is_end_of_noun(words, sentence, first, found.start))
+    starts_first(words, sentence, first) and counts_beside(words, sentence, first, found)
+  }
+}
+
+// Whether it starts at `first`, or just a case particle or しか later, or just after a known noun
+// whose last hiragana is at `first`, or is the noun ん after a predicate.
+spec fn counts_beside(words: Lexicon, sentence: Str, first: Size, found: FinalWord) -> Bool {
+  first <= found.start <= sentence.size
+    and (first == found.start
+      or (any particle in case_particles { sentence.bytes[first..found.start] == particle.bytes })
+      or sentence.bytes[first..found.start] == "しか".bytes
+      or is_end_of_noun(words, sentence, first, found.start)
+      or (found.reading.word.class == :noun
+        and found.reading.word.base == "ん"
+        and has_last_predicate(words, sentence.bytes[..found.start])))
+}
+
+spec fn has_last_predicate(words: Lexicon, text: [u8]) -> Bool {
+  any last: (Size, Reading) {
+    ends_in(words, text, last.0, last.1) and is_plain_predicate(last.1)
   }
 }
 
@@ -872,6 +919,7 @@ spec fn is_final(words: Lexicon, sentence: Str, found: FinalWord) -> Bool {
 
 // Whether a polite ending closes the sentence, and starts no later than `at`.
 spec fn is_in_polite_close(sentence: Str, at: Int) -> Bool {
+  opaque
   (body, _) = split_marks(sentence)
   any follower in final_particles {
     any close in polite_closes { closes_by(body, close, follower.0, at) }

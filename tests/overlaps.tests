@@ -27,6 +27,19 @@ test "an ordinary verb makes んだ ambiguous, just where a plain form comes bef
   expect lexicon.with_politeness("楽しんだ。", :polite) == "楽しみました。"
 }
 
+test "ん has to be known, and to be a noun" {
+  verbs = [Word("いる", :ichidan), rare("いたむ", :godan)]
+  others: List<Word> = each([], [Word("ん", :na_adjective)])
+  expect Lexicon(verbs + others).with_politeness("ここにいたんだ。", :polite)
+    == "ここにいたみました。"
+}
+
+test "ん counts after a stacked form too" {
+  lexicon =
+    Lexicon([Word("行く", :godan), Word("くる", :kuru), Word("ん", :noun), rare("いむ", :godan)])
+  expect lexicon.with_politeness("行きたいんだ。", :polite) == "行きたいんです。"
+}
+
 const words: List<Word> = samples.words()
 
 fn is_plain_predicate(word: Word, chain: [Ending]) -> Bool {
