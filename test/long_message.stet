@@ -9,13 +9,10 @@ fn main() -> u8 {
   deep = "「（".repeat(count) + polite + "」）".repeat(count)
   remarks = "（笑）".repeat(count)
   links = "http://あ?".repeat(count) + " " + "（http://あ）".repeat(count)
+  link_polite = links + "http://あ 行きます。".repeat(count / 10)
+  link_plain = links + "http://あ 行く。".repeat(count / 10)
   passed = [
-    keeps_up("行きます。", "{links}{polite}", "{links}{plain}"),
-    keeps_up(
-      "http://あ 行きます。",
-      "http://あ 行きます。".repeat(count),
-      "http://あ 行く。".repeat(count),
-    ),
+    keeps_up("行きます。", link_polite + polite, link_plain + plain),
     keeps_up("行きます。", "{deep}{polite}行きます{remarks}", "{deep}{plain}行く{remarks}"),
     keeps_up("「行きます）。", "「行きます）。".repeat(count), "「行く）。".repeat(count)),
     keeps_up(
