@@ -319,10 +319,11 @@ The proofs take the first five of these as given, so a slip in one would leave t
   short, which forms are a plain present or past, and which characters are closing marks, question
   marks, hiragana or kanji. Each entry of those lists has an example.
 - Which characters a name may end in, and that さん, から or まで may follow them.
-- Which characters are brackets, which pairs are remarks, what starts and ends a link, which pairs or
-  link a sentence ends in, where stops and line breaks end it, and what makes a heading. Drawn
+- Which characters are brackets, which pairs are remarks, what starts and ends a link, which pairs
+  or link a sentence ends in, where stops and line breaks end it, and what makes a heading. Drawn
   messages, and all short ones of a few characters, are compared with a slow model.
-- That a sentence with a pair or a link elsewhere in it isn't left as `quoted`, against the same model.
+- That a sentence with a pair or a link elsewhere in it isn't left as `quoted`, against the same
+  model.
 - That a long message takes about as long as its sentences do one by one.
 - That readings come once each, against a list of all the forms of 23 words, and with drawn listings.
   Those also test that the order of listing doesn't make another word.

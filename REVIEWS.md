@@ -1,5 +1,9 @@
 # Reviews
 
+Each review describes the code as it was then. Bugs 3 and 7 are still open, and so are the からだ of
+bug 1 and the folder's path of bug 4. The rest of the bugs are fixed. A final te form is now a
+choice, and 行きますの？ is refused.
+
 ## 2027-01-09, at f5a65e9
 
 ### What I tried
