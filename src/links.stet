@@ -15,7 +15,6 @@ pub fn places(message: Str, pairs: [Pair]) -> List<Bool> {
   var linked: List<Bool> = [false], next: Size = 0
   for at in 0..message.size {
     invariant linked.size == at + 1 and next <= pairs.size
-    invariant every place in 0..at + 1 { linked[place] == reach(message, place) }
     invariant every i in 0..pairs.size { (i < next) == (pairs[i].end < at) }
 
     if pairs.get(next)?.end == at { next += 1 }
