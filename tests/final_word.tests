@@ -136,7 +136,7 @@ test "a letter or a digit after the word isn't a closing mark" {
 type Spelling = Text where it.size <= 200
 type Picks = List<u8> where it.size <= 50
 
-test "a noun is found whatever it's made of, and however the sentence closes" (
+test "a noun is found unless it's spelled as a polite close, and however the sentence closes" (
   front: Spelling,
   last: Char,
   is_noun: Bool,
@@ -148,7 +148,30 @@ test "a noun is found whatever it's made of, and however the sentence closes" (
   base = "{front}{last}{symbols[..own].join("")}"
   close = symbols[own..].join("")
   lexicon = Lexicon([Word(base, if is_noun { :noun } else { :na_adjective })])
-  expect lexicon.with_politeness(base + close, :polite) == "{base}です{close}"
+  answer = lexicon.with_politeness(base + close, :polite) catch refusal { "{refusal}" }
+  expect answer
+    == if is_polite_close(base) { "{CannotSwitch.unknown_word}" } else { "{base}です{close}" }
+}
+
+// Whether the text is just a polite ending and what may follow one.
+fn is_polite_close(text: Str) -> Bool {
+  (body, _) = unicode.split_suffix_where(text, c => {
+    c.is_space() or unicode.is_punctuation_or_symbol(c) or unicode.is_default_ignorable(c)
+  })
+
+  endings = "です でした でして でしょう ます ました まして ましょう ません ませんでした".words()
+  particles = statements + questions + links + na_links
+  endings.any(ending => {
+    body.strip_prefix(ending) is some(rest)
+      and ["", "の", "もの"].any(no => particles.any(particle => rest == no + particle))
+  })
+}
+
+test "a noun that's spelled as a polite close is found only if it starts before that" {
+  noun = each("です:", "ますの", "でしたね")
+  expect is_polite_close(noun) and not is_polite_close("あ{noun}")
+  expect Lexicon([Word(noun, :noun)]).with_politeness(noun, :polite) fails CannotSwitch.unknown_word
+  expect Lexicon([Word("あ{noun}", :noun)]).with_politeness("あ{noun}", :polite) == "あ{noun}です"
 }
 
 test "a long noun that ends in a symbol is found on a padded line" {
