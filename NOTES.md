@@ -1,28 +1,21 @@
 # Notes
 
-## Open questions
-- Does a verb's "plain present or past" before ん take in stacked forms, such as 待っていた and 行きたい?
-  I took it that it does, since otherwise the rare いむ would turn 行きたいんだ into 行きたいみました.
-
 ## Rules that must always hold
-1. If I build a form of a word, unwinding that form gives me back that word and that chain.
-2. Unwinding never invents: each answer is one of my words, with a chain that builds the very form I gave.
-3. An ending attaches only to a class that accepts it. Anything else is refused, not guessed at.
-4. A listed irregular form beats the regular one, in both directions, and later endings attach to it.
-5. Changing politeness keeps tense and negation, and touches nothing but the sentence's final word,
-   before ので and のに too, and after names and numbers.
-6. Switching a sentence to plain never turns a polite form of ござる into a plain form of ござる.
-7. When the final words that count disagree, I get each choice, and never a guess.
-8. Nothing in a message changes but its sentences' final words, and nothing inside a pair of brackets
-   ever changes.
-9. Every sentence of a message is switched, has the politeness already, or is left as written and
+1. Unwinding a form gives me each of my words and chains that builds that very form, and no other.
+   So if I build a form of a word, unwinding it gives me back that word and that chain.
+2. An ending attaches only to a class that accepts it. Anything else is refused, not guessed at.
+3. A listed irregular form beats the regular one, in both directions, and later endings attach to it.
+4. Changing politeness keeps tense and negation, and changes nothing but each sentence's final word,
+   before ので and のに too, and after names and numbers. In a message, nothing inside a pair of
+   brackets or a link ever changes, and nothing is put in at a link's end.
+5. Switching a sentence to plain never turns a polite form of ござる into a plain form of ござる.
+6. When the final words that count disagree, I get each choice, and never a guess. Nor does a
+   sentence's final te form become a request unless I choose that.
+7. Every sentence of a message is switched, has the politeness already, or is left as written and
    reported.
-10. With no word marked as rare, no answer is changed by the rules for marks.
-11. Where an ordinary word is among a sentence's final words that count, no answer or choice comes
-    from a rare one.
-12. No sentence's final te form becomes a request unless I choose that.
-13. No piece of a closing polite ending, or of what follows it, is ever taken for a known final word.
-14. Nothing in a message's link ever changes, and nothing is put in at its end.
+8. Where an ordinary word is among a sentence's final words that count, no answer or choice comes
+   from a rare one.
+9. No piece of a closing polite ending, or of what follows it, is ever taken for a known final word.
 
 ## Other rules
 - The table of endings is built in, and users supply only words and irregular forms.
@@ -60,6 +53,7 @@
 - The final word is the longest that fits. One that starts just a particle later counts too, so
   私はいる is ambiguous if both はいる and いる are known. README.md gives the others that count.
   A na-adjective isn't a noun for those rules.
+- A stacked form such as 行きたい counts as a plain present or past before ん.
 - A word of one or two hiragana isn't found straight after kanji or hiragana, unless those end like
   a particle, an adverb or a known word. So 勉強した needs 勉強する, or both 勉強 and する. The same
   goes for a listed form that short, such as the ない of 有る. A known form of just one hiragana
