@@ -2,7 +2,8 @@
 // these tests try each of them.
 import katsuyo { CannotSwitch, Ending, Lexicon, NotAccepted, Politeness, Word, WordClass }
 import unicode
-import ./samples { chain_of }
+import ./helpers { answer, chain_of, words_of }
+import ./samples { links, na_links, particles, polite_endings, questions, statements }
 
 fn known() -> Lexicon {
   Lexicon([
@@ -19,13 +20,8 @@ fn polite(sentence: Str) -> Text { known().with_politeness(sentence, :polite) }
 
 fn plain(sentence: Str) -> Text { known().with_politeness(sentence, :plain) }
 
-const statements: List<Text> = ["", "よ", "ね", "ねえ", "よね", "わ", "わよ", "わね"]
-const questions: List<Text> = ["か", "かね"]
-const links: List<Text> = ["が", "し", "から", "からね", "けど", "けどね", "けれど", "けれども"]
-const na_links: List<Text> = ["ので", "のでね", "のに", "のにね"]
-
 test "each final particle may follow the word" {
-  particle = each(statements + questions + links + na_links)
+  particle = each(particles)
   expect polite("パンを食べた{particle}。") == "パンを食べました{particle}。"
   expect plain("パンを食べました{particle}。") == "パンを食べた{particle}。"
 }
@@ -148,8 +144,7 @@ test "a noun is found unless it's spelled as a polite close, and however the sen
   base = "{front}{last}{symbols[..own].join("")}"
   close = symbols[own..].join("")
   lexicon = Lexicon([Word(base, if is_noun { :noun } else { :na_adjective })])
-  answer = lexicon.with_politeness(base + close, :polite) catch refusal { "{refusal}" }
-  expect answer
+  expect answer(lexicon, base + close, :polite)
     == if is_polite_close(base) { "{CannotSwitch.unknown_word}" } else { "{base}です{close}" }
 }
 
@@ -159,9 +154,7 @@ fn is_polite_close(text: Str) -> Bool {
     c.is_space() or unicode.is_punctuation_or_symbol(c) or unicode.is_default_ignorable(c)
   })
 
-  endings = "です でした でして でしょう ます ました まして ましょう ません ませんでした".words()
-  particles = statements + questions + links + na_links
-  endings.any(ending => {
+  polite_endings.any(ending => {
     body.strip_prefix(ending) is some(rest)
       and ["", "の", "もの"].any(no => particles.any(particle => rest == no + particle))
   })
@@ -206,7 +199,7 @@ test "after other kanji or hiragana, only a longer word is found" {
 }
 
 test "a lone kana makes the text look finished just where it would be found itself" {
-  short = "いる みる でる ねる にる".words().map(base => Word(base, :ichidan))
+  short = words_of(:ichidan, "いる みる でる ねる にる")
     + [Word("する", :suru), Word("くる", :kuru), Word("き", :noun)]
   word = each(short)
   lexicon = Lexicon([word, Word("ある", :godan), Word("学生", :noun)])
@@ -328,7 +321,7 @@ test "the noun has to end on the longest word's first kana, and the other word h
 test "a word after a noun counts before each particle, and when switching to plain" {
   nouns = [Word("誰", :noun), Word("誰か", :noun)]
   lexicon = Lexicon(nouns + [Word("かく", :godan), Word("くる", :kuru)])
-  particle = each(statements + questions + links + na_links)
+  particle = each(particles)
   expect lexicon.with_politeness("誰かきました{particle}", :plain) fails CannotSwitch.ambiguous([
     "誰かいた{particle}",
     "誰かきた{particle}",
@@ -360,14 +353,15 @@ test "a sentence that ends in a form with a counterpart gets it, or has it among
 }
 
 // A word of the class that's spelled as the particle, and as each start of it.
-fn lookalikes(particle: Str, class: WordClass) -> List<Word> {
+fn spelled_as_starts_of(particle: Str, class: WordClass) -> List<Word> {
   kana = particle.char_list().map(c => "{c}")
   List.filled_by(kana.size, last => Word(kana[..=last].join(""), class))
 }
 
 test "a polite word is made plain before each particle, whatever is spelled like that particle" {
-  particle = each(statements + questions + links + na_links)
-  lexicon = Lexicon(words + lookalikes(particle, each(WordClass.noun, WordClass.na_adjective)))
+  particle = each(particles)
+  lexicon =
+    Lexicon(words + spelled_as_starts_of(particle, each(WordClass.noun, WordClass.na_adjective)))
   for word in words {
     past = word.with_politeness([:past], :polite) else panic("a past has a polite form")
     expect lexicon.with_politeness("、{word.build(past)}{particle}。", :plain)

@@ -1,4 +1,5 @@
 import katsuyo { CannotSwitch, Ending, Lexicon, Politeness, Word, WordClass }
+import ./helpers { builds }
 import ./samples
 
 // Random text is never Japanese, so texts are put together from these.
@@ -36,9 +37,4 @@ test "a word lists just the chains that it builds" {
       expect chains.has(longer) == builds(word, longer)
     }
   }
-}
-
-fn builds(word: Word, chain: [Ending]) -> Bool {
-  _ = word.build(chain) catch _ { return false }
-  true
 }

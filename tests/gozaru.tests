@@ -1,6 +1,7 @@
 import katsuyo { CannotSwitch, Ending, Lexicon, Word }
+import ./helpers { words_of }
 
-fn verbs(bases: Str) -> Lexicon { Lexicon(bases.words().map(base => Word(base, :godan))) }
+fn verbs(bases: Str) -> Lexicon { Lexicon(words_of(:godan, bases)) }
 
 fn plain(sentence: Str, bases: Str = "ござる") -> Text {
   verbs(bases).with_politeness(sentence, :plain)

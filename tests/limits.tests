@@ -1,6 +1,6 @@
 // README.md gives these as wrong answers. If one is mended, take it out there too.
 import katsuyo { Lexicon, Word }
-import ./samples { words_of }
+import ./helpers { words_of }
 
 test "the README's examples of a misread final word are still wrong" {
   lexicon = Lexicon(

@@ -1,15 +1,9 @@
 // A message's links are kept, whatever words are in them.
 import katsuyo { Lexicon, Politeness, WhyLeft, Word }
-import ./samples { words_of }
+import ./helpers { switched, words_of }
 
 fn known() -> Lexicon {
   Lexicon(words_of(:noun, "猫 東京 検索") + [Word("走る", :godan), Word("見る", :ichidan)])
-}
-
-// The new message, and the text of each sentence that was left, with why.
-fn switched(lexicon: Lexicon, message: Str, target: Politeness) -> (Text, List<(Text, WhyLeft)>) {
-  answer = lexicon.switch_message(message, target)
-  (answer.text, answer.left.map(left => (copy message[left.start..left.end], left.reason)))
 }
 
 fn polite(message: Str) -> (Text, List<(Text, WhyLeft)>) { switched(known(), message, :polite) }

@@ -1,16 +1,11 @@
 import katsuyo { Lexicon, Politeness, WhyLeft, Word }
+import ./helpers { switched, words_of }
 
 fn everyday() -> Lexicon {
   Lexicon(
-    "送る ある 言う 行く 帰る".words().map(base => Word(base, :godan))
+    words_of(:godan, "送る ある 言う 行く 帰る")
       + [Word("確認する", :suru), Word("来る", :kuru), Word("寝る", :ichidan)]
   )
-}
-
-// The new message, and the text of each sentence that was left, with why.
-fn switched(lexicon: Lexicon, message: Str, target: Politeness) -> (Text, List<(Text, WhyLeft)>) {
-  answer = lexicon.switch_message(message, target)
-  (answer.text, answer.left.map(left => (copy message[left.start..left.end], left.reason)))
 }
 
 fn plain(message: Str) -> (Text, List<(Text, WhyLeft)>) { switched(everyday(), message, :plain) }
@@ -207,7 +202,7 @@ test "a noun that ends in a symbol gets its です on the right side of each rem
 
 fn with_nouns() -> Lexicon {
   Lexicon(
-    "先生 雨 休み C C++ ろしい".words().map(base => Word(base, :noun))
+    words_of(:noun, "先生 雨 休み C C++ ろしい")
       + [Word("行く", :godan), Word("休む", :godan), Word("恐ろしい", :i_adjective)]
       + [Word("静か", :na_adjective)]
   )

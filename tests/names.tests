@@ -1,4 +1,5 @@
 import katsuyo { CannotSwitch, Lexicon, Politeness, Word, WordClass }
+import ./helpers { answer }
 
 fn plain(sentence: Str) -> Text { Lexicon().with_politeness(sentence, :plain) }
 
@@ -59,10 +60,6 @@ test "a name switches just as a known noun does, with each ending and each parti
       }
     }
   }
-}
-
-fn answer(lexicon: Lexicon, sentence: Str, target: Politeness) -> Text {
-  lexicon.with_politeness(sentence, target) catch refusal { "{refusal}" }
 }
 
 test "a known final word comes before a name, even if it can't be switched" {

@@ -1,6 +1,7 @@
 // A verb in kana can be spelled like んだ or しかない, with or without the word before those.
 import katsuyo { CannotSwitch, Ending, Lexicon, Word }
-import ./samples { chain_of, marked, rare, words_of }
+import ./helpers { answer, chain_of, marked, rare, words_of }
+import ./samples
 
 test "んだ and しかない aren't taken for a rare verb" {
   lexicon = Lexicon(
@@ -102,10 +103,7 @@ test "any word counts after しか, though another takes that しか too" (
   for size in 0..=chain.size {
     sentence = "猫、しか{word.build(chain[..size])}。"
     other = rare("しか{word.build(chain[..size])}", :noun)
-    expect answer(Lexicon([word, other]), sentence) == answer(Lexicon([word]), sentence)
+    expect answer(Lexicon([word, other]), sentence, :polite)
+      == answer(Lexicon([word]), sentence, :polite)
   }
-}
-
-fn answer(lexicon: Lexicon, sentence: Str) -> Text {
-  lexicon.with_politeness(sentence, :polite) catch refusal { "{refusal}" }
 }

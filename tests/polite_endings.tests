@@ -1,6 +1,7 @@
 // Many short words are spelled like a piece of a polite ending, or of what follows one.
 import katsuyo { CannotSwitch, LeftSentence, Lexicon, Politeness, SwitchedMessage, Word }
-import ./samples { rare, words_of }
+import ./helpers { answer, rare, words_of }
+import ./samples { particles, polite_endings }
 
 test "a polite sentence is read as the name or word that comes before its ending" {
   lexicon = Lexicon(
@@ -64,7 +65,7 @@ test "after anything but a polite ending, or further from one, such a word is st
 }
 
 // Each run of the text's characters as a noun, and the verbs that have such a run as a form.
-fn lookalikes(text: Str) -> List<Word> {
+fn spelled_as_pieces_of(text: Str) -> List<Word> {
   chars = text.char_list().map(c => "{c}")
   var found = words_of(:godan, "ます かす") + words_of(:ichidan, "でる ねる にる")
   found.push(Word("する", :suru))
@@ -75,21 +76,12 @@ fn lookalikes(text: Str) -> List<Word> {
   found
 }
 
-fn answer(lexicon: Lexicon, sentence: Str, target: Politeness) -> Text {
-  lexicon.with_politeness(sentence, target) catch refusal { "{refusal}" }
-}
-
-const particles: List<Text> = [
-  "", "よ", "ね", "ねえ", "よね", "わ", "わよ", "わね", "か", "かね", "が", "し", "から", "からね",
-  "けど", "けどね", "けれど", "けれども", "ので", "のでね", "のに", "のにね",
-]
-
 test "no word that's spelled like a piece of a polite close changes an answer" {
   set_time_limit(120s)
   known = [Word("行く", :godan), Word("雨", :noun)]
-  for ending in "です でした でして でしょう ます ました まして ましょう ません ませんでした".words() {
+  for ending in polite_endings {
     for close in particles.flat_map(particle => [copy particle, "の{particle}", "もの{particle}"]) {
-      (few, many) = (Lexicon(known), Lexicon(known + lookalikes("{ending}{close}％。")))
+      (few, many) = (Lexicon(known), Lexicon(known + spelled_as_pieces_of("{ending}{close}％。")))
       for front in ["", "500円", "雨", "行き", "歩き"] {
         for marks in ["", "％。"] {
           sentence = front + ending + close + marks

@@ -1,4 +1,5 @@
 import katsuyo { Ending, Lexicon, NotAccepted, Politeness, Word }
+import ./helpers { words_of }
 import ./samples
 
 fn switched(word: Word, chain: [Ending], target: Politeness) -> Text? {
@@ -58,8 +59,8 @@ test "every chain that switches keeps its other endings, and can be built" {
 // ありません is the polite ない, so nothing before it may come or go.
 test "a negative that becomes ありません changes only its ない, whatever follows" {
   word = each(
-    "ある である 読んである 書いてある".words().map(base => Word(base, :godan))
-      + "高い いい かっこいい かわいい ない".words().map(base => Word(base, :i_adjective))
+    words_of(:godan, "ある である 読んである 書いてある")
+      + words_of(:i_adjective, "高い いい かっこいい かわいい ない")
       + [Word("静か", :na_adjective), Word("学生", :noun)]
   )
 

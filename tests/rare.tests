@@ -1,11 +1,8 @@
 import katsuyo { CannotSwitch, Lexicon, Politeness, Reading, SwitchedMessage, Word }
-import ./samples { marked, rare }
+import ./helpers { marked, rare, unwound, words_of }
+import ./samples
 
 fn in_either_order(words: [Word]) -> Lexicon { Lexicon(each(copy words, words.reversed())) }
-
-fn unwound(lexicon: Lexicon, form: Str) -> List<Text> {
-  lexicon.unwind(form).map(reading => "{reading.word.base} {reading.chain}")
-}
 
 test "a word is ordinary until it's marked, and stays rare when a form is listed" {
   var first = Word("愛する", :suru), second = Word("愛する", :suru)
@@ -142,8 +139,8 @@ test "a rare ござる still becomes ある" {
 
 // The forms of these collide with each other's, and with those of the samples.
 const colliding: List<Word> = samples.words()
-  + "かった かけた いた した ない".words().map(base => Word(base, :noun))
-  + "いる いう かける".words().map(base => Word(base, :godan))
+  + words_of(:noun, "かった かけた いた した ない")
+  + words_of(:godan, "いる いう かける")
 
 const forms: List<Text> =
   "かった かけた かけない かける いた いった いる した ない なかった".words().map(form => copy form)

@@ -1,6 +1,6 @@
 // Spelling can't tell a te form that asks from one that gives a reason.
 import katsuyo { CannotSwitch, LeftSentence, Lexicon, SwitchedMessage, Word }
-import ./samples { words_of }
+import ./helpers { words_of }
 
 fn verbs() -> Lexicon {
   Lexicon(words_of(:ichidan, "遅れる 疲れる 寝る") + words_of(:godan, "待つ 行く"))

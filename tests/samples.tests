@@ -1,15 +1,7 @@
-import katsuyo { Ending, Word, WordClass }
-
-pub fn words_of(class: WordClass, bases: Str) -> List<Word> {
-  bases.words().map(base => Word(base, class))
-}
-
-pub fn marked(take word: Word) -> Word {
-  word.mark_rare()
-  word
-}
-
-pub fn rare(base: Str, class: WordClass) -> Word { marked(Word(base, class)) }
+// The words and lists that several test files share. They're written out here, and not read from
+// src/, so that a slip in one of its lists fails a test.
+import katsuyo { Word }
+import ./helpers { words_of }
 
 // A word of every class and of every irregular kind, with several whose forms collide.
 pub fn words() -> List<Word> {
@@ -18,27 +10,20 @@ pub fn words() -> List<Word> {
   love.list_irregular([:potential], "愛せる")
   love.list_irregular([:past], "愛した")  // The same as the regular form.
 
-  "かう かく かぐ かす かつ しぬ よぶ よむ かる いく ある なさる".words()
-      .map(base => Word(base, :godan))
-    + "かける いる".words().map(base => Word(base, :ichidan))
-    + "高い いい ない".words().map(base => Word(base, :i_adjective))
+  words_of(:godan, "かう かく かぐ かす かつ しぬ よぶ よむ かる いく ある なさる")
+    + words_of(:ichidan, "かける いる")
+    + words_of(:i_adjective, "高い いい ない")
     + [love, Word("する", :suru), Word("くる", :kuru), Word("来る", :kuru)]
     + [Word("静か", :na_adjective), Word("学生", :noun)]
 }
 
-// Follows the picks through the endings that each form accepts.
-pub fn chain_of(word: Word, picks: [u8]) -> List<Ending> {
-  var chain = List<Ending>()
-  for pick in picks {
-    accepted = Ending.all.filter(ending => builds(word, chain + [ending]))
-    if accepted.is_empty() { break }
-    chain.push(accepted[Int(pick) % accepted.size])
-  }
+pub const statements: List<Text> = ["", "よ", "ね", "ねえ", "よね", "わ", "わよ", "わね"]
+pub const questions: List<Text> = ["か", "かね"]
+pub const links: List<Text> = ["が", "し", "から", "からね", "けど", "けどね", "けれど", "けれども"]
+pub const na_links: List<Text> = ["ので", "のでね", "のに", "のにね"]
+pub const particles: List<Text> = statements + questions + links + na_links
 
-  chain
-}
-
-fn builds(word: Word, chain: [Ending]) -> Bool {
-  _ = word.build(chain) catch _ { return false }
-  true
-}
+pub const polite_endings: List<Text> = [
+  "です", "でした", "でして", "でしょう", "ます", "ました", "まして", "ましょう", "ません",
+  "ませんでした",
+]

@@ -1,5 +1,5 @@
 import katsuyo { CannotSwitch, Lexicon, Politeness, Word }
-import ./samples { words_of }
+import ./helpers { words_of }
 
 fn everyday() -> Lexicon {
   verbs = words_of(:godan, "行く 行う 待つ 休む ある はいる わかる")

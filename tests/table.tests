@@ -1,5 +1,6 @@
 // The claims take the table of endings as given, so this spells out every cell of it.
 import katsuyo { Ending, Word, WordClass }
+import ./helpers { words_of }
 
 // Every form that one more ending makes, in the order of `Ending`, with ~ in place of `stem`.
 fn next_forms(word: Word, chain: [Ending], stem: Str) -> Text {
@@ -129,5 +130,5 @@ test "each class keeps its number of chains" {
 }
 
 fn chain_counts(class: WordClass, bases: Str) -> List<Int> {
-  bases.words().map(base => Word(base, class).chains().size)
+  words_of(class, bases).map(word => word.chains().size)
 }

@@ -1,37 +1,35 @@
 import katsuyo { Ending, Lexicon, Reading, Word }
+import ./helpers { unwound, words_of }
 import ./samples
 
-fn unwound(words: [Word], form: Str) -> List<Text> {
-  Lexicon(words).unwind(form).map(reading => "{reading.word.base} {reading.chain}")
-}
-
 test "a stack unwinds to its base and chain" {
-  words = [Word("書く", :godan)]
-  expect unwound(words, "書く") == ["書く []"]
-  expect unwound(words, "書いて") == ["書く [te]"]
+  lexicon = Lexicon([Word("書く", :godan)])
+  expect unwound(lexicon, "書く") == ["書く []"]
+  expect unwound(lexicon, "書いて") == ["書く [te]"]
 
   // "Wasn't made to write", or "couldn't make them write".
-  expect unwound(words, "書かせられなかった")
+  expect unwound(lexicon, "書かせられなかった")
     == ["書く [causative, passive, negative, past]", "書く [causative, potential, negative, past]"]
-  expect unwound(words, each("", "書", "書った", "読んだ", "書いた。")) == []
+  expect unwound(lexicon, each("", "書", "書った", "読んだ", "書いた。")) == []
 }
 
 test "every reading is returned, the shortest chain first" {
-  words = [
+  lexicon = Lexicon([
     Word("書く", :godan),
     Word("書ける", :ichidan),
     Word("行く", :godan),
     Word("行う", :godan),
-  ]
-  expect unwound(words, "書けた") == ["書ける [past]", "書く [potential, past]"]
-  expect unwound(words, "行った").sorted() == ["行う [past]", "行く [past]"]
-  expect unwound(words, "書けられる").sorted() == ["書ける [passive]", "書ける [potential]"]
+  ])
+
+  expect unwound(lexicon, "書けた") == ["書ける [past]", "書く [potential, past]"]
+  expect unwound(lexicon, "行った").sorted() == ["行う [past]", "行く [past]"]
+  expect unwound(lexicon, "書けられる").sorted() == ["書ける [passive]", "書ける [potential]"]
 }
 
 test "a regular form that an irregular one replaced doesn't unwind" {
-  words = [Word("行く", :godan), Word("ある", :godan)]
-  expect unwound(words, each("行いた", "行いている", "あらない", "あらなかった")) == []
-  expect unwound(words, "なかった") == ["ある [negative, past]"]
+  lexicon = Lexicon(words_of(:godan, "行く ある"))
+  expect unwound(lexicon, each("行いた", "行いている", "あらない", "あらなかった")) == []
+  expect unwound(lexicon, "なかった") == ["ある [negative, past]"]
 }
 
 test "a word that's added twice is read once, and homographs are kept apart" {
@@ -46,7 +44,7 @@ test "a word is the same whichever of its forms was listed first" {
   second.list_irregular([:potential], "愛せる")
   second.list_irregular([:negative], "愛さない")
   expect Lexicon([first]).has(second)
-  expect unwound([first, second], "愛さない") == ["愛する [negative]"]
+  expect unwound(Lexicon([first, second]), "愛さない") == ["愛する [negative]"]
 }
 
 // Many of these collide with each other, with regular forms and with those built into 行く.
