@@ -262,7 +262,7 @@ Which word is used:
   closing marks. Four kinds are passed over:
   - One that starts in a closing polite ending, or after it.
   - A word or listed form of one or two hiragana that looks like the end of another word.
-  - A bare noun or na-adjective, or a `te` or `without` form, before a linking particle such as から.
+  - A bare noun or na-adjective, or a `te` or `without` form, before a conjunction such as から.
   - A form that ends in a symbol, with no particle after it. A bare noun or na-adjective such as
     100% is still found, unless it starts after the first closing mark.
 - The final words that start first count. So does one that starts a case particle or しか later, or
@@ -315,7 +315,7 @@ The proofs take the first five of these as given, so a slip in one would leave t
 - Which words get built-in irregular forms, what those are, and that the verb that replaces ござる is
   spelled ある. Each spelling is tried alone, inside longer words and in other classes.
 - What surrounds a final word: the lists of particles, polite endings and word ends, which particles
-  ask, link or take な, what may come before a linking one, which words and listed forms count as
+  ask, join clauses or take な, what may come before a conjunction, which words and listed forms count as
   short, which forms are a plain present or past, and which characters are closing marks, question
   marks, hiragana or kanji. Each entry of those lists has an example.
 - Which characters a name may end in, and that さん, から or まで may follow them.

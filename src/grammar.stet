@@ -88,22 +88,22 @@ pub table Class    | tail: Str {
 // Whether a dictionary form can be of this class.
 pub spec fn is_root(class: Class) -> Bool { Int(class) <= Int(Class.noun) }
 
-// How an ending attaches: the stem gains `link` and then `body`, and the form is then of `class`.
-// In 書かない the link か comes from the verb's class, and the body な from the ending.
-pub data Joint { link: Str, body: Str, class: Class }
+// How an ending attaches: the stem gains `infix` and then `body`, and the form is then of `class`.
+// In 書かない the infix か comes from the verb's class, and the body な from the ending.
+pub data Joint { infix: Str, body: Str, class: Class }
 
-fn Joint.new(link: Str, body: Str, class: Class) -> Joint { Joint { link, body, class } }
+fn Joint.new(infix: Str, body: Str, class: Class) -> Joint { Joint { infix, body, class } }
 
-pub fn Joint.attach(self, stem: Str) -> Text { stem + @link + @body }
+pub fn Joint.attach(self, stem: Str) -> Text { stem + @infix + @body }
 
 pub fn Joint.detach(self, stem: Str) -> Str? {
   claim if result is some(rest) {
-    stem.bytes == rest.bytes + @link.bytes + @body.bytes
+    stem.bytes == rest.bytes + @infix.bytes + @body.bytes
   } else {
-    not stem.bytes.ends_with(@link.bytes + @body.bytes)
+    not stem.bytes.ends_with(@infix.bytes + @body.bytes)
   }
 
-  (try stem.strip_suffix(@body)).strip_suffix(@link)
+  (try stem.strip_suffix(@body)).strip_suffix(@infix)
 }
 
 // Returns each class and ending whose joint leads to `class`.
@@ -156,7 +156,7 @@ fn find_longest_suffixes() -> List<Int> {
   for at, class in reverse Class.all {
     for ending in Ending.all {
       next = joint(class, ending) else continue
-      longest[at] = max(longest[at], next.link.size + next.body.size + longest[Int(next.class)])
+      longest[at] = max(longest[at], next.infix.size + next.body.size + longest[Int(next.class)])
     }
   }
 
@@ -206,7 +206,7 @@ pub spec fn next_class(class: Class, ending: Ending) -> Class? {
 pub spec fn added_text(class: Class, ending: Ending) -> [u8] {
   opaque
   next = joint(class, ending) else return []
-  next.link.bytes + next.body.bytes
+  next.infix.bytes + next.body.bytes
 }
 
 pub proof fn refusal_is_final(first: Class, chain: [Ending], size: Int) {
@@ -282,14 +282,14 @@ pub fn joint(class: Class, ending: Ending) -> Joint? {
     // Nobody ends on 書いてい, and from 書いてる it would give every te form a second reading.
     :progressive if ending == :continuative => none
     else => {
-      links = try verb_links(class)
-      voice_joint(class, links, ending) else verb_joint(class, links, ending)
+      infix = try verb_infixes(class)
+      voice_joint(class, infix, ending) else verb_joint(class, infix, ending)
     }
   }
 }
 
 // What a verb's stem gains before each kind of ending, and the class of its te form.
-data Links {
+data Infixes {
   negative: Str,
   continuative: Str,
   te: Str,
@@ -299,7 +299,7 @@ data Links {
   te_class: Class,
 }
 
-fn Links.new(
+fn Infixes.new(
   negative: Str,
   continuative: Str,
   te: Str,
@@ -307,63 +307,63 @@ fn Links.new(
   imperative: Str,
   volitional: Str,
   te_class: Class,
-) -> Links {
-  Links { negative, continuative, te, provisional, imperative, volitional, te_class }
+) -> Infixes {
+  Infixes { negative, continuative, te, provisional, imperative, volitional, te_class }
 }
 
-table verb_links(class: Class) -> Links? {
-  :godan_u                          => Links("わ", "い", "っ", "え", "え", "お", :te)
-  :godan_ku                         => Links("か", "き", "い", "け", "け", "こ", :te)
-  :godan_gu                         => Links("が", "ぎ", "い", "げ", "げ", "ご", :de)
-  :godan_su                         => Links("さ", "し", "し", "せ", "せ", "そ", :te)
-  :godan_tsu                        => Links("た", "ち", "っ", "て", "て", "と", :te)
-  :godan_nu                         => Links("な", "に", "ん", "ね", "ね", "の", :de)
-  :godan_bu                         => Links("ば", "び", "ん", "べ", "べ", "ぼ", :de)
-  :godan_mu                         => Links("ま", "み", "ん", "め", "め", "も", :de)
-  :godan_ru                         => Links("ら", "り", "っ", "れ", "れ", "ろ", :te)
-  :ichidan                          => Links("", "", "", "れ", "ろ", "よ", :te)
-  :suru                             => Links("し", "し", "し", "すれ", "しろ", "しよ", :te)
-  :kuru                             => Links("こ", "き", "き", "くれ", "こい", "こよ", :te)
-  :kuru_kanji                       => Links("来", "来", "来", "来れ", "来い", "来よ", :te)
-  :causative or :passive            => Links("", "", "", "れ", "ろ", "よ", :te)
-  :potential or :excessive          => Links("", "", "", "れ", "ろ", "よ", :te)
-  :helper_u                         => Links("わ", "い", "っ", "え", "え", "お", :helper_te)
-  :helper_ku                        => Links("か", "き", "い", "け", "け", "こ", :helper_te)
-  :helper_ru                        => Links("", "", "", "れ", "ろ", "よ", :helper_te)
-  :progressive or :helper_potential => Links("", "", "", "れ", "ろ", "よ", :last_te)
+table verb_infixes(class: Class) -> Infixes? {
+  :godan_u                          => Infixes("わ", "い", "っ", "え", "え", "お", :te)
+  :godan_ku                         => Infixes("か", "き", "い", "け", "け", "こ", :te)
+  :godan_gu                         => Infixes("が", "ぎ", "い", "げ", "げ", "ご", :de)
+  :godan_su                         => Infixes("さ", "し", "し", "せ", "せ", "そ", :te)
+  :godan_tsu                        => Infixes("た", "ち", "っ", "て", "て", "と", :te)
+  :godan_nu                         => Infixes("な", "に", "ん", "ね", "ね", "の", :de)
+  :godan_bu                         => Infixes("ば", "び", "ん", "べ", "べ", "ぼ", :de)
+  :godan_mu                         => Infixes("ま", "み", "ん", "め", "め", "も", :de)
+  :godan_ru                         => Infixes("ら", "り", "っ", "れ", "れ", "ろ", :te)
+  :ichidan                          => Infixes("", "", "", "れ", "ろ", "よ", :te)
+  :suru                             => Infixes("し", "し", "し", "すれ", "しろ", "しよ", :te)
+  :kuru                             => Infixes("こ", "き", "き", "くれ", "こい", "こよ", :te)
+  :kuru_kanji                       => Infixes("来", "来", "来", "来れ", "来い", "来よ", :te)
+  :causative or :passive            => Infixes("", "", "", "れ", "ろ", "よ", :te)
+  :potential or :excessive          => Infixes("", "", "", "れ", "ろ", "よ", :te)
+  :helper_u                         => Infixes("わ", "い", "っ", "え", "え", "お", :helper_te)
+  :helper_ku                        => Infixes("か", "き", "い", "け", "け", "こ", :helper_te)
+  :helper_ru                        => Infixes("", "", "", "れ", "ろ", "よ", :helper_te)
+  :progressive or :helper_potential => Infixes("", "", "", "れ", "ろ", "よ", :last_te)
   else                              => none
 }
 
 // The endings that turn one verb into another. Causative comes before passive or potential.
-table voice_joint(class: Class, links: Links, ending: Ending) -> Joint? {
+table voice_joint(class: Class, infix: Infixes, ending: Ending) -> Joint? {
   :excessive or :helper_potential | _ | _          => none
-  :helper_u or :helper_ku         | _ | :potential => Joint(links.provisional, "", :helper_potential)
+  :helper_u or :helper_ku         | _ | :potential => Joint(infix.provisional, "", :helper_potential)
   :helper_u or :helper_ku         | _ | _          => none
   :helper_ru or :progressive      | _ | :potential => Joint("", "られ", :helper_potential)
   :helper_ru or :progressive      | _ | _          => none
-  _                               | _ | :excessive => Joint(links.continuative, "すぎ", :excessive)
+  _                               | _ | :excessive => Joint(infix.continuative, "すぎ", :excessive)
   :passive or :potential          | _ | _          => none
   :causative                      | _ | :causative => none
-  :ichidan or :causative          | _ | _          => ichidan_voice(links, ending)
-  :kuru or :kuru_kanji            | _ | _          => ichidan_voice(links, ending)
+  :ichidan or :causative          | _ | _          => ichidan_voice(infix, ending)
+  :kuru or :kuru_kanji            | _ | _          => ichidan_voice(infix, ending)
   :suru                           | _ | _          => suru_voice(ending)
-  _                               | _ | _          => godan_voice(class, links, ending)
+  _                               | _ | _          => godan_voice(class, infix, ending)
 }
 
-table godan_voice(class: Class, links: Links, ending: Ending) -> Joint? {
-  _         | _ | :causative               => Joint(links.negative, "せ", :causative)
-  _         | _ | :passive                 => Joint(links.negative, "れ", :passive)
+table godan_voice(class: Class, infix: Infixes, ending: Ending) -> Joint? {
+  _         | _ | :causative               => Joint(infix.negative, "せ", :causative)
+  _         | _ | :passive                 => Joint(infix.negative, "れ", :passive)
   :godan_su | _ | :short_causative_passive => none  // Nobody says 話さされる.
-  _         | _ | :short_causative_passive => Joint(links.negative, "され", :passive)
-  _         | _ | :potential               => Joint(links.provisional, "", :potential)
+  _         | _ | :short_causative_passive => Joint(infix.negative, "され", :passive)
+  _         | _ | :potential               => Joint(infix.provisional, "", :potential)
   _         | _ | _                        => none
 }
 
-table ichidan_voice(links: Links, ending: Ending) -> Joint? {
-  _ | :causative        => Joint(links.negative, "させ", :causative)
-  _ | :passive          => Joint(links.negative, "られ", :passive)
-  _ | :potential        => Joint(links.negative, "られ", :potential)
-  _ | :casual_potential => Joint(links.negative, "れ", :potential)
+table ichidan_voice(infix: Infixes, ending: Ending) -> Joint? {
+  _ | :causative        => Joint(infix.negative, "させ", :causative)
+  _ | :passive          => Joint(infix.negative, "られ", :passive)
+  _ | :potential        => Joint(infix.negative, "られ", :potential)
+  _ | :casual_potential => Joint(infix.negative, "れ", :potential)
   _ | _                 => none
 }
 
@@ -374,16 +374,16 @@ table suru_voice(ending: Ending) -> Joint? {
   else       => none
 }
 
-table verb_joint(class: Class, links: Links, ending: Ending) -> Joint? {
-  _ | _ | :desiderative => Joint(links.continuative, "た", :desiderative)
-  _ | _ | :polite       => Joint(links.continuative, "ま", :masu)
-  _ | _ | :negative     => Joint(links.negative, "な", :verb_negative)
-  _ | _ | :past         => Joint(links.te, if links.te_class == :de { "だ" } else { "た" }, :past)
-  _ | _ | :te           => Joint(links.te, "", links.te_class)
-  _ | _ | :volitional   => Joint(links.volitional, "う", :closed)
-  _ | _ | :imperative   => Joint(links.imperative, "", :closed)
-  _ | _ | :provisional  => Joint(links.provisional, "ば", :closed)
-  _ | _ | :continuative => Joint(links.continuative, "", :closed)
+table verb_joint(class: Class, infix: Infixes, ending: Ending) -> Joint? {
+  _ | _ | :desiderative => Joint(infix.continuative, "た", :desiderative)
+  _ | _ | :polite       => Joint(infix.continuative, "ま", :masu)
+  _ | _ | :negative     => Joint(infix.negative, "な", :verb_negative)
+  _ | _ | :past         => Joint(infix.te, if infix.te_class == :de { "だ" } else { "た" }, :past)
+  _ | _ | :te           => Joint(infix.te, "", infix.te_class)
+  _ | _ | :volitional   => Joint(infix.volitional, "う", :closed)
+  _ | _ | :imperative   => Joint(infix.imperative, "", :closed)
+  _ | _ | :provisional  => Joint(infix.provisional, "ば", :closed)
+  _ | _ | :continuative => Joint(infix.continuative, "", :closed)
   _ | _ | :presumptive  => Joint(class.tail, "", :presumptive)
   _ | _ | _             => none
 }

@@ -240,7 +240,7 @@ fn Lexicon.readings_by(self, stem: Stem, class: Class, ending: Ending) -> List<R
   decreases (Int(stem.class), 0)
 
   joint = grammar.joint(class, ending) else panic("every way into a class is in the table")
-  prove grammar.added_text(class, ending) == joint.link.bytes + joint.body.bytes
+  prove grammar.added_text(class, ending) == joint.infix.bytes + joint.body.bytes
   text = joint.detach(stem.text) else return []
   extended(@readings_of(Stem { text, class }), ending)
 }

@@ -25,9 +25,9 @@ pub CannotSwitch is Shown {
   }
 }
 
-// What follows the final word: it ends a statement, ends a question, or links to another clause.
-// A `na_link` is a link before which a noun's or na-adjective's だ is written な.
-type Role = statement | question | link | na_link
+// What follows the final word: it ends a statement, ends a question, or joins another clause.
+// Before a `na_conjunction`, a noun's or na-adjective's だ is written な.
+type Role = statement | question | conjunction | na_conjunction
 
 // The final word is `sentence[start..end]`.
 data FinalWord { start: Size, end: Size, role: Role, reading: Reading }
@@ -43,18 +43,18 @@ const final_particles: List<(Text, Role)> = [
   ("わね", :statement),
   ("か", :question),
   ("かね", :question),
-  ("が", :link),
-  ("し", :link),
-  ("から", :link),
-  ("からね", :link),
-  ("けど", :link),
-  ("けどね", :link),
-  ("けれど", :link),
-  ("けれども", :link),
-  ("ので", :na_link),
-  ("のでね", :na_link),
-  ("のに", :na_link),
-  ("のにね", :na_link),
+  ("が", :conjunction),
+  ("し", :conjunction),
+  ("から", :conjunction),
+  ("からね", :conjunction),
+  ("けど", :conjunction),
+  ("けどね", :conjunction),
+  ("けれど", :conjunction),
+  ("けれども", :conjunction),
+  ("ので", :na_conjunction),
+  ("のでね", :na_conjunction),
+  ("のに", :na_conjunction),
+  ("のにね", :na_conjunction),
 ]
 
 const polite_endings: List<Text> = [
@@ -310,7 +310,9 @@ fn rewritten(sentence: Str, found: FinalWord, target: Politeness) -> Text? {
     word.build(new_chain) catch _ { panic("a switched chain is accepted") }
   }
 
-  if found.role == :na_link and new_chain == [:copula] and form.strip_suffix("だ") is some(noun) {
+  if found.role == :na_conjunction
+      and new_chain == [:copula]
+      and form.strip_suffix("だ") is some(noun) {
     form = noun + "な"
   }
 
@@ -433,10 +435,10 @@ fn words_at_end(words: Lexicon, text: Str, role: Role) -> List<FinalWord> {
 // Reads the な of 学生なので as the だ that it stands for.
 fn copulas_as_na(words: Lexicon, text: Str, role: Role) -> List<(Size, Reading)> {
   claim every each: (Size, Reading) {
-    result.has(each) == (role == :na_link and ends_in_na(words, text, each.0, each.1))
+    result.has(each) == (role == :na_conjunction and ends_in_na(words, text, each.0, each.1))
   }
 
-  if role != :na_link { return [] }
+  if role != :na_conjunction { return [] }
   front = text.strip_suffix("な") else return []
   readings_at_end(words, front + "だ").filter(((_, reading)) => reading.chain == [:copula])
 }
@@ -507,7 +509,7 @@ fn is_closing_mark(c: Char) -> Bool {
 // In 東京から and 食べてから the word isn't a predicate, and making it one would change the
 // meaning.
 fn can_precede(reading: Reading, role: Role) -> Bool {
-  if role is not :link | :na_link { return true }
+  if role is not :conjunction | :na_conjunction { return true }
   not (reading.is_bare_noun() or reading.chain.last() is some(:te | :without))
 }
 
@@ -778,7 +780,7 @@ spec fn is_said_as(sentence: [u8], found: FinalWord, form: [u8], target: Politen
     return found.start <= found.end <= sentence.size and form == sentence[found.start..found.end]
   }
 
-  if found.role == :na_link and chain == [:copula] {
+  if found.role == :na_conjunction and chain == [:copula] {
     return found.reading.word.class_after(chain) is some(class)
       and form == with_na(found.reading.word.stem_text(chain) + class.tail.bytes)
   }
@@ -958,7 +960,7 @@ spec fn is_before(words: Lexicon, sentence: Str, found: FinalWord, follower: (Te
 spec fn is_word(words: Lexicon, text: Str, found: FinalWord) -> Bool {
   found.end <= text.size
     and (ends_in(words, text.bytes[..found.end], found.start, found.reading)
-      or (found.role == :na_link
+      or (found.role == :na_conjunction
         and ends_in_na(words, text.bytes[..found.end], found.start, found.reading)))
     and can_precede(found.reading, found.role)
     and is_alone(words, text[..found.start], found.reading)

@@ -3,7 +3,7 @@
 import katsuyo { CannotSwitch, Ending, Lexicon, NotAccepted, Politeness, Word, WordClass }
 import unicode
 import ./helpers { answer, chain_of, words_of }
-import ./samples { links, na_links, particles, polite_endings, questions, statements }
+import ./samples { conjunctions, na_conjunctions, particles, polite_endings, questions, statements }
 
 fn known() -> Lexicon {
   Lexicon([
@@ -32,7 +32,7 @@ test "no other particle may, and nor may two" {
 }
 
 test "だ is dropped just in a question" {
-  for particle in statements + links {
+  for particle in statements + conjunctions {
     expect plain("学生です{particle}。") == "学生だ{particle}。"
   }
 
@@ -58,7 +58,7 @@ test "a mark asks just if it's a kind of question mark" {
   }
 }
 
-test "a particle that links clauses doesn't follow a bare noun or a request" {
+test "a conjunction doesn't follow a bare noun or a request" {
   (before, after) = each(
     ("学生", "学生です"),
     ("静か", "静かです"),
@@ -77,7 +77,7 @@ test "a particle that links clauses doesn't follow a bare noun or a request" {
     }
   }
 
-  for particle in links.filter(link => link != "し") + na_links {
+  for particle in conjunctions.filter(other => other != "し") + na_conjunctions {
     expect polite(before + particle) fails CannotSwitch.unknown_word
   }
 
@@ -87,7 +87,7 @@ test "a particle that links clauses doesn't follow a bare noun or a request" {
 }
 
 test "な stands for だ just before ので and のに, and only in a sentence" {
-  for particle in statements + questions + links {
+  for particle in statements + questions + conjunctions {
     expect polite("学生な{particle}。") fails CannotSwitch.unknown_word
   }
 

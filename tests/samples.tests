@@ -19,9 +19,13 @@ pub fn words() -> List<Word> {
 
 pub const statements: List<Text> = ["", "よ", "ね", "ねえ", "よね", "わ", "わよ", "わね"]
 pub const questions: List<Text> = ["か", "かね"]
-pub const links: List<Text> = ["が", "し", "から", "からね", "けど", "けどね", "けれど", "けれども"]
-pub const na_links: List<Text> = ["ので", "のでね", "のに", "のにね"]
-pub const particles: List<Text> = statements + questions + links + na_links
+
+pub const conjunctions: List<Text> = [
+  "が", "し", "から", "からね", "けど", "けどね", "けれど", "けれども",
+]
+
+pub const na_conjunctions: List<Text> = ["ので", "のでね", "のに", "のにね"]
+pub const particles: List<Text> = statements + questions + conjunctions + na_conjunctions
 
 pub const polite_endings: List<Text> = [
   "です", "でした", "でして", "でしょう", "ます", "ました", "まして", "ましょう", "ません",
