@@ -3,7 +3,9 @@
 import katsuyo { CannotSwitch, Ending, Lexicon, NotAccepted, Politeness, Word, WordClass }
 import unicode
 import ./helpers { answer, chain_of, words_of }
-import ./samples { conjunctions, na_conjunctions, particles, polite_endings, questions, statements }
+import ./samples {
+  Spelling, conjunctions, na_conjunctions, particles, polite_endings, questions, statements,
+}
 
 fn known() -> Lexicon {
   Lexicon([
@@ -128,8 +130,6 @@ test "a letter or a digit after the word isn't a closing mark" {
   expect polite("食べる{each("w", "1", "ー", "。あ")}。") fails CannotSwitch.unknown_word
 }
 
-// A search takes longer the longer the longest word is, so these keep the noun to a word's size.
-type Spelling = Text where it.size <= 200
 type Picks = List<u8> where it.size <= 50
 
 test "a noun is found unless it's spelled as a polite close, and however the sentence closes" (
@@ -267,66 +267,6 @@ test "でした isn't read as で and する, though other forms of する may f
   expect polite("公園でする。") == "公園でします。"
   expect polite("公園でいた。") == "公園でいました。"
   expect polite("宿題をした。") == "宿題をしました。"
-}
-
-test "a word that starts just a case particle later is as likely, and no other is" {
-  for particle in "は が を に で と も へ の".words() {
-    lexicon = Lexicon([Word("{particle}いる", :godan), Word("いる", :ichidan)])
-    expect lexicon.with_politeness("{particle}いる", :polite) fails CannotSwitch.ambiguous([
-      "{particle}いります",
-      "{particle}います",
-    ])
-  }
-
-  lexicon = Lexicon([Word("ている", :godan), Word("いる", :ichidan)])
-  expect lexicon.with_politeness("ている", :polite) == "ていります"
-}
-
-// The overlap both ends the other word and starts a godan verb. After it comes the ichidan 見る.
-test "a word after a known noun is as likely as one that takes that noun's last hiragana" (
-  front: Spelling,
-  own: Spelling,
-  pick: u8,
-  is_noun: Bool,
-) {
-  kana = "かきしつなゆりんぁゔ".char_list()
-  (overlap, is_one_hiragana) = each(
-    ("{kana[Int(pick) % kana.size]}", true),
-    ("\u{1b002}", true),  // A hiragana of four bytes.
-    ("かき", false),
-    ("カ", false),
-    ("分", false),
-    ("ー", false),
-  )
-
-  other = Word(own + overlap, if is_noun { :noun } else { :na_adjective })
-  lexicon = Lexicon([other, Word("{overlap}見る", :godan), Word("見る", :ichidan)])
-  before = front + other.base
-  if is_noun and is_one_hiragana and not own.is_empty() {
-    expect lexicon.with_politeness("{before}見る。", :polite) fails CannotSwitch.ambiguous([
-      "{before}見ります。",
-      "{before}見ます。",
-    ])
-  } else {
-    expect lexicon.with_politeness("{before}見る。", :polite) == "{before}見ります。"
-  }
-}
-
-test "the noun has to end on the longest word's first kana, and the other word has to follow it" {
-  verbs = [Word("かき見る", :godan), Word("見る", :ichidan)]
-  lexicon = Lexicon(verbs + [Word(each("誰", "誰か", "誰かき", "誰かき見", "何か"), :noun)])
-  expect lexicon.with_politeness("誰かき見る", :polite) == "誰かき見ります"
-}
-
-test "a word after a noun counts before each particle, and when switching to plain" {
-  nouns = [Word("誰", :noun), Word("誰か", :noun)]
-  lexicon = Lexicon(nouns + [Word("かく", :godan), Word("くる", :kuru)])
-  particle = each(particles)
-  expect lexicon.with_politeness("誰かきました{particle}", :plain) fails CannotSwitch.ambiguous([
-    "誰かいた{particle}",
-    "誰かきた{particle}",
-  ])
-  expect lexicon.with_politeness("誰かきました{particle}", :polite) == "誰かきました{particle}"
 }
 
 const words: List<Word> = samples.words()

@@ -1,14 +1,14 @@
 import katsuyo { Lexicon, Politeness, WhyLeft, Word }
 import ./helpers { switched, words_of }
 
-fn everyday() -> Lexicon {
+fn known() -> Lexicon {
   Lexicon(
     words_of(:godan, "送る ある 言う 行く 帰る")
       + [Word("確認する", :suru), Word("来る", :kuru), Word("寝る", :ichidan)]
   )
 }
 
-fn plain(message: Str) -> (Text, List<(Text, WhyLeft)>) { switched(everyday(), message, :plain) }
+fn plain(message: Str) -> (Text, List<(Text, WhyLeft)>) { switched(known(), message, :plain) }
 
 // With no words, the report shows where each sentence is.
 fn sentences(message: Str) -> List<Text> {
@@ -36,7 +36,7 @@ test "each sentence is switched, and the line breaks are kept" {
 
 test "a message with no sentence comes back as it is" {
   message = each("", "\n", "。", "！😀\n　…\n")
-  expect switched(everyday(), message, each(Politeness.all)) == (message, [])
+  expect switched(known(), message, each(Politeness.all)) == (message, [])
 }
 
 test "a link stays whole" {
@@ -67,7 +67,7 @@ test "a line runs on just if it ends in 、 and just to the next" {
 }
 
 test "the report has each refusal in order, at its place in the message that was given" {
-  var lexicon = everyday()
+  var lexicon = known()
   lexicon.add(Word("行う", :godan))
   expect switched(lexicon, "もう帰る。学校に行った。早く寝ろ。\r\nよく泳いだ。寝ます。", :polite)
     == (
@@ -103,7 +103,7 @@ test "a quotation never changes, and a sentence that ends in one is left" {
 }
 
 test "the one-sentence call doesn't mind brackets" {
-  expect everyday().with_politeness("彼は「行かない」", :polite) == "彼は「行きません」"
+  expect known().with_politeness("彼は「行かない」", :polite) == "彼は「行きません」"
 }
 
 test "nothing inside a pair ends a sentence" {
@@ -173,7 +173,7 @@ test "a sentence is quoted if no more than a quotation or marks come before its 
     "「行きます（」）",
     "行きます（あ「い）う」",
   )
-  expect switched(everyday(), message, each(Politeness.all)) == (message, [(message, :quoted)])
+  expect switched(known(), message, each(Politeness.all)) == (message, [(message, :quoted)])
 }
 
 test "a pair with only closing marks is no sentence" {
@@ -181,7 +181,7 @@ test "a pair with only closing marks is no sentence" {
 }
 
 test "each choice of an ambiguous sentence has its remarks" {
-  var lexicon = everyday()
+  var lexicon = known()
   lexicon.add(Word("行う", :godan))
   start = "学校に行った（昨日）。早く寝ろ。よく泳いだ。寝ます。"
   choices: List<Text> = ["学校に行きました（昨日）。", "学校に行いました（昨日）。"]

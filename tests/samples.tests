@@ -1,6 +1,6 @@
 // The words and lists that several test files share. They're written out here, and not read from
 // src/, so that a slip in one of its lists fails a test.
-import katsuyo { Word }
+import katsuyo { Lexicon, Word }
 import ./helpers { words_of }
 
 // A word of every class and of every irregular kind, with several whose forms collide.
@@ -31,3 +31,17 @@ pub const polite_endings: List<Text> = [
   "です", "でした", "でして", "でしょう", "ます", "ました", "まして", "ましょう", "ません",
   "ませんでした",
 ]
+
+// A search takes longer the longer the longest word is, so this keeps a drawn word to a real size.
+pub type Spelling = Text where it.size <= 200
+
+pub fn everyday() -> Lexicon {
+  verbs = words_of(:godan, "行く 行う 待つ 休む ある はいる わかる")
+    + words_of(:ichidan, "食べる いる くれる")
+    + words_of(:suru, "する")
+    + words_of(:kuru, "くる 来る")
+  others = words_of(:i_adjective, "高い 少ない いい")
+    + words_of(:na_adjective, "静か")
+    + words_of(:noun, "学生 勉強 休み 東京 コーヒー ん")
+  Lexicon(verbs + others)
+}

@@ -1,16 +1,6 @@
 import katsuyo { CannotSwitch, Lexicon, Politeness, Word }
 import ./helpers { words_of }
-
-fn everyday() -> Lexicon {
-  verbs = words_of(:godan, "行く 行う 待つ 休む ある はいる わかる")
-    + words_of(:ichidan, "食べる いる くれる")
-    + words_of(:suru, "する")
-    + words_of(:kuru, "くる 来る")
-  others = words_of(:i_adjective, "高い 少ない いい")
-    + words_of(:na_adjective, "静か")
-    + words_of(:noun, "学生 勉強 休み 東京 コーヒー ん")
-  Lexicon(verbs + others)
-}
+import ./samples { everyday }
 
 const pairs: List<(Text, Text)> = [
   ("パンを食べる。", "パンを食べます。"),
@@ -103,26 +93,6 @@ test "readings that would give different sentences are all reported" {
   expect everyday().with_politeness("行った。", :polite) fails CannotSwitch.ambiguous([
     "行きました。", "行いました。",
   ])
-  expect everyday().with_politeness("私はいる", :polite) fails CannotSwitch.ambiguous([
-    "私はいります", "私はいます",
-  ])
-}
-
-test "a verb that takes the last kana of a known noun isn't the only reading" {
-  verbs = words_of(:ichidan, "いる") + words_of(:godan, "かく")
-  lexicon = Lexicon(verbs + words_of(:noun, "誰 誰か"))
-  expect lexicon.with_politeness("誰かいた。", :polite) fails CannotSwitch.ambiguous([
-    "誰かきました。", "誰かいました。",
-  ])
-  expect lexicon.with_politeness("絵をかいた。", :polite) == "絵をかきました。"
-  expect lexicon.with_politeness("誰かいる？", :polite) == "誰かいます？"
-  expect Lexicon(verbs + words_of(:noun, "誰")).with_politeness("誰かいた。", :polite)
-    == "誰かきました。"
-}
-
-test "a verb that takes the last kanji of a known noun is the only reading" {
-  lexicon = Lexicon(words_of(:noun, "部分") + words_of(:godan, "分かる かう"))
-  expect lexicon.with_politeness("全部分かった。", :polite) == "全部分かりました。"
 }
 
 test "the end of an unknown word isn't taken for a known one" {

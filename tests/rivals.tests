@@ -1,8 +1,93 @@
-// A verb in kana can be spelled like んだ or しかない, with or without the word before those.
+// The longest final word counts, and so do its rivals: a word that starts a particle later or after
+// a known noun, and a ん after a predicate.
 import katsuyo { CannotSwitch, Ending, Lexicon, Word }
 import ./helpers { answer, chain_of, marked, rare, words_of }
-import ./samples
+import ./samples { Spelling, everyday, particles }
 
+test "a particle's kana may start the final word, or come before it" {
+  expect everyday().with_politeness("私はいる", :polite) fails CannotSwitch.ambiguous([
+    "私はいります", "私はいます",
+  ])
+}
+
+test "a word that starts just a case particle later is as likely, and no other is" {
+  for particle in "は が を に で と も へ の".words() {
+    lexicon = Lexicon([Word("{particle}いる", :godan), Word("いる", :ichidan)])
+    expect lexicon.with_politeness("{particle}いる", :polite) fails CannotSwitch.ambiguous([
+      "{particle}いります",
+      "{particle}います",
+    ])
+  }
+
+  lexicon = Lexicon([Word("ている", :godan), Word("いる", :ichidan)])
+  expect lexicon.with_politeness("ている", :polite) == "ていります"
+}
+
+test "a verb that takes the last kana of a known noun isn't the only reading" {
+  verbs = words_of(:ichidan, "いる") + words_of(:godan, "かく")
+  lexicon = Lexicon(verbs + words_of(:noun, "誰 誰か"))
+  expect lexicon.with_politeness("誰かいた。", :polite) fails CannotSwitch.ambiguous([
+    "誰かきました。", "誰かいました。",
+  ])
+  expect lexicon.with_politeness("絵をかいた。", :polite) == "絵をかきました。"
+  expect lexicon.with_politeness("誰かいる？", :polite) == "誰かいます？"
+  expect Lexicon(verbs + words_of(:noun, "誰")).with_politeness("誰かいた。", :polite)
+    == "誰かきました。"
+}
+
+test "a verb that takes the last kanji of a known noun is the only reading" {
+  lexicon = Lexicon(words_of(:noun, "部分") + words_of(:godan, "分かる かう"))
+  expect lexicon.with_politeness("全部分かった。", :polite) == "全部分かりました。"
+}
+
+// The overlap both ends the other word and starts a godan verb. After it comes the ichidan 見る.
+test "a word after a known noun is as likely as one that takes that noun's last hiragana" (
+  front: Spelling,
+  own: Spelling,
+  pick: u8,
+  is_noun: Bool,
+) {
+  kana = "かきしつなゆりんぁゔ".char_list()
+  (overlap, is_one_hiragana) = each(
+    ("{kana[Int(pick) % kana.size]}", true),
+    ("\u{1b002}", true),  // A hiragana of four bytes.
+    ("かき", false),
+    ("カ", false),
+    ("分", false),
+    ("ー", false),
+  )
+
+  other = Word(own + overlap, if is_noun { :noun } else { :na_adjective })
+  lexicon = Lexicon([other, Word("{overlap}見る", :godan), Word("見る", :ichidan)])
+  before = front + other.base
+  if is_noun and is_one_hiragana and not own.is_empty() {
+    expect lexicon.with_politeness("{before}見る。", :polite) fails CannotSwitch.ambiguous([
+      "{before}見ります。",
+      "{before}見ます。",
+    ])
+  } else {
+    expect lexicon.with_politeness("{before}見る。", :polite) == "{before}見ります。"
+  }
+}
+
+test "the noun has to end on the longest word's first kana, and the other word has to follow it" {
+  verbs = [Word("かき見る", :godan), Word("見る", :ichidan)]
+  lexicon = Lexicon(verbs + [Word(each("誰", "誰か", "誰かき", "誰かき見", "何か"), :noun)])
+  expect lexicon.with_politeness("誰かき見る", :polite) == "誰かき見ります"
+}
+
+test "a word after a noun counts before each particle, and when switching to plain" {
+  nouns = [Word("誰", :noun), Word("誰か", :noun)]
+  lexicon = Lexicon(nouns + [Word("かく", :godan), Word("くる", :kuru)])
+  particle = each(particles)
+  expect lexicon.with_politeness("誰かきました{particle}", :plain) fails CannotSwitch.ambiguous([
+    "誰かいた{particle}",
+    "誰かきた{particle}",
+  ])
+  expect lexicon.with_politeness("誰かきました{particle}", :polite) == "誰かきました{particle}"
+}
+
+// A verb in kana can be spelled like んだ or しかない, with or without the word before those.
 test "んだ and しかない aren't taken for a rare verb" {
   lexicon = Lexicon(
     words_of(:godan, "行く ある")
