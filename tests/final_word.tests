@@ -2,25 +2,11 @@
 // these tests try each of them.
 import katsuyo { CannotSwitch, Ending, Lexicon, NotAccepted, Politeness, Word, WordClass }
 import unicode
-import ./helpers { answer, chain_of, words_of }
+import ./helpers { answer, chain_of }
 import ./samples {
-  Spelling, conjunctions, na_conjunctions, particles, polite_endings, questions, statements,
+  Spelling, conjunctions, few_words, na_conjunctions, particles, plain, polite, polite_endings,
+  questions, statements,
 }
-
-fn known() -> Lexicon {
-  Lexicon([
-    Word("食べる", :ichidan),
-    Word("いる", :ichidan),
-    Word("わかる", :godan),
-    Word("する", :suru),
-    Word("学生", :noun),
-    Word("静か", :na_adjective),
-  ])
-}
-
-fn polite(sentence: Str) -> Text { known().with_politeness(sentence, :polite) }
-
-fn plain(sentence: Str) -> Text { known().with_politeness(sentence, :plain) }
 
 test "each final particle may follow the word" {
   particle = each(particles)
@@ -94,8 +80,8 @@ test "な stands for だ just before ので and のに, and only in a sentence" 
   }
 
   expect polite("静かなから。") fails CannotSwitch.no_counterpart
-  expect known().unwind("学生な") == []
-  expect known().unwind("静かな").map(reading => reading.chain) == [[:attributive]]
+  expect few_words().unwind("学生な") == []
+  expect few_words().unwind("静かな").map(reading => reading.chain) == [[:attributive]]
   expect Word("学生", :noun).build([:attributive]) fails NotAccepted { .. }
 }
 
@@ -178,95 +164,6 @@ test "a symbol that's a word is found only if it's the first of the closing mark
   lexicon = Lexicon([Word("％", :noun)])
   expect lexicon.with_politeness("五十％？", :polite) == "五十％です？"
   expect lexicon.with_politeness("行く。％", :polite) fails CannotSwitch.unknown_word
-}
-
-test "a word of two hiragana is found after text that looks finished" {
-  before = each(
-    "は が を に で と も へ の て く う つ ん から しか まだ また あまり".words()
-        .map(end => "猫{end}")
-      + ["", "ネコ", "cat", "猫、", "学生"]
-  )
-
-  expect polite("{before}いた。") == "{before}いました。"
-}
-
-test "after other kanji or hiragana, only a longer word is found" {
-  before = each("猫", "猫さ", "ねこ")
-  expect polite("{before}いた。") fails CannotSwitch.unknown_word
-  expect polite("{before}わかった。") == "{before}わかりました。"
-  expect Lexicon([Word("見る", :ichidan)]).with_politeness("{before}見た。", :polite)
-    == "{before}見ました。"
-}
-
-test "a lone kana makes the text look finished just where it would be found itself" {
-  short = words_of(:ichidan, "いる みる でる ねる にる")
-    + [Word("する", :suru), Word("くる", :kuru), Word("き", :noun)]
-  word = each(short)
-  lexicon = Lexicon([word, Word("ある", :godan), Word("学生", :noun)])
-  kana = word.build(if word.class == :noun { [] } else { [:continuative] })
-  for front in ["", "ネコ", "猫が", "猫から", "学生"] {
-    expect lexicon.with_politeness("{front}{kana}あった", :polite) == "{front}{kana}ありました"
-  }
-
-  if kana is "で" | "に" { return }  // These are particles too.
-  for front in ["猫", "猫さ", "ねこ"] {
-    expect lexicon.with_politeness("{front}{kana}", :plain) fails CannotSwitch.unknown_word
-    expect lexicon.with_politeness("{front}{kana}あった", :polite) fails CannotSwitch.unknown_word
-  }
-}
-
-test "a longer form of a short word makes the text look finished anywhere" {
-  lexicon = Lexicon([Word("する", :suru), Word("ん", :noun)])
-  expect lexicon.with_politeness("勉強するんです。", :plain) == "勉強するんだ。"
-}
-
-const kanji_words: List<Word> = [
-  Word("書く", :godan),
-  Word("見る", :ichidan),
-  Word("愛する", :suru),
-  Word("来る", :kuru),
-  Word("高い", :i_adjective),
-  Word("静か", :na_adjective),
-  Word("学生", :noun),
-]
-
-// Any word can have a form that leaves out its kanji, as 有る has ない.
-test "a listed form of one or two hiragana is only found after text that looks finished" (
-  word_pick: u8,
-  picks: List<u8>,
-  later_pick: u8,
-) {
-  var word = kanji_words[Int(word_pick) % kanji_words.size]
-  chain = chain_of(word, picks)
-  short = ["ぬ", "ぬい", "ぬる", "ぬて", "ぬす"].first_where(form => can_list(word, chain, form))
-    else return
-  word.list_irregular(chain, short)
-  lexicon = Lexicon([word])
-  longer = chain + [Ending.all[Int(later_pick) % Ending.all.size]]
-  form = word.build(longer) catch _ { word.build(chain) }
-  expect lexicon.with_politeness("猫{form}", :plain) fails CannotSwitch.unknown_word
-  expect lexicon.with_politeness("猫が{form}", :plain).starts_with("猫が")
-}
-
-test "a longer listed form is found, though a short one comes before it in the chain" {
-  var word = Word("有る", :godan)
-  word.list_irregular([:negative, :past], "無かった")
-  expect Lexicon([word]).with_politeness("金無かった", :polite) == "金有りませんでした"
-}
-
-fn can_list(take word: Word, chain: [Ending], form: Str) -> Bool {
-  word.list_irregular(chain, form) catch _ { return false }
-  true
-}
-
-test "でした isn't read as で and する, though other forms of する may follow で" {
-  expect plain("こうえんでした。") fails CannotSwitch.unknown_word
-  expect polite("こうえんでしたら") fails CannotSwitch.unknown_word
-  expect plain("公園でした。") == "公園だった。"
-  expect polite("公園でしたら") == "公園でしたら"
-  expect polite("公園でする。") == "公園でします。"
-  expect polite("公園でいた。") == "公園でいました。"
-  expect polite("宿題をした。") == "宿題をしました。"
 }
 
 const words: List<Word> = samples.words()

@@ -1,7 +1,7 @@
 // Many short words are spelled like a piece of a polite ending, or of what follows one.
 import katsuyo { CannotSwitch, LeftSentence, Lexicon, Politeness, SwitchedMessage, Word }
 import ./helpers { answer, rare, words_of }
-import ./samples { particles, polite_endings }
+import ./samples { particles, plain, polite, polite_endings }
 
 test "a polite sentence is read as the name or word that comes before its ending" {
   lexicon = Lexicon(

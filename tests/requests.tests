@@ -1,6 +1,7 @@
 // Spelling can't tell a te form that asks from one that gives a reason.
 import katsuyo { CannotSwitch, LeftSentence, Lexicon, SwitchedMessage, Word }
 import ./helpers { words_of }
+import ./samples { polite }
 
 fn verbs() -> Lexicon {
   Lexicon(words_of(:ichidan, "遅れる 疲れる 寝る") + words_of(:godan, "待つ 行く"))

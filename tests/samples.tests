@@ -45,3 +45,19 @@ pub fn everyday() -> Lexicon {
     + words_of(:noun, "学生 勉強 休み 東京 コーヒー ん")
   Lexicon(verbs + others)
 }
+
+pub fn few_words() -> Lexicon {
+  Lexicon([
+    Word("食べる", :ichidan),
+    Word("いる", :ichidan),
+    Word("わかる", :godan),
+    Word("する", :suru),
+    Word("学生", :noun),
+    Word("静か", :na_adjective),
+  ])
+}
+
+// These two switch a sentence with `few_words`.
+pub fn polite(sentence: Str) -> Text { few_words().with_politeness(sentence, :polite) }
+
+pub fn plain(sentence: Str) -> Text { few_words().with_politeness(sentence, :plain) }

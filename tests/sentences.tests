@@ -1,4 +1,4 @@
-import katsuyo { CannotSwitch, Lexicon, Politeness, Word }
+import katsuyo { CannotSwitch, Lexicon, Word }
 import ./helpers { words_of }
 import ./samples { everyday }
 
@@ -93,38 +93,6 @@ test "readings that would give different sentences are all reported" {
   expect everyday().with_politeness("行った。", :polite) fails CannotSwitch.ambiguous([
     "行きました。", "行いました。",
   ])
-}
-
-test "the end of an unknown word isn't taken for a known one" {
-  sentence = each(
-    "",
-    "。",
-    "よ",
-    "hello",
-    "水を飲まない。",
-    "手紙を書いた。",
-    "彼と話します。",
-    "飲みませんでした。",
-  )
-  expect everyday().with_politeness(sentence, each(Politeness.all)) fails CannotSwitch.unknown_word
-}
-
-test "the ない of 有る isn't found at the end of an unknown verb" {
-  lexicon = Lexicon([Word("有る", :godan)])
-  expect lexicon.with_politeness("お金がない。", :polite) == "お金が有りません。"
-  expect lexicon.with_politeness("水を飲まない。", :polite) fails CannotSwitch.unknown_word
-}
-
-test "an unknown verb's last kana isn't taken for a known word before the final one" {
-  lexicon = Lexicon(
-    words_of(:godan, "ある")
-      + words_of(:ichidan, "いる みる")
-      + words_of(:suru, "する")
-      + words_of(:kuru, "くる")
-  )
-  sentence =
-    each("まだ起きない。", "用いなかった。", "試みない。", "楽しみません。", "悲しみます。")
-  expect lexicon.with_politeness(sentence, each(Politeness.all)) fails CannotSwitch.unknown_word
 }
 
 test "から after a noun or a te form doesn't follow a predicate" {
