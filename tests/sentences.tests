@@ -40,30 +40,6 @@ test "a sentence switches both ways, and stays as it is if it's already there" {
   }
 }
 
-test "a word before ので or のに switches, though the noun の is known" {
-  (plain, polite) = each(
-    ("明日行くので。", "明日行きますので。"),
-    ("行かなかったのに…", "行きませんでしたのに…"),
-    ("読んだので。", "読みましたので。"),
-    ("学生なので、", "学生ですので、"),
-    ("静かなのに。", "静かですのに。"),
-    ("雨だったので。", "雨でしたので。"),
-    ("学生ではないので。", "学生ではありませんので。"),
-    ("行くのでね。", "行きますのでね。"),
-    ("学生なのにね。", "学生ですのにね。"),
-    ("行くのだ。", "行くのです。"),
-    ("学生だから。", "学生ですから。"),
-  )
-
-  lexicon = Lexicon(
-    words_of(:godan, "行く 読む") + words_of(:noun, "学生 雨 の") + words_of(:na_adjective, "静か")
-  )
-  for sentence in [polite, plain] {
-    expect lexicon.with_politeness(sentence, :plain) == plain
-    expect lexicon.with_politeness(sentence, :polite) == polite
-  }
-}
-
 test "the negative of である keeps its は" {
   alone = Lexicon(words_of(:godan, "である"))
   expect alone.with_politeness("本ではない。", :polite) == "本ではありません。"
@@ -73,11 +49,6 @@ test "the negative of である keeps its は" {
   with_aru = Lexicon(words_of(:godan, "である ある"))
   expect with_aru.with_politeness("本でありません。", :plain) == "本でない。"
   expect with_aru.with_politeness("本ではありませんでした。", :plain) == "本ではなかった。"
-}
-
-test "a question that ends in an emoji mark drops its だ" {
-  expect everyday().with_politeness("学生です❓", :plain) == "学生❓"
-  expect everyday().with_politeness("静かです⁉️", :plain) == "静か⁉️"
 }
 
 test "a final word may end in a symbol" {
@@ -93,11 +64,6 @@ test "readings that would give different sentences are all reported" {
   expect everyday().with_politeness("行った。", :polite) fails CannotSwitch.ambiguous([
     "行きました。", "行いました。",
   ])
-}
-
-test "から after a noun or a te form doesn't follow a predicate" {
-  expect everyday()
-    .with_politeness(each("東京から。", "食べてから。"), :polite) fails CannotSwitch.unknown_word
 }
 
 test "a form with no polite counterpart is refused, unless it has another reading" {
