@@ -1,5 +1,4 @@
-import katsuyo { CannotSwitch, Ending, Lexicon, Politeness, Word, WordClass }
-import ./helpers { builds }
+import katsuyo { CannotSwitch, Lexicon, Politeness, Word, WordClass }
 import ./samples
 
 // Random text is never Japanese, so texts are put together from these.
@@ -25,16 +24,4 @@ test "any sentence is refused, or keeps what surrounds it" (picks: List<u8>, tar
   }
 
   expect switched.starts_with("「") and switched.ends_with("」")
-}
-
-test "a word lists just the chains that it builds" {
-  word = Word("高い", :i_adjective)
-  chains = Set.of(word.chains())
-  expect chains.has([])
-  for chain in chains {
-    for ending in Ending.all {
-      longer = chain + [ending]
-      expect chains.has(longer) == builds(word, longer)
-    }
-  }
 }

@@ -39,7 +39,7 @@ test "a message with no sentence comes back as it is" {
   expect switched(known(), message, each(Politeness.all)) == (message, [])
 }
 
-test "a link stays whole" {
+test "the ? of a query ends no sentence, even outside a link" {
   expect plain("地図は /map?id=3 にあります。ありますか!?ありません。")
     == ("地図は /map?id=3 にある。あるか!?ない。", [])
 }

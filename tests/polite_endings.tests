@@ -1,7 +1,7 @@
 // Many short words are spelled like a piece of a polite ending, or of what follows one.
 import katsuyo { CannotSwitch, LeftSentence, Lexicon, Politeness, SwitchedMessage, Word }
 import ./helpers { answer, rare, words_of }
-import ./samples { particles, plain, polite, polite_endings }
+import ./samples { is_polite_close, particles, plain, polite, polite_endings }
 
 test "a polite sentence is read as the name or word that comes before its ending" {
   lexicon = Lexicon(
@@ -62,6 +62,13 @@ test "after anything but a polite ending, or further from one, such a word is st
   lexicon = Lexicon(words_of(:noun, "の もの"))
   noun = each("の", "もの")
   expect lexicon.with_politeness("{before}{noun}？", :polite) == "{before}{noun}です？"
+}
+
+test "a noun that's spelled as a polite close is found only if it starts before that" {
+  noun = each("です:", "ますの", "でしたね")
+  expect is_polite_close(noun) and not is_polite_close("あ{noun}")
+  expect Lexicon([Word(noun, :noun)]).with_politeness(noun, :polite) fails CannotSwitch.unknown_word
+  expect Lexicon([Word("あ{noun}", :noun)]).with_politeness("あ{noun}", :polite) == "あ{noun}です"
 }
 
 // Each run of the text's characters as a noun, and the verbs that have such a run as a form.

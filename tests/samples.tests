@@ -1,6 +1,7 @@
 // The words and lists that several test files share. They're written out here, and not read from
 // src/, so that a slip in one of its lists fails a test.
 import katsuyo { Lexicon, Word }
+import unicode
 import ./helpers { words_of }
 
 // A word of every class and of every irregular kind, with several whose forms collide.
@@ -61,3 +62,15 @@ pub fn few_words() -> Lexicon {
 pub fn polite(sentence: Str) -> Text { few_words().with_politeness(sentence, :polite) }
 
 pub fn plain(sentence: Str) -> Text { few_words().with_politeness(sentence, :plain) }
+
+// Whether the text is just a polite ending and what may follow one.
+pub fn is_polite_close(text: Str) -> Bool {
+  (body, _) = unicode.split_suffix_where(text, c => {
+    c.is_space() or unicode.is_punctuation_or_symbol(c) or unicode.is_default_ignorable(c)
+  })
+
+  polite_endings.any(ending => {
+    body.strip_prefix(ending) is some(rest)
+      and ["", "の", "もの"].any(no => particles.any(particle => rest == no + particle))
+  })
+}

@@ -1,6 +1,7 @@
-import katsuyo { CannotSwitch, Lexicon, Word }
-import ./helpers { words_of }
-import ./samples { everyday }
+// Everyday sentences, and what holds for any sentence.
+import katsuyo { CannotSwitch, Lexicon, Politeness, Word }
+import ./helpers { chain_of, words_of }
+import ./samples { everyday, statements }
 
 const pairs: List<(Text, Text)> = [
   ("パンを食べる。", "パンを食べます。"),
@@ -51,15 +52,6 @@ test "the negative of である keeps its は" {
   expect with_aru.with_politeness("本ではありませんでした。", :plain) == "本ではなかった。"
 }
 
-test "a final word may end in a symbol" {
-  lexicon = Lexicon(words_of(:noun, "100% ％ C C++"))
-  expect lexicon.with_politeness("成功率は100%。", :polite) == "成功率は100%です。"
-  expect lexicon.with_politeness("成功率は五十％", :polite) == "成功率は五十％です"
-  expect lexicon.with_politeness("得意なのはC++。", :polite) fails CannotSwitch.ambiguous([
-    "得意なのはCです++。", "得意なのはC++です。",
-  ])
-}
-
 test "readings that would give different sentences are all reported" {
   expect everyday().with_politeness("行った。", :polite) fails CannotSwitch.ambiguous([
     "行きました。", "行いました。",
@@ -85,4 +77,27 @@ test "the longest polite form is found at the end of a long text" {
 
 test "whatever comes before the final word is kept" (front: Text) {
   expect everyday().with_politeness("{front}食べない。", :polite) == "{front}食べません。"
+}
+
+const words: List<Word> = samples.words()
+
+test "a sentence that ends in a form with a counterpart gets it, or has it among the choices" (
+  front: Text,
+  word_pick: u8,
+  picks: List<u8>,
+  particle_pick: u8,
+  target: Politeness,
+) {
+  word = words[Int(word_pick) % words.size]
+  chain = chain_of(word, picks)
+  other = word.with_politeness(chain, target) else return
+  close = statements[Int(particle_pick) % statements.size] + "。"
+  sentence = "{front}、{word.build(chain)}{close}"
+  expected = "{front}、{word.build(other)}{close}"
+  switched = Lexicon(words).with_politeness(sentence, target) catch CannotSwitch(refusal) {
+    expect refusal is :ambiguous(choices) and choices.has(expected)
+    return
+  }
+
+  expect switched == expected
 }

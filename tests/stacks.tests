@@ -1,4 +1,5 @@
 import katsuyo { Ending, NotAccepted, Word, WordClass }
+import ./helpers { builds }
 
 const voice_endings: List<Ending> = [:causative, :passive, :potential]
 
@@ -53,4 +54,16 @@ test "stacks that the classes don't accept are refused" {
 
   expect Word("高い", :i_adjective).build([:passive]) fails NotAccepted { .. }
   expect Word("高い", :i_adjective).build([:negative, :without]) fails NotAccepted { .. }
+}
+
+test "a word lists just the chains that it builds" {
+  word = Word("高い", :i_adjective)
+  chains = Set.of(word.chains())
+  expect chains.has([])
+  for chain in chains {
+    for ending in Ending.all {
+      longer = chain + [ending]
+      expect chains.has(longer) == builds(word, longer)
+    }
+  }
 }
