@@ -1,6 +1,6 @@
-// README.md gives these as wrong answers. If one is mended, take it out there too.
-import katsuyo { Lexicon, Word }
-import ./helpers { words_of }
+// README.md gives these under "Limits". If one is mended, take it out there too.
+import katsuyo { CannotSwitch, Lexicon, Politeness, Word }
+import ./helpers { rare, switched, words_of }
 
 test "the README's examples of a misread final word are still wrong" {
   lexicon = Lexicon(
@@ -15,7 +15,46 @@ test "the README's examples of a misread final word are still wrong" {
   expect lexicon.with_politeness("おもうございます", :plain) == "おもうある"
 }
 
+test "a word has no rival after a noun that isn't known" {
+  lexicon = Lexicon([Word("いる", :ichidan), Word("かく", :godan), Word("誰", :noun)])
+  expect lexicon.with_politeness("誰かいた。", :polite) == "誰かきました。"
+}
+
+test "a plain sentence that only looks polite is refused" {
+  lexicon = Lexicon([Word("する", :suru), Word("自分", :noun)])
+  expect lexicon.with_politeness(
+    "自分でして。",
+    each(Politeness.all),
+  ) fails CannotSwitch.unknown_word
+}
+
+test "the ね of a plain sentence is taken for a form of ねる" {
+  lexicon = Lexicon([Word("ねる", :ichidan)])
+  expect lexicon.with_politeness("田中だろうね。", :polite) fails CannotSwitch.no_counterpart
+}
+
+test "an ordinary word wins even where the rare one was meant" {
+  words = [Word("行く", :godan), rare("行う", :godan)]
+  lexicon = Lexicon(each(copy words, words.reversed()))
+  expect switched(lexicon, "会議を行った", :polite) == ("会議を行きました", [])
+}
+
+test "the rule for names goes by one character" {
+  expect Lexicon().with_politeness("未だ。", :polite) == "未です。"
+  expect Lexicon().with_politeness("高い（笑）です", :plain) == "高い（笑）だ"
+  sentence = each("さくらです", "3つです", "C++です", "30℃です")
+  expect Lexicon().with_politeness(sentence, :plain) fails CannotSwitch.unknown_word
+}
+
+test "words that follow a link with no space are part of it" {
+  message = "https://example.com/aを見た。"
+  expect switched(Lexicon([Word("見る", :ichidan)]), message, each(Politeness.all))
+    == (message, [(message, :quoted)])
+}
+
 test "a folder's path is no link" {
-  expect Lexicon([Word("資料", :noun)]).switch_message("/共有/資料/", :polite).text
-    == "/共有/資料です/"
+  start = each("/共有/", "\\\\server\\")
+  noun = each("資料", "猫")
+  expect switched(Lexicon([Word(noun, :noun)]), "{start}{noun}/", :polite)
+    == ("{start}{noun}です/", [])
 }

@@ -15,7 +15,7 @@ test "a sentence that ends in a link is left as quoted" {
   expect polite("{tag}\n{city}\n{verb}猫が走る。")
     == ("{tag}\n{city}\n{verb}猫が走ります。", [(tag, :quoted), (city, :quoted), (verb, :quoted)])
 
-  message = each("https://example.com/走ります", "https://example.com/aを見た。")
+  message = "https://example.com/走ります"
   expect switched(known(), message, each(Politeness.all)) == (message, [(message, :quoted)])
 }
 
@@ -65,7 +65,7 @@ test "a link that starts in a pair ends with it, and any other runs through its 
 
 test "only http:// and https:// start a link, straight after any text" {
   expect polite("見たhttp://猫") == ("見たhttp://猫", [("見たhttp://猫", :quoted)])
-  start = each("ftp://", "HTTP://", "https:/", "www.example.com/", "/共有/", "\\\\server\\")
+  start = each("ftp://", "HTTP://", "https:/", "www.example.com/")
   expect polite("{start}猫/") == ("{start}猫です/", [])
 }
 

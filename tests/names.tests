@@ -68,7 +68,6 @@ test "a known final word comes before a name, even if it can't be switched" {
   expect lexicon.with_politeness("頭を撫でない。", :polite) == "頭を撫でません。"
   expect lexicon.with_politeness("田中ではない。", :polite) == "田中ではないです。"
   expect lexicon.with_politeness("未だ。", :polite) fails CannotSwitch.no_counterpart
-  expect polite("未だ。") == "未です。"
 }
 
 test "a form that a listing has replaced isn't read as a name" {
@@ -83,10 +82,4 @@ test "a form that a listing has replaced isn't read as a name" {
   expect lexicon.with_politeness("学生どした。", :plain) == "学生やった。"
   expect lexicon.with_politeness("先生でした。", :plain) == "先生だった。"
   expect lexicon.with_politeness("学生さんでした。", :plain) == "学生さんだった。"
-}
-
-test "the rule for names has the limits that the README gives" {
-  expect plain("高い（笑）です") == "高い（笑）だ"
-  sentence = each("さくらです", "3つです", "C++です", "30℃です")
-  expect Lexicon().with_politeness(sentence, :plain) fails CannotSwitch.unknown_word
 }

@@ -3,13 +3,15 @@ import katsuyo { CannotSwitch, LeftSentence, Lexicon, Politeness, SwitchedMessag
 import ./helpers { answer, rare, words_of }
 import ./samples { is_polite_close, particles, plain, polite, polite_endings }
 
-test "a polite sentence is read as the name or word that comes before its ending" {
-  lexicon = Lexicon(
+fn short_words() -> Lexicon {
+  Lexicon(
     words_of(:godan, "ある 励ます")
       + words_of(:ichidan, "ねる みる")
       + [Word("する", :suru), Word("の", :noun), rare("した", :noun)]
   )
+}
 
+test "a polite sentence is read as the name that comes before its ending" {
   (polite, plain) = each(
     ("500円でした。", "500円だった。"),
     ("500円でしたし。", "500円だったし。"),
@@ -17,16 +19,23 @@ test "a polite sentence is read as the name or word that comes before its ending
     ("田中でしょうね。", "田中だろうね。"),
   )
 
-  expect lexicon.with_politeness(polite, :polite) == polite
-  expect lexicon.with_politeness(polite, :plain) == plain
-  expect lexicon.with_politeness("友達を励ました。", :polite) == "友達を励ましました。"
-  expect lexicon.with_politeness("早くした。", :polite) == "早くしました。"
-
-  // A plain sentence has no such rule, so the ね of 田中だろうね is still taken for a form of ねる.
-  if plain != "田中だろうね。" { expect lexicon.with_politeness(plain, :polite) == polite }
+  expect short_words().with_politeness(polite, :polite) == polite
+  expect short_words().with_politeness(polite, :plain) == plain
 }
 
-test "with no such name or word, it's refused and reported" {
+test "a plain sentence gets its polite ending, among the same words" {
+  (plain, polite) = each(
+    ("500円だった。", "500円でした。"),
+    ("500円だったし。", "500円でしたし。"),
+    ("会議は10時だったので。", "会議は10時でしたので。"),
+    ("友達を励ました。", "友達を励ましました。"),
+    ("早くした。", "早くしました。"),
+  )
+
+  expect short_words().with_politeness(plain, :polite) == polite
+}
+
+test "with no name or word before its ending, it's refused and reported" {
   lexicon = Lexicon(
     words_of(:godan, "ある 行く")
       + words_of(:noun, "の もの 不在")
@@ -47,14 +56,6 @@ test "with no such name or word, it's refused and reported" {
     text: sentence,
     left: [LeftSentence { start: 0, end: sentence.size, reason: :refused(:unknown_word) }],
   }
-}
-
-test "a plain sentence that only looks polite is refused" {
-  lexicon = Lexicon([Word("する", :suru), Word("自分", :noun)])
-  expect lexicon.with_politeness(
-    "自分でして。",
-    each(Politeness.all),
-  ) fails CannotSwitch.unknown_word
 }
 
 test "after anything but a polite ending, or further from one, such a word is still final" {

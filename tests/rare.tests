@@ -50,9 +50,6 @@ test "a rare word gives way where an ordinary one fits, and is switched where no
   expect lexicon.with_politeness("学校に行った。", :polite) == "学校に行きました。"
   expect lexicon.with_politeness("会議を行う。", :polite) == "会議を行います。"
   expect lexicon.with_politeness("会議を行いました。", :plain) == "会議を行った。"
-
-  // This is what the mark costs.
-  expect lexicon.switch_message("会議を行った", :polite) == unreported("会議を行きました")
 }
 
 fn unreported(text: Str) -> SwitchedMessage { SwitchedMessage { text, left: [] } }

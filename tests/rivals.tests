@@ -31,8 +31,6 @@ test "a verb that takes the last kana of a known noun isn't the only reading" {
   ])
   expect lexicon.with_politeness("絵をかいた。", :polite) == "絵をかきました。"
   expect lexicon.with_politeness("誰かいる？", :polite) == "誰かいます？"
-  expect Lexicon(verbs + words_of(:noun, "誰")).with_politeness("誰かいた。", :polite)
-    == "誰かきました。"
 }
 
 test "a verb that takes the last kanji of a known noun is the only reading" {
