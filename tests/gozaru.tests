@@ -1,5 +1,5 @@
 import katsuyo { CannotSwitch, Ending, Lexicon, Word }
-import ./helpers { words_of }
+import ./helpers { switched, words_of }
 
 fn verbs(bases: Str) -> Lexicon { Lexicon(words_of(:godan, bases)) }
 
@@ -36,6 +36,17 @@ test "a greeting drops its ございます" {
 test "any other ござる straight after う is refused" {
   expect plain("ありがとうございました。") fails CannotSwitch.no_counterpart
   expect plain("お高うございます。") fails CannotSwitch.no_counterpart
+}
+
+test "a message's ござる becomes the built-in ある, whatever is listed for the user's own" {
+  var aru = Word("ある", :godan)
+  aru.list_irregular([:negative], "あらない")
+  message = "ありがとうございます（笑）\nありがとうございました。質問がございません。"
+  expect switched(Lexicon([Word("ござる", :godan), aru]), message, :plain)
+    == (
+      "ありがとう（笑）\nありがとうございました。質問がない。",
+      [("ありがとうございました。", :refused(:no_counterpart))],
+    )
 }
 
 test "a greeting drops no other form that's listed for ござる" {

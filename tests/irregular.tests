@@ -107,6 +107,12 @@ test "a longer listing stands when a shorter one is added" {
   expect word.build([:past, :representative]) == "買うたり"
 }
 
+test "a longer built-in form stands when a shorter one is listed" {
+  var word = Word("いい", :i_adjective)
+  word.list_irregular([:polite], "よろしいです")
+  expect word.build([:polite, :negative]) == "よくありません"
+}
+
 test "a refused listing changes nothing" {
   var word = Word("ある", :godan)
   expect word.list_irregular([], "あり") fails InvalidIrregular.empty_chain

@@ -1,6 +1,6 @@
 // README.md gives these under "Limits". If one is mended, take it out there too.
-import katsuyo { CannotSwitch, Lexicon, Politeness, Word }
-import ./helpers { rare, switched, words_of }
+import katsuyo { CannotSwitch, Lexicon, NotAccepted, Politeness, Word }
+import ./helpers { rare, switched, unwound, words_of }
 
 test "the README's examples of a misread final word are still wrong" {
   lexicon = Lexicon(
@@ -57,4 +57,19 @@ test "a folder's path is no link" {
   noun = each("資料", "猫")
   expect switched(Lexicon([Word(noun, :noun)]), "{start}{noun}/", :polite)
     == ("{start}{noun}です/", [])
+}
+
+test "half-width corner brackets don't pair, and nor do brackets of different widths" {
+  lexicon = Lexicon([Word("行く", :godan)])
+  expect switched(lexicon, "｢行きます｣", :plain) == ("｢行く｣", [])
+  expect switched(lexicon, "行きます（笑)", :plain)
+    == ("行きます（笑)", [("行きます（笑)", :refused(:unknown_word))])
+}
+
+test "a stack that the table lacks needs a word of its own, and kana don't stand for kanji" {
+  (eat, overeat) = (Word("食べる", :ichidan), Word("食べすぎる", :ichidan))
+  lexicon = Lexicon([eat, overeat])
+  expect eat.build([:excessive, :causative]) fails NotAccepted { .. }
+  expect unwound(lexicon, "食べすぎさせる") == ["食べすぎる [causative]"]
+  expect unwound(lexicon, "たべる") == []
 }

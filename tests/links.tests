@@ -80,3 +80,17 @@ test "a listed form can't change a link that its word starts in" {
 test "the one-sentence call doesn't mind links" {
   expect known().with_politeness("{link}/", :polite) == "{link}です/"
 }
+
+test "each choice of an ambiguous sentence has its link and its remark" {
+  message = "{link} に行って（笑）。"
+  choices: List<Text> = ["{link} に行ってください（笑）。", "{link} に行きまして（笑）。"]
+  expect switched(Lexicon([Word("行く", :godan)]), message, :polite)
+    == (message, [(message, :refused(:ambiguous(choices)))])
+}
+
+test "a line may run on from a link, or into one" {
+  (lexicon, address) = (Lexicon([Word("行く", :godan)]), "https://example.com/a")
+  expect switched(lexicon, "{address}、\n行きます。", :plain) == ("{address}、\n行く。", [])
+  expect switched(lexicon, "行きます、\n{address}\n行きます。", :plain)
+    == ("行きます、\n{address}\n行く。", [("行きます、\n{address}", :quoted)])
+}

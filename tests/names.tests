@@ -27,6 +27,12 @@ test "a question about a name drops its だ" {
   expect plain("田中です？") == "田中？"
 }
 
+test "a name's で and なら are plain already, and have no polite form" {
+  sentence = each("田中で。", "田中なら。")
+  expect plain(sentence) == sentence
+  expect polite(sentence) fails CannotSwitch.no_counterpart
+}
+
 test "a name needs an ending, and nothing else may come between them" {
   no_ending = "田中。 田中か？ 田中さん。 10時から。 10時まで。 田中ですぞ 綺麗な 綺麗に"
   no_name = "高いです。 泳いだ。 はさんだ。 です 本をはさんだ 田中くんです 田中さんからです"

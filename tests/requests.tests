@@ -1,6 +1,6 @@
 // Spelling can't tell a te form that asks from one that gives a reason.
 import katsuyo { CannotSwitch, LeftSentence, Lexicon, SwitchedMessage, Word }
-import ./helpers { words_of }
+import ./helpers { marked, words_of }
 import ./samples { polite }
 
 fn verbs() -> Lexicon {
@@ -57,4 +57,21 @@ test "ないで, a switch to plain and the switch of a chain need no choice" {
   expect verbs().with_politeness("行かないで。", :polite) == "行かないでください。"
   expect verbs().with_politeness(each("待ってください。", "待って。"), :plain) == "待って。"
   expect Word("待つ", :godan).with_politeness([:te], :polite) == [:te, :polite]
+}
+
+test "each verb's form in まして is a choice, unless that verb is rare" {
+  (go, hold) = (Word("行く", :godan), Word("行う", :godan))
+  expect Lexicon([go, hold]).with_politeness("行って。", :polite) fails CannotSwitch.ambiguous([
+    "行ってください。", "行きまして。", "行いまして。",
+  ])
+  expect Lexicon([go, marked(hold)])
+    .with_politeness("行って。", :polite) fails CannotSwitch.ambiguous([
+      "行ってください。", "行きまして。",
+    ])
+}
+
+test "the two choices are one answer if the same form is listed for both" {
+  var word = Word("待つ", :godan)
+  word.list_irregular([:te, :polite], "待ちまして")
+  expect Lexicon([word]).with_politeness("待って。", :polite) == "待ちまして。"
 }

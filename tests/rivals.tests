@@ -1,7 +1,7 @@
 // The longest final word counts, and so do its rivals: a word that starts a particle later or after
 // a known noun, and a ん after a predicate.
 import katsuyo { CannotSwitch, Ending, Lexicon, Word }
-import ./helpers { answer, chain_of, marked, rare, words_of }
+import ./helpers { answer, chain_of, marked, rare, switched, words_of }
 import ./samples { Spelling, everyday, particles }
 
 test "a particle's kana may start the final word, or come before it" {
@@ -96,6 +96,18 @@ test "んだ and しかない aren't taken for a rare verb" {
   expect lexicon.with_politeness("学校に行くんだ。", :polite) == "学校に行くんです。"
   expect lexicon.with_politeness("ここにいたんだ。", :polite) == "ここにいたんです。"
   expect lexicon.with_politeness("行くしかない。", :polite) == "行くしかありません。"
+}
+
+test "んだ and しかない switch both ways in a message" {
+  lexicon = Lexicon(
+    words_of(:godan, "行く ある")
+      + [Word("ん", :noun), rare("くむ", :godan), rare("しく", :godan), rare("行", :noun)]
+  )
+
+  casual = "学校に行くんだ（笑）\n行くしかないよ！"
+  formal = "学校に行くんです（笑）\n行くしかありませんよ！"
+  expect switched(lexicon, casual, :polite) == (formal, [])
+  expect switched(lexicon, formal, :plain) == (casual, [])
 }
 
 test "an ordinary verb makes んだ ambiguous, just where a plain form comes before it" {
