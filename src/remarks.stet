@@ -1,6 +1,6 @@
 // Takes the closing remarks out of a sentence, and carries a switch of the rest back to it.
 import ./brackets { Pair }
-import ./sentence
+import ./closing_marks { is_all_marks }
 import ./split { Sentence }
 
 // Puts `text` in place of `message[start..end]`.
@@ -45,13 +45,13 @@ fn first_closing(message: Str, whole: Sentence) -> Size {
 
 // Whether the gap before `whole.pairs[at]`, or after the last pair, has only closing marks.
 fn is_gap_of_marks(message: Str, whole: Sentence, at: Size) -> Bool {
-  sentence.is_all_marks(message[gap_start(whole, at)..gap_end(whole, at)])
+  is_all_marks(message[gap_start(whole, at)..gap_end(whole, at)])
 }
 
 // Whether only closing marks lie between the last link and the end of that gap.
 fn ends_in_link(message: Str, whole: Sentence, at: Size) -> Bool {
   end = gap_end(whole, at)
-  whole.link_end is some(link_end) and sentence.is_all_marks(message[min(link_end, end)..end])
+  whole.link_end is some(link_end) and is_all_marks(message[min(link_end, end)..end])
 }
 
 fn gap_start(whole: Sentence, at: Size) -> Size {

@@ -3,10 +3,13 @@
 // Japanese has no spaces, so the final word is found by unwinding ever shorter ends of the
 // sentence.
 import unicode
+import ./closing_marks { split_marks }
 import ./gozaru
 import ./grammar { Ending }
 import ./lexicon { Lexicon, Reading }
 import ./names { StandIns }
+import ./particles { Role, can_precede, case_particles, final_particles, role_of_marks }
+import ./polite_close { is_in_polite_close, polite_start }
 import ./politeness { Politeness }
 import ./word { Word }
 
@@ -25,52 +28,8 @@ pub CannotSwitch is Shown {
   }
 }
 
-// What follows the final word: it ends a statement, ends a question, or joins another clause.
-// Before a `na_conjunction`, a noun's or na-adjective's だ is written な.
-type Role = statement | question | conjunction | na_conjunction
-
 // The final word is `sentence[start..end]`.
 data FinalWord { start: Size, end: Size, role: Role, reading: Reading }
-
-const final_particles: List<(Text, Role)> = [
-  ("", :statement),
-  ("よ", :statement),
-  ("ね", :statement),
-  ("ねえ", :statement),
-  ("よね", :statement),
-  ("わ", :statement),
-  ("わよ", :statement),
-  ("わね", :statement),
-  ("か", :question),
-  ("かね", :question),
-  ("が", :conjunction),
-  ("し", :conjunction),
-  ("から", :conjunction),
-  ("からね", :conjunction),
-  ("けど", :conjunction),
-  ("けどね", :conjunction),
-  ("けれど", :conjunction),
-  ("けれども", :conjunction),
-  ("ので", :na_conjunction),
-  ("のでね", :na_conjunction),
-  ("のに", :na_conjunction),
-  ("のにね", :na_conjunction),
-]
-
-const polite_endings: List<Text> = [
-  "です", "でした", "でして", "でしょう", "ます", "ました", "まして", "ましょう", "ません",
-  "ませんでした",
-]
-
-// How a polite sentence ends, before any final particle.
-const polite_closes: List<Text> =
-  polite_endings.flat_map(ending => [copy ending, "{ending}の", "{ending}もの"])
-
-// With no particle, any of these among the closing marks makes the sentence a question.
-const question_marks: List<Text> = ["?", "？", "﹖", "︖", "⁇", "⁈", "⁉", "‽", "❓", "❔"]
-
-// The particles that come between the words of a sentence.
-const case_particles: List<Text> = ["は", "が", "を", "に", "で", "と", "も", "へ", "の"]
 
 // Other kana that a word is likely to end in: te forms, adverbs and longer particles.
 const word_ends: List<Text> = [
@@ -345,38 +304,6 @@ fn final_words(words: Lexicon, sentence: Str) -> List<FinalWord> {
   found
 }
 
-// Where the polite ending starts that closes the sentence. For ませんでした, that's at its ま.
-fn polite_start(sentence: Str) -> Size? {
-  claim every at: Int {
-    is_in_polite_close(sentence, at) == (result is some(start) and start <= at)
-  }
-
-  (body, _) = split_marks(sentence)
-  var first: Size? = none
-  for done, (particle, _) in final_particles {
-    invariant every at: Int {
-      (first is some(start) and start <= at) == any follower in final_particles[..done] {
-        any close in polite_closes { closes_by(body, close, follower.0, at) }
-      }
-    }
-
-    front = body.strip_suffix(particle) else continue
-    spec before = first
-    for tried, close in polite_closes {
-      invariant every at: Int {
-        (first is some(start) and start <= at)
-          == ((before is some(earlier) and earlier <= at)
-            or any other in polite_closes[..tried] { closes_by(body, other, particle, at) })
-      }
-
-      rest = front.strip_suffix(close) else continue
-      first = min(first else rest.size, rest.size)
-    }
-  }
-
-  first
-}
-
 // The final nouns whose last characters only look like closing marks, as those of C++ do. They're
 // looked up, since unwinding at each of many marks would be slow.
 fn nouns_among_marks(words: Lexicon, sentence: Str) -> List<FinalWord> {
@@ -467,50 +394,6 @@ fn readings_at_end(words: Lexicon, text: Str) -> List<(Size, Reading)> {
   }
 
   found
-}
-
-// Splits off all the closing marks at the end of the sentence.
-fn split_marks(sentence: Str) -> (Str, Str) {
-  claim result.0.bytes + result.1.bytes == sentence.bytes
-  claim every at in result.0.size..sentence.size {
-    if sentence.bytes.decode_char(at) is some((c, _)) { is_closing_mark(c) }
-  }
-
-  claim every at in 0..result.0.size {
-    if sentence.bytes.decode_char(at) is some((c, size)) and at + size == result.0.size {
-      not is_closing_mark(c)
-    }
-  }
-
-  unicode.split_suffix_where(sentence, is_closing_mark)
-}
-
-pub fn is_all_marks(text: Str) -> Bool {
-  claim result == every at in 0..text.size { starts_no_word(text, at) }
-
-  split_marks(text).0.is_empty()
-}
-
-// The role of closing marks that follow no particle.
-fn role_of_marks(marks: Str) -> Role {
-  // The claims on a sentence use this function, so these hold it to its meaning.
-  claim if marks.bytes.contains("?") or marks.bytes.contains("？") { result == :question }
-  claim result == :statement or any mark in question_marks { marks.bytes.contains(mark) }
-  claim result is :statement | :question
-
-  if question_marks.any(mark => marks.contains(mark)) { :question } else { :statement }
-}
-
-// Punctuation, spaces and emoji.
-fn is_closing_mark(c: Char) -> Bool {
-  c.is_space() or unicode.is_punctuation_or_symbol(c) or unicode.is_default_ignorable(c)
-}
-
-// In 東京から and 食べてから the word isn't a predicate, and making it one would change the
-// meaning.
-fn can_precede(reading: Reading, role: Role) -> Bool {
-  if role is not :conjunction | :na_conjunction { return true }
-  not (reading.is_bare_noun() or reading.chain.last() is some(:te | :without))
 }
 
 // A form of a two-kana word is often just the end of a word that the lexicon lacks: 飲まない ends
@@ -919,22 +802,6 @@ spec fn is_final(words: Lexicon, sentence: Str, found: FinalWord) -> Bool {
       or is_among_marks(words, sentence, found))
 }
 
-// Whether a polite ending closes the sentence, and starts no later than `at`.
-spec fn is_in_polite_close(sentence: Str, at: Int) -> Bool {
-  opaque
-  (body, _) = split_marks(sentence)
-  any follower in final_particles {
-    any close in polite_closes { closes_by(body, close, follower.0, at) }
-  }
-}
-
-// Whether the text ends in `close` and then `particle`, and those start no later than `at`.
-spec fn closes_by(text: [u8], close: [u8], particle: [u8], at: Int) -> Bool {
-  text.ends_with(particle)
-    and text[..text.size - particle.size].ends_with(close)
-    and text.size - particle.size - close.size <= at
-}
-
 // Whether it's a bare noun that takes the first of the closing marks for its own.
 spec fn is_among_marks(words: Lexicon, sentence: Str, found: FinalWord) -> Bool {
   (body, _) = split_marks(sentence)
@@ -1002,9 +869,4 @@ spec fn ends_in(words: Lexicon, text: [u8], start: Int, reading: Reading) -> Boo
     and text.is_boundary(start)
     and words.has(reading.word)
     and reading.word.spells(reading.chain, text[start..])
-}
-
-// Whether no character starts here but a closing mark.
-pub spec fn starts_no_word(text: [u8], at: Int) -> Bool {
-  if text.decode_char(at) is some((c, _)) { is_closing_mark(c) } else { true }
 }

@@ -1,7 +1,7 @@
 // Cuts a message into its sentences.
 import ./brackets { Pair }
+import ./closing_marks { is_all_marks, starts_no_word }
 import ./links
-import ./sentence
 
 // The sentence is `message[start..end]`, and has these outermost pairs of brackets. If it has any
 // links, the last one ends at `link_end`.
@@ -38,12 +38,10 @@ pub fn sentences(message: Str) -> List<Sentence> {
 
     if not is_cut(message, end, linked[end]) { continue }
     prove every at in start..end {
-      if sentence.starts_no_word(message[start..end], at - start) {
-        sentence.starts_no_word(message, at)
-      }
+      if starts_no_word(message[start..end], at - start) { starts_no_word(message, at) }
     }
 
-    if not sentence.is_all_marks(message[start..end]) {
+    if not is_all_marks(message[start..end]) {
       link_end = links.last_end(message, linked, start, end)
       found.push(Sentence { start, end, pairs: pairs[first..next], link_end })
     }
@@ -107,7 +105,7 @@ spec fn are_in_order(sentences: [Sentence]) -> Bool {
 // Whether each character before `end` is in one of the sentences, unless it's a closing mark.
 spec fn skip_only_marks(message: [u8], sentences: [Sentence], end: Int) -> Bool {
   every at in 0..end {
-    sentence.starts_no_word(message, at) or any each in sentences { each.start <= at < each.end }
+    starts_no_word(message, at) or any each in sentences { each.start <= at < each.end }
   }
 }
 
@@ -131,7 +129,7 @@ spec fn is_sentence(message: Str, start: Int, end: Int) -> Bool {
     and is_end(message, start)
     and is_end(message, end)
     and (every at in start + 1..end { not is_end(message, at) })
-    and not sentence.is_all_marks(message[start..end])
+    and not is_all_marks(message[start..end])
 }
 
 // Whether a piece starts or ends here. None does inside a pair.
