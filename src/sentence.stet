@@ -1,8 +1,4 @@
 // Finds a sentence's final word, and switches its politeness.
-//
-// Japanese has no spaces, so the final word is found by unwinding ever shorter ends of the
-// sentence.
-import unicode
 import ./closing_marks { split_marks }
 import ./gozaru
 import ./grammar { Ending }
@@ -11,6 +7,8 @@ import ./names { StandIns }
 import ./particles { Role, can_precede, case_particles, final_particles, role_of_marks }
 import ./polite_close { is_in_polite_close, polite_start }
 import ./politeness { Politeness }
+import ./short_words { is_alone, is_lone_kana, stands_alone }
+import ./text_end { ends_in, readings_at_end }
 import ./word { Word }
 
 pub type CannotSwitch =
@@ -30,11 +28,6 @@ pub CannotSwitch is Shown {
 
 // The final word is `sentence[start..end]`.
 data FinalWord { start: Size, end: Size, role: Role, reading: Reading }
-
-// Other kana that a word is likely to end in: te forms, adverbs and longer particles.
-const word_ends: List<Text> = [
-  "て", "く", "う", "つ", "ん", "から", "しか", "まだ", "また", "あまり",
-]
 
 pub fn switched(words: Lexicon, sentence: Str, target: Politeness) -> Text fails CannotSwitch {
   claim if succeeds { is_switch(words, sentence, result, target) }
@@ -369,86 +362,6 @@ fn copulas_as_na(words: Lexicon, text: Str, role: Role) -> List<(Size, Reading)>
   front = text.strip_suffix("な") else return []
   readings_at_end(words, front + "だ").filter(((_, reading)) => reading.chain == [:copula])
 }
-
-// Every reading of every suffix of the text, with where that suffix starts.
-fn readings_at_end(words: Lexicon, text: Str) -> List<(Size, Reading)> {
-  claim every each: (Size, Reading) { result.has(each) == ends_in(words, text, each.0, each.1) }
-
-  var found = List<(Size, Reading)>()
-  for start in max(0, text.size - words.longest_form())..text.size {
-    invariant every each: (Size, Reading) {
-      found.has(each) == (each.0 < start and ends_in(words, text, each.0, each.1))
-    }
-
-    form = text.slice(start, text.size) else continue  // That's the middle of a character.
-    readings = words.unwind(form)
-    for at, reading in readings {
-      invariant every each: (Size, Reading) {
-        found.has(each)
-          == ((each.0 < start and ends_in(words, text, each.0, each.1))
-            or (each.0 == start and readings[..at].has(each.1)))
-      }
-
-      found.push((start, reading))
-    }
-  }
-
-  found
-}
-
-// A form of a two-kana word is often just the end of a word that the lexicon lacks: 飲まない ends
-// in the ない of ある. So it counts only where the text before it looks finished.
-fn stands_alone(words: Lexicon, before: Str, reading: Reading) -> Bool {
-  claim result == is_alone(words, before, reading)
-
-  if not is_short(reading) { return true }
-
-  // でした is far more often the past of です than で and する.
-  if before.ends_with("で") and reading.word.base == "する" and reading.chain.first() == :past {
-    return false
-  }
-
-  ends_at_break(before)
-    or readings_at_end(words, before).any(((start, _)) => can_trust(words, before, start))
-}
-
-// Whether the known form at `text[start..]` shows that a word ends there. A lone kana doesn't by
-// itself, since the き of 起き is also a form of くる.
-fn can_trust(words: Lexicon, text: Str, start: Size) -> Bool {
-  claim result == is_credible(words, text, start)
-
-  not is_lone_kana(text[start..])
-    or ends_at_break(text[..start])
-    or not readings_at_end(words, text[..start]).is_empty()
-}
-
-// Whether a word is likely to start after this text, whatever words are known.
-fn ends_at_break(text: Str) -> Bool {
-  claim result == is_at_break(text)
-
-  not ends_in_hiragana_or_kanji(text)
-    or (case_particles + word_ends).any(end => text.ends_with(end))
-}
-
-// Whether the form is built on one or two hiragana: the base, or a listed form like 有る's ない.
-fn is_short(reading: Reading) -> Bool {
-  Reading { word, chain } = reading
-  on_the_way = word.listings.filter(listing => chain.starts_with(listing.chain))
-  is_short_kana(word.base)
-    or (on_the_way.max_by(listing => listing.chain.size) is some(last)
-      and is_short_kana(last.stem.form()))
-}
-
-fn is_short_kana(text: Str) -> Bool { text.char_count() <= 2 and text.chars.all(is_hiragana) }
-
-fn is_lone_kana(text: Str) -> Bool { text.char_count() == 1 and text.chars.all(is_hiragana) }
-
-fn ends_in_hiragana_or_kanji(text: Str) -> Bool {
-  (_, run) = unicode.split_suffix_where(text, c => is_hiragana(c) or unicode.script(c) == :han)
-  not run.is_empty()
-}
-
-fn is_hiragana(c: Char) -> Bool { unicode.script(c) == :hiragana }
 
 // Keeps the readings that start first, so that 食べない isn't read as the ない of ある, and any
 // that are as likely as those.
@@ -833,40 +746,9 @@ spec fn is_word(words: Lexicon, text: Str, found: FinalWord) -> Bool {
     and is_alone(words, text[..found.start], found.reading)
 }
 
-spec fn is_alone(words: Lexicon, before: Str, reading: Reading) -> Bool {
-  if not is_short(reading) { return true }
-  if before.ends_with("で") and reading.word.base == "する" and reading.chain.first() == :past {
-    return false
-  }
-
-  is_at_break(before) or any other: (Size, Reading) {
-    ends_in(words, before, other.0, other.1) and is_credible(words, before, other.0)
-  }
-}
-
-// Whether a known form from `start` on is more than a kana, or follows a break or a known word.
-spec fn is_credible(words: Lexicon, text: Str, start: Size) -> Bool {
-  not is_lone_kana(text[start..])
-    or is_at_break(text[..start])
-    or any other: (Size, Reading) { ends_in(words, text[..start], other.0, other.1) }
-}
-
-spec fn is_at_break(text: Str) -> Bool {
-  not ends_in_hiragana_or_kanji(text)
-    or (any end in case_particles { text.ends_with(end) })
-    or (any end in word_ends { text.ends_with(end) })
-}
-
 // Whether the text would end in that noun's or na-adjective's plain form, if its last な were だ.
 spec fn ends_in_na(words: Lexicon, text: [u8], start: Int, reading: Reading) -> Bool {
   reading.chain == [:copula]
     and text.ends_with("な")
     and ends_in(words, text[..text.size - "な".size] + "だ".bytes, start, reading)
-}
-
-spec fn ends_in(words: Lexicon, text: [u8], start: Int, reading: Reading) -> Bool {
-  0 <= start < text.size
-    and text.is_boundary(start)
-    and words.has(reading.word)
-    and reading.word.spells(reading.chain, text[start..])
 }
