@@ -13,7 +13,8 @@ pub data FinalWord { start: Size, end: Size, role: Role, reading: Reading }
 // tried, and so is none, since the か of 静か only looks like one.
 pub fn final_words(words: Lexicon, sentence: Str) -> List<FinalWord> {
   claim every each: FinalWord { result.has(each) == is_final(words, sentence, each) }
-  claim every each in result { sentence.is_boundary(each.end) }
+  claim every each in result { is_in(sentence, each) }
+  claim every each in result { not is_in_polite_close(sentence, each.start) }
 
   (body, marks) = split_marks(sentence)
   var found = List<FinalWord>()

@@ -1,4 +1,5 @@
 // A user's words, and the way back from a form to them.
+import ./choosing
 import ./grammar { Class, Ending }
 import ./message { SwitchedMessage }
 import ./politeness { Politeness }
@@ -121,7 +122,7 @@ pub fn Lexicon.with_politeness(self, text: Str, target: Politeness) -> Text fail
   }
 
   // Each refusal has its reason, so a sentence that can be switched in just one way is.
-  claim (fails :unknown_word) == not sentence.has_word_or_name(self, text)
+  claim (fails :unknown_word) == not choosing.has_word_or_name(self, text)
   claim if fails :no_counterpart { not sentence.has_switch(self, text, target) }
   claim if fails :ambiguous(choices) {
     choices.size >= 2 and sentence.are_switches(self, text, choices, target)

@@ -1,15 +1,11 @@
-// Finds a sentence's final word, and switches its politeness.
-import ./final_word { FinalWord, final_words, has_final_word, is_final, is_in }
+// Switches the politeness of a sentence's final word.
+import ./choosing { counts, has_ordinary_word, has_word_or_name, words_that_count }
+import ./final_word { FinalWord, is_in }
 import ./gozaru
 import ./grammar { Ending }
 import ./lexicon { Lexicon, Reading }
-import ./names
-import ./particles { case_particles }
-import ./polite_close { is_in_polite_close }
 import ./politeness { Politeness }
-import ./short_words { is_lone_kana }
-import ./text_end { ends_in, readings_at_end }
-import ./word { Word }
+import ./rivals { is_longest_or_rival }
 
 pub type CannotSwitch =
   | unknown_word           // The sentence doesn't end in a known word, or in a name with endings.
@@ -93,38 +89,6 @@ fn switched_at(sentence: Str, candidates: [FinalWord], target: Politeness) -> Te
     else => fail :ambiguous(choices)
   }
 }
-
-// The likeliest of the known final words, without the rare ones if any is ordinary. Or else any
-// name or number that has a noun's endings.
-fn words_that_count(words: Lexicon, sentence: Str) -> List<FinalWord> {
-  claim every each: FinalWord { result.has(each) == counts(words, sentence, each) }
-  claim result.is_empty() == not has_word_or_name(words, sentence)
-  claim every each in result { is_in(sentence, each) }
-
-  // With no word marked, none of the likeliest is left out.
-  claim if (every entry: Word {
-    if words.has(entry) { not entry.is_rare }
-  }) {
-    every each: FinalWord {
-      if is_likeliest(words, sentence, each) { result.has(each) }
-    }
-  }
-
-  var known = likeliest_words(words, sentence)
-  prove known.any(is_ordinary) == has_ordinary_word(words, sentence)
-  if known.any(is_ordinary) { known.retain(is_ordinary) }
-  prove known.is_empty() == not has_final_word(words, sentence)
-  prove every each: FinalWord {
-    known.has(each)
-      == (is_likeliest(words, sentence, each)
-        and not (each.reading.word.is_rare and has_ordinary_word(words, sentence)))
-  }
-
-  if not known.is_empty() { return known }
-  names.find(words, sentence)
-}
-
-fn is_ordinary(found: FinalWord) -> Bool { not found.reading.word.is_rare }
 
 // The different sentences that come of switching each candidate.
 fn rewrites(sentence: Str, candidates: [FinalWord], target: Politeness) -> List<Text> {
@@ -212,81 +176,7 @@ fn rewritten(sentence: Str, found: FinalWord, target: Politeness) -> Text? {
   sentence[..found.start] + form + sentence[found.end..]
 }
 
-// Keeps the readings that start first, so that 食べない isn't read as the ない of ある, and any
-// that are as likely as those.
-fn likeliest_words(words: Lexicon, sentence: Str) -> List<FinalWord> {
-  claim every each: FinalWord { result.has(each) == is_likeliest(words, sentence, each) }
-  claim result.is_empty() == not has_final_word(words, sentence)
-  claim every each in result { is_in(sentence, each) }
-  claim every each in result { not is_in_polite_close(sentence, each.start) }
-
-  found = final_words(words, sentence)
-  prove every each in found { is_final(words, sentence, each) }
-  prove every each in found { is_in(sentence, each) }
-  first = found.map(each => each.start).min() else return []
-  prove starts_first(words, sentence, first)
-  prove every other: Size {
-    if starts_first(words, sentence, other) { other == first }
-  }
-
-  likeliest = found.filter(each => is_as_likely(words, sentence, first, each))
-  prove every each: FinalWord {
-    likeliest.has(each) == (found.has(each) and counts_beside(words, sentence, first, each))
-  }
-
-  likeliest
-}
-
-// Whether the word is as likely as those that start at `first`. It is if it:
-// - starts just a particle later: 私はいる may be は and いる, or はいる
-// - leaves a known noun its last hiragana: 誰かいた may be 誰か and いた, or 誰 and かいた
-// - is a ん after a predicate: いたんだ may be いた and んだ, or the past of いたむ
-fn is_as_likely(words: Lexicon, sentence: Str, first: Size, found: FinalWord) -> Bool {
-  proved require is_in(sentence, found) and first <= found.start and sentence.is_boundary(first)
-  claim result == counts_beside(words, sentence, first, found)
-
-  word = found.reading.word
-  between = sentence[first..found.start]
-  between.is_empty()
-    or case_particles.has(between)
-    or between == "しか"
-    or ends_a_noun(words, sentence, first, found.start)
-    or (word.class == :noun
-      and word.base == "ん"
-      and ends_in_predicate(words, sentence[..found.start]))
-}
-
-// Whether the text ends in a known verb's or i-adjective's plain present or past.
-fn ends_in_predicate(words: Lexicon, text: Str) -> Bool {
-  claim result == has_last_predicate(words, text)
-
-  readings_at_end(words, text).any(((_, reading)) => is_plain_predicate(reading))
-}
-
-// A present is a form that the past could attach to, as 行く, 行かない and 行っている are.
-fn is_plain_predicate(reading: Reading) -> Bool {
-  Reading { word, chain } = reading
-  word.class is not :noun | :na_adjective
-    and not chain.has(:polite)
-    and (chain.last() == :past or grammar.class_after(word.root.class, chain + [:past]) is not none)
-}
-
-// Whether `sentence[first..end]` is the last hiragana of a longer noun that's known.
-fn ends_a_noun(words: Lexicon, sentence: Str, first: Size, end: Size) -> Bool {
-  proved require sentence.slice(first, end) is not none
-  claim result == is_end_of_noun(words, sentence, first, end)
-
-  if not is_lone_kana(sentence[first..end]) { return false }
-  for start in max(0, end - words.longest_noun())..first {
-    base = sentence.slice(start, end) else continue  // That's the middle of a character.
-    if words.nouns(base).any(reading => reading.word.class == :noun) { return true }
-  }
-
-  false
-}
-
-// The claims are written in these terms. Some require a size that every real text has, which saves
-// the prover from looking inside them at each use.
+// The claims are written in these terms.
 
 // Whether `after` is `before` with a final word replaced by its counterpart.
 pub spec fn is_switch(words: Lexicon, before: Str, after: [u8], target: Politeness) -> Bool {
@@ -297,7 +187,7 @@ pub spec fn is_switch(words: Lexicon, before: Str, after: [u8], target: Politene
 
 spec fn is_ordinary_switch(words: Lexicon, before: Str, after: [u8], target: Politeness) -> Bool {
   any found: FinalWord {
-    is_likeliest(words, before, found)
+    is_longest_or_rival(words, before, found)
       and not found.reading.word.is_rare
       and is_choice(before, after, found, target)
   }
@@ -437,76 +327,4 @@ spec fn with_na(form: [u8]) -> [u8] {
 
 spec fn loses_gozaru(reading: Reading, target: Politeness) -> Bool {
   target == :plain and reading.chain.has(:polite) and gozaru.is_end_of(reading.word)
-}
-
-pub spec fn has_word_or_name(words: Lexicon, sentence: Str) -> Bool {
-  has_final_word(words, sentence) or any found: FinalWord { counts(words, sentence, found) }
-}
-
-// A rare word counts only where no ordinary one does, and a name only where no known word is final.
-spec fn counts(words: Lexicon, sentence: Str, found: FinalWord) -> Bool {
-  require sentence.size <= Size.max_items()
-
-  if has_final_word(words, sentence) {
-    return is_likeliest(words, sentence, found)
-      and not (found.reading.word.is_rare and has_ordinary_word(words, sentence))
-  }
-
-  names.is_name(words, sentence, found)
-}
-
-spec fn has_ordinary_word(words: Lexicon, sentence: Str) -> Bool {
-  require sentence.size <= Size.max_items()
-
-  any found: FinalWord {
-    is_likeliest(words, sentence, found) and not found.reading.word.is_rare
-  }
-}
-
-spec fn is_likeliest(words: Lexicon, sentence: Str, found: FinalWord) -> Bool {
-  require sentence.size <= Size.max_items()
-
-  is_final(words, sentence, found) and any first: Size {
-    starts_first(words, sentence, first) and counts_beside(words, sentence, first, found)
-  }
-}
-
-// Whether it starts at `first`, or just a case particle or しか later, or just after a known noun
-// whose last hiragana is at `first`, or is the noun ん after a predicate.
-spec fn counts_beside(words: Lexicon, sentence: Str, first: Size, found: FinalWord) -> Bool {
-  first <= found.start <= sentence.size
-    and (first == found.start
-      or (any particle in case_particles { sentence.bytes[first..found.start] == particle.bytes })
-      or sentence.bytes[first..found.start] == "しか".bytes
-      or is_end_of_noun(words, sentence, first, found.start)
-      or (found.reading.word.class == :noun
-        and found.reading.word.base == "ん"
-        and has_last_predicate(words, sentence.bytes[..found.start])))
-}
-
-spec fn has_last_predicate(words: Lexicon, text: [u8]) -> Bool {
-  any last: (Size, Reading) {
-    ends_in(words, text, last.0, last.1) and is_plain_predicate(last.1)
-  }
-}
-
-// Whether `sentence[first..end]` is one hiragana, and the end of a known noun that starts earlier.
-spec fn is_end_of_noun(words: Lexicon, sentence: Str, first: Size, end: Size) -> Bool {
-  sentence.slice(first, end) is some(kana) and is_lone_kana(kana) and any noun: Word {
-    start = end - noun.base.size
-    words.has(noun)
-      and noun.class == :noun
-      and 0 <= start < first
-      and sentence.is_boundary(start)
-      and sentence.bytes[start..end] == noun.base.bytes
-  }
-}
-
-spec fn starts_first(words: Lexicon, sentence: Str, start: Int) -> Bool {
-  require sentence.size <= Size.max_items()
-
-  (any found: FinalWord { is_final(words, sentence, found) and found.start == start })
-    and every other: FinalWord {
-      if is_final(words, sentence, other) { start <= other.start }
-    }
 }
