@@ -1,10 +1,9 @@
 // Switches the politeness of a sentence's final word.
 import ./choosing { counts, has_ordinary_word, has_word_or_name, words_that_count }
 import ./final_word { FinalWord, is_in }
-import ./gozaru
-import ./grammar { Ending }
-import ./lexicon { Lexicon, Reading }
+import ./lexicon { Lexicon }
 import ./politeness { Politeness }
+import ./rewrite { can_switch, could_ask, is_choice, is_in_mashite, rewrites }
 import ./rivals { is_longest_or_rival }
 
 pub type CannotSwitch =
@@ -90,92 +89,6 @@ fn switched_at(sentence: Str, candidates: [FinalWord], target: Politeness) -> Te
   }
 }
 
-// The different sentences that come of switching each candidate.
-fn rewrites(sentence: Str, candidates: [FinalWord], target: Politeness) -> List<Text> {
-  proved require every found in candidates { is_in(sentence, found) }
-  claim every text: Text {
-    result.has(text) == any found in candidates { is_choice(sentence, text, found, target) }
-  }
-
-  claim every found in candidates {
-    if can_switch(sentence, found, target) { result.size > 0 }
-  }
-
-  claim every found in candidates {
-    if target == :polite and could_ask(found.reading) {
-      any text in result { is_in_mashite(sentence, text, found) }
-    }
-  }
-
-  claim every j in 0..result.size {
-    every i in 0..j { result[i] != result[j] }
-  }
-
-  var choices = List<Text>()
-  for candidate in candidates {
-    if rewritten(sentence, candidate, target) is some(choice) {
-      prove every text: Text {
-        if is_rewrite(sentence, text, candidate, target) { text == choice }
-      }
-
-      choices.push_unique(choice)
-    }
-
-    if target == :polite and in_mashite(sentence, candidate) is some(choice) {
-      prove every text: Text {
-        if is_in_mashite(sentence, text, candidate) { text == choice }
-      }
-
-      choices.push_unique(choice)
-    }
-  }
-
-  choices
-}
-
-// Spelling can't tell the request 待って from the apology 遅れて, so a verb's te form may also
-// become まして. Returns none for any other form.
-fn in_mashite(sentence: Str, found: FinalWord) -> Text? {
-  proved require is_in(sentence, found)
-  claim (result is not none) == could_ask(found.reading)
-  claim if result is some(text) { is_in_mashite(sentence, text, found) }
-
-  Reading { word, chain } = found.reading
-  if chain.last() != :te { return none }
-  form = word.build(chain[..chain.size - 1] + [:polite, :te]) catch _ { return none }
-  sentence[..found.start] + form + sentence[found.end..]
-}
-
-fn rewritten(sentence: Str, found: FinalWord, target: Politeness) -> Text? {
-  proved require is_in(sentence, found)
-  claim (result is not none) == can_switch(sentence, found, target)
-  claim if result is some(text) { is_rewrite(sentence, text, found, target) }
-
-  Reading { word, chain } = found.reading
-  if politeness.of(chain) == target { return sentence }
-  var new_chain = try politeness.switched(word.root.class, chain, target)
-
-  // A plain question has no だ: 学生ですか becomes 学生か.
-  if found.role == :question and chain == [:polite] {
-    new_chain.retain(ending => ending != :copula)
-  }
-
-  var form = if target == :plain and gozaru.front_of(word) is some(front) {
-    before = sentence[..found.start] + front
-    front + try gozaru.plain_form(before, sentence[found.start..found.end], new_chain)
-  } else {
-    word.build(new_chain) catch _ { panic("a switched chain is accepted") }
-  }
-
-  if found.role == :na_conjunction
-      and new_chain == [:copula]
-      and form.strip_suffix("だ") is some(noun) {
-    form = noun + "な"
-  }
-
-  sentence[..found.start] + form + sentence[found.end..]
-}
-
 // The claims are written in these terms.
 
 // Whether `after` is `before` with a final word replaced by its counterpart.
@@ -206,22 +119,6 @@ spec fn asks_nothing(words: Lexicon, before: Str, after: [u8]) -> Bool {
       is_in_mashite(before, after, found)
     }
   }
-}
-
-spec fn could_ask(reading: Reading) -> Bool {
-  reading.chain.last() == :te and reading.word.class_after(reading.chain + [:polite]) is not none
-}
-
-// Whether `after` is `before` with the found te form in まして.
-spec fn is_in_mashite(before: [u8], after: [u8], found: FinalWord) -> Bool {
-  Reading { word, chain } = found.reading
-  end = after.size - (before.size - found.end)
-  is_in(before, found)
-    and chain.last() == :te
-    and found.start <= end
-    and after[..found.start] == before[..found.start]
-    and after[end..] == before[found.end..]
-    and word.spells(chain[..chain.size - 1] + [:polite, :te], after[found.start..end])
 }
 
 spec fn is_refusal(
@@ -262,69 +159,4 @@ pub spec fn has_switch(words: Lexicon, sentence: Str, target: Politeness) -> Boo
   any found: FinalWord {
     counts(words, sentence, found) and can_switch(sentence, found, target)
   }
-}
-
-// Whether the word's chain has a counterpart, and so does any ござる that it would lose.
-spec fn can_switch(sentence: [u8], found: FinalWord, target: Politeness) -> Bool {
-  Reading { word, chain } = found.reading
-  is_in(sentence, found)
-    and politeness.has_counterpart(word.root.class, chain, target)
-    and (not loses_gozaru(found.reading, target)
-      or gozaru.has_plain_form(
-        sentence[..found.start] + gozaru.kept_of(word),
-        sentence[found.start..found.end],
-        switched_chain(found, target),
-      ))
-}
-
-spec fn is_choice(before: [u8], after: [u8], found: FinalWord, target: Politeness) -> Bool {
-  is_rewrite(before, after, found, target)
-    or (target == :polite and could_ask(found.reading) and is_in_mashite(before, after, found))
-}
-
-spec fn is_rewrite(before: [u8], after: [u8], found: FinalWord, target: Politeness) -> Bool {
-  end = after.size - (before.size - found.end)
-  can_switch(before, found, target)
-    and found.start <= end
-    and after[..found.start] == before[..found.start]
-    and after[end..] == before[found.end..]
-    and is_said_as(before, found, after[found.start..end], target)
-    and politeness.is_counterpart(found.reading.chain, switched_chain(found, target), target)
-}
-
-// The found word's switched chain, except that a question's です leaves no だ.
-spec fn switched_chain(found: FinalWord, target: Politeness) -> [Ending] {
-  Reading { word, chain } = found.reading
-  if found.role == :question and chain == [:polite] and target == :plain { return [] }
-  politeness.counterpart(word.root.class, chain, target)
-}
-
-// Whether `form` is how the found word is said with the politeness `target`. It stays as written if
-// it has that already. Otherwise it's the word's own form with the new chain, unless that's a だ
-// before ので or のに, or a polite ござる is being made plain.
-spec fn is_said_as(sentence: [u8], found: FinalWord, form: [u8], target: Politeness) -> Bool {
-  chain = switched_chain(found, target)
-  if found.reading.chain.has(:polite) == (target == :polite) {
-    return found.start <= found.end <= sentence.size and form == sentence[found.start..found.end]
-  }
-
-  if found.role == :na_conjunction and chain == [:copula] {
-    return found.reading.word.class_after(chain) is some(class)
-      and form == with_na(found.reading.word.stem_text(chain) + class.tail.bytes)
-  }
-
-  if not loses_gozaru(found.reading, target) { return found.reading.word.spells(chain, form) }
-  kept = gozaru.kept_of(found.reading.word)
-  found.start <= sentence.size
-    and form.starts_with(kept)
-    and gozaru.is_plain_form(sentence[..found.start] + kept, chain, form[kept.size..])
-}
-
-// A listed form that doesn't end in だ has none to change.
-spec fn with_na(form: [u8]) -> [u8] {
-  if form.ends_with("だ") { form[..form.size - "だ".size] + "な".bytes } else { form }
-}
-
-spec fn loses_gozaru(reading: Reading, target: Politeness) -> Bool {
-  target == :plain and reading.chain.has(:polite) and gozaru.is_end_of(reading.word)
 }
