@@ -48,7 +48,8 @@ fn with_polite(class: Class, core: [Ending]) -> List<Ending>? {
   claim (result is not none) == has_polite_place(class, core)
   claim if result is some(chain) { chain == polite_chain(class, core) }
 
-  // A final te form is a request, so 書いて becomes 書いてください and not 書きまして.
+  // A chain has one counterpart, so 書いて becomes the request 書いてください. A sentence gets
+  // 書きまして as a second choice, which rewrite.stet adds.
   first = if core.last() == :te { core.size } else { 0 }
   for at in first..=core.size {
     invariant every earlier in first..at { class_with_polite(class, core, earlier) is none }
@@ -75,7 +76,7 @@ spec fn has_polite_form(class: Class, chain: [Ending]) -> Bool {
   last = chain.last() else return true
   match last {
     :imperative | :provisional | :continuative | :representative | :attributive => false
-    // 書いて is a request, where 高くて and 学生で aren't.
+    // 書いて can be a request, where 高くて and 学生で can't.
     :te => grammar.class_reached(class, chain) != :closed
     // There's 書きましたら, but nothing for 高かったら, 書きたかったら or 書かなくなかったら.
     :conditional => grammar.class_reached(class, chain[..max(0, chain.size - 2)])

@@ -17,7 +17,7 @@ pub fn rewrites(sentence: Str, candidates: [FinalWord], target: Politeness) -> L
   }
 
   claim every found in candidates {
-    if target == :polite and could_ask(found.reading) {
+    if target == :polite and could_be_request(found.reading) {
       any text in result { is_in_mashite(sentence, text, found) }
     }
   }
@@ -27,34 +27,46 @@ pub fn rewrites(sentence: Str, candidates: [FinalWord], target: Politeness) -> L
   }
 
   var choices = List<Text>()
-  for candidate in candidates {
-    if rewritten(sentence, candidate, target) is some(choice) {
-      prove every text: Text {
-        if is_rewrite(sentence, text, candidate, target) { text == choice }
-      }
-
-      choices.push_unique(choice)
-    }
-
-    if target == :polite and in_mashite(sentence, candidate) is some(choice) {
-      prove every text: Text {
-        if is_in_mashite(sentence, text, candidate) { text == choice }
-      }
-
-      choices.push_unique(choice)
-    }
+  for found in candidates {
+    for choice in choices_for(sentence, found, target) { choices.push_unique(choice) }
   }
 
   choices
 }
 
-fn rewritten(sentence: Str, found: FinalWord, target: Politeness) -> Text? {
+// Spelling can't tell the request 待って from the apology 遅れて, so a te form has まして as a
+// second choice, beside its counterpart in ください.
+fn choices_for(sentence: Str, found: FinalWord, target: Politeness) -> List<Text> {
+  proved require is_in(sentence, found)
+  claim every text: Text { result.has(text) == is_choice(sentence, text, found, target) }
+  claim if can_switch(sentence, found, target) { result.size > 0 }
+  claim if target == :polite and could_be_request(found.reading) {
+    any text in result { is_in_mashite(sentence, text, found) }
+  }
+
+  var forms = List<Text>()
+  if counterpart(sentence, found, target) is some(form) { forms.push(form) }
+  if target == :polite and mashite(found.reading) is some(form) { forms.push(form) }
+  forms.map(form => with_form(sentence, found, form))
+}
+
+fn with_form(sentence: Str, found: FinalWord, form: Str) -> Text {
+  proved require is_in(sentence, found)
+  claim every text: Text {
+    (text == result) == (form_in(sentence, text, found) == form.bytes)
+  }
+
+  sentence[..found.start] + form + sentence[found.end..]
+}
+
+// The form that the word's switched chain has in this sentence.
+fn counterpart(sentence: Str, found: FinalWord, target: Politeness) -> Text? {
   proved require is_in(sentence, found)
   claim (result is not none) == can_switch(sentence, found, target)
-  claim if result is some(text) { is_rewrite(sentence, text, found, target) }
+  claim if result is some(form) { is_counterpart(sentence, found, form, target) }
 
   Reading { word, chain } = found.reading
-  if politeness.of(chain) == target { return sentence }
+  if politeness.of(chain) == target { return sentence[found.start..found.end] }
   var new_chain = try politeness.switched(word.root.class, chain, target)
 
   // A plain question has no だ: 学生ですか becomes 学生か.
@@ -62,7 +74,7 @@ fn rewritten(sentence: Str, found: FinalWord, target: Politeness) -> Text? {
     new_chain.retain(ending => ending != :copula)
   }
 
-  var form = if target == :plain and gozaru.front_of(word) is some(front) {
+  form = if target == :plain and gozaru.front_of(word) is some(front) {
     before = sentence[..found.start] + front
     front + try gozaru.plain_form(before, sentence[found.start..found.end], new_chain)
   } else {
@@ -72,39 +84,60 @@ fn rewritten(sentence: Str, found: FinalWord, target: Politeness) -> Text? {
   if found.role == :na_conjunction
       and new_chain == [:copula]
       and form.strip_suffix("だ") is some(noun) {
-    form = noun + "な"
+    return noun + "な"
   }
 
-  sentence[..found.start] + form + sentence[found.end..]
+  form
 }
 
-// Spelling can't tell the request 待って from the apology 遅れて, so a verb's te form may also
-// become まして. Returns none for any other form.
-fn in_mashite(sentence: Str, found: FinalWord) -> Text? {
-  proved require is_in(sentence, found)
-  claim (result is not none) == could_ask(found.reading)
-  claim if result is some(text) { is_in_mashite(sentence, text, found) }
+// Returns none for anything but a verb's te form.
+fn mashite(reading: Reading) -> Text? {
+  proved require reading.word.class_after(reading.chain) is not none
+  claim (result is not none) == could_be_request(reading)
+  claim if result is some(form) { is_mashite(reading, form) }
 
-  Reading { word, chain } = found.reading
+  Reading { word, chain } = reading
   if chain.last() != :te { return none }
-  form = word.build(chain[..chain.size - 1] + [:polite, :te]) catch _ { return none }
-  sentence[..found.start] + form + sentence[found.end..]
+  word.build(chain[..chain.size - 1] + [:polite, :te]) catch _ { return none }
 }
 
 // The claims are written in these terms.
 
+// Whether `after` is `before` with the found word in its counterpart, or in a te form's まして.
 pub spec fn is_choice(before: [u8], after: [u8], found: FinalWord, target: Politeness) -> Bool {
-  is_rewrite(before, after, found, target)
-    or (target == :polite and could_ask(found.reading) and is_in_mashite(before, after, found))
+  form = form_in(before, after, found) else return false
+  is_counterpart(before, found, form, target)
+    or (target == :polite and could_be_request(found.reading) and is_mashite(found.reading, form))
 }
 
-spec fn is_rewrite(before: [u8], after: [u8], found: FinalWord, target: Politeness) -> Bool {
+// Whether `after` is `before` with the found te form in まして.
+pub spec fn is_in_mashite(before: [u8], after: [u8], found: FinalWord) -> Bool {
+  form_in(before, after, found) is some(form) and is_mashite(found.reading, form)
+}
+
+// What `after` has in the found word's place, or none if it differs from `before` anywhere else.
+spec fn form_in(before: [u8], after: [u8], found: FinalWord) -> [u8]? {
   end = after.size - (before.size - found.end)
-  can_switch(before, found, target)
+  is_rest_kept = is_in(before, found)
     and found.start <= end
     and after[..found.start] == before[..found.start]
     and after[end..] == before[found.end..]
-    and is_said_as(before, found, after[found.start..end], target)
+  if is_rest_kept { after[found.start..end] } else { none }
+}
+
+// Whether it's a te form that can take ください.
+pub spec fn could_be_request(reading: Reading) -> Bool {
+  reading.chain.last() == :te and reading.word.class_after(reading.chain + [:polite]) is not none
+}
+
+spec fn is_mashite(reading: Reading, form: [u8]) -> Bool {
+  Reading { word, chain } = reading
+  chain.last() == :te and word.spells(chain[..chain.size - 1] + [:polite, :te], form)
+}
+
+spec fn is_counterpart(sentence: [u8], found: FinalWord, form: [u8], target: Politeness) -> Bool {
+  can_switch(sentence, found, target)
+    and is_said_as(sentence, found, form, target)
     and politeness.is_counterpart(found.reading.chain, switched_chain(found, target), target)
 }
 
@@ -156,20 +189,4 @@ spec fn with_na(form: [u8]) -> [u8] {
 
 spec fn loses_gozaru(reading: Reading, target: Politeness) -> Bool {
   target == :plain and reading.chain.has(:polite) and gozaru.is_end_of(reading.word)
-}
-
-pub spec fn could_ask(reading: Reading) -> Bool {
-  reading.chain.last() == :te and reading.word.class_after(reading.chain + [:polite]) is not none
-}
-
-// Whether `after` is `before` with the found te form in まして.
-pub spec fn is_in_mashite(before: [u8], after: [u8], found: FinalWord) -> Bool {
-  Reading { word, chain } = found.reading
-  end = after.size - (before.size - found.end)
-  is_in(before, found)
-    and chain.last() == :te
-    and found.start <= end
-    and after[..found.start] == before[..found.start]
-    and after[end..] == before[found.end..]
-    and word.spells(chain[..chain.size - 1] + [:polite, :te], after[found.start..end])
 }

@@ -3,7 +3,7 @@ import ./choosing { counts, has_ordinary_word, has_word_or_name, words_that_coun
 import ./final_word { FinalWord, is_in }
 import ./lexicon { Lexicon }
 import ./politeness { Politeness }
-import ./rewrite { can_switch, could_ask, is_choice, is_in_mashite, rewrites }
+import ./rewrite { can_switch, could_be_request, is_choice, is_in_mashite, rewrites }
 import ./rivals { is_longest_or_rival }
 
 pub type CannotSwitch =
@@ -44,7 +44,7 @@ pub fn switched(words: Lexicon, sentence: Str, target: Politeness) -> Text fails
     every choice in choices { is_ordinary_switch(words, sentence, choice, target) }
   }
 
-  claim if succeeds and target == :polite { asks_nothing(words, sentence, result) }
+  claim if succeeds and target == :polite { makes_no_request(words, sentence, result) }
 
   switched_at(sentence, words_that_count(words, sentence), target)
 }
@@ -56,7 +56,7 @@ pub fn switched_unless_heading(words: Lexicon, sentence: Str, target: Politeness
   claim if succeeds and result is some(text) { is_only_switch(words, sentence, text, target) }
   claim if fails refusal { is_refusal(words, sentence, refusal, target) }
   claim if succeeds and target == :polite and result is some(text) {
-    asks_nothing(words, sentence, text)
+    makes_no_request(words, sentence, text)
   }
 
   candidates = words_that_count(words, sentence)
@@ -76,7 +76,7 @@ fn switched_at(sentence: Str, candidates: [FinalWord], target: Politeness) -> Te
   proved require every found in candidates { is_in(sentence, found) }
   claim if succeeds and target == :polite {
     every found in candidates {
-      if could_ask(found.reading) { is_in_mashite(sentence, result, found) }
+      if could_be_request(found.reading) { is_in_mashite(sentence, result, found) }
     }
   }
 
@@ -113,9 +113,9 @@ spec fn is_only_switch(words: Lexicon, before: Str, after: [u8], target: Politen
 }
 
 // Whether each te form that counts, and could take ください, is in まして in `after`.
-spec fn asks_nothing(words: Lexicon, before: Str, after: [u8]) -> Bool {
+spec fn makes_no_request(words: Lexicon, before: Str, after: [u8]) -> Bool {
   every found: FinalWord {
-    if counts(words, before, found) and could_ask(found.reading) {
+    if counts(words, before, found) and could_be_request(found.reading) {
       is_in_mashite(before, after, found)
     }
   }

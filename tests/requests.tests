@@ -1,4 +1,4 @@
-// Spelling can't tell a te form that asks from one that gives a reason.
+// Spelling can't tell a te form that makes a request from one that gives a reason.
 import katsuyo { CannotSwitch, LeftSentence, Lexicon, SwitchedMessage, Word }
 import ./helpers { marked, words_of }
 import ./samples { polite }
@@ -39,7 +39,7 @@ test "each te form of a verb gives both choices, whatever follows it" {
   }
 }
 
-test "a te form that can't ask still has no counterpart" {
+test "a te form that can't be a request still has no counterpart" {
   lexicon = Lexicon([Word("待つ", :godan), Word("高い", :i_adjective), Word("雨", :noun)])
   sentence = each("待たなくて。", "待ちたくて。", "高くて。", "雨で。")
   expect lexicon.with_politeness(sentence, :polite) fails CannotSwitch.no_counterpart
