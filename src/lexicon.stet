@@ -1,5 +1,4 @@
 // A user's words, and the way back from a form to them.
-import ./choosing
 import ./grammar { Class, Ending }
 import ./message { SwitchedMessage }
 import ./politeness { Politeness }
@@ -113,21 +112,8 @@ pub fn Lexicon.unwind(self, form: Str) -> List<Reading> {
 // Returns the sentence with its final word made plain or polite. Any particle and punctuation after
 // that word stay as they are.
 pub fn Lexicon.with_politeness(self, text: Str, target: Politeness) -> Text fails CannotSwitch {
-  // It switches a final word, and never guesses between readings that disagree.
-  claim if succeeds { sentence.is_switch(self, text, result, target) }
-  claim if succeeds {
-    every other: Text {
-      if sentence.is_switch(self, text, other, target) { other == result }
-    }
-  }
-
-  // Each refusal has its reason, so a sentence that can be switched in just one way is.
-  claim (fails :unknown_word) == not choosing.has_word_or_name(self, text)
-  claim if fails :no_counterpart { not sentence.has_switch(self, text, target) }
-  claim if fails :ambiguous(choices) {
-    choices.size >= 2 and sentence.are_switches(self, text, choices, target)
-  }
-
+  claim if succeeds { sentence.is_only_switch(self, text, result, target) }
+  claim if fails refusal { sentence.is_refusal(self, text, refusal, target) }
   claim never panics except ["deep recursion"]
   claim terminates
 

@@ -22,18 +22,9 @@ pub CannotSwitch is Shown {
 }
 
 pub fn switched(words: Lexicon, sentence: Str, target: Politeness) -> Text fails CannotSwitch {
-  claim if succeeds { is_switch(words, sentence, result, target) }
-  claim if succeeds {
-    every text: Text {
-      if is_switch(words, sentence, text, target) { text == result }
-    }
-  }
-
-  claim (fails :unknown_word) == not has_word_or_name(words, sentence)
-  claim if fails :no_counterpart { not has_switch(words, sentence, target) }
-  claim if fails :ambiguous(choices) {
-    choices.size >= 2 and are_switches(words, sentence, choices, target)
-  }
+  claim if succeeds { is_only_switch(words, sentence, result, target) }
+  claim if fails refusal { is_refusal(words, sentence, refusal, target) }
+  claim if succeeds and target == :polite { makes_no_request(words, sentence, result) }
 
   // Where an ordinary word counts, no answer or choice comes from a rare one.
   claim if succeeds and has_ordinary_word(words, sentence) {
@@ -43,8 +34,6 @@ pub fn switched(words: Lexicon, sentence: Str, target: Politeness) -> Text fails
   claim if fails :ambiguous(choices) and has_ordinary_word(words, sentence) {
     every choice in choices { is_ordinary_switch(words, sentence, choice, target) }
   }
-
-  claim if succeeds and target == :polite { makes_no_request(words, sentence, result) }
 
   switched_at(sentence, words_that_count(words, sentence), target)
 }
@@ -91,37 +80,16 @@ fn switched_at(sentence: Str, candidates: [FinalWord], target: Politeness) -> Te
 
 // The claims are written in these terms.
 
-// Whether `after` is `before` with a final word replaced by its counterpart.
-pub spec fn is_switch(words: Lexicon, before: Str, after: [u8], target: Politeness) -> Bool {
-  any found: FinalWord {
-    counts(words, before, found) and is_choice(before, after, found, target)
-  }
-}
-
-spec fn is_ordinary_switch(words: Lexicon, before: Str, after: [u8], target: Politeness) -> Bool {
-  any found: FinalWord {
-    is_longest_or_rival(words, before, found)
-      and not found.reading.word.is_rare
-      and is_choice(before, after, found, target)
-  }
-}
-
-spec fn is_only_switch(words: Lexicon, before: Str, after: [u8], target: Politeness) -> Bool {
+// Whether the sentence can become `after` and nothing else. So an answer is never a guess between
+// readings that disagree.
+pub spec fn is_only_switch(words: Lexicon, before: Str, after: [u8], target: Politeness) -> Bool {
   is_switch(words, before, after, target) and every other: Text {
     if is_switch(words, before, other, target) { other == after }
   }
 }
 
-// Whether each te form that counts, and could take ください, is in まして in `after`.
-spec fn makes_no_request(words: Lexicon, before: Str, after: [u8]) -> Bool {
-  every found: FinalWord {
-    if counts(words, before, found) and could_be_request(found.reading) {
-      is_in_mashite(before, after, found)
-    }
-  }
-}
-
-spec fn is_refusal(
+// Whether the refusal has its reason. So a sentence that can be switched in just one way is.
+pub spec fn is_refusal(
   words: Lexicon,
   sentence: Str,
   refusal: CannotSwitch,
@@ -134,19 +102,21 @@ spec fn is_refusal(
   }
 }
 
-spec fn is_heading(words: Lexicon, sentence: Str, target: Politeness) -> Bool {
-  target == :polite and any found: FinalWord {
-    counts(words, sentence, found) and is_in(sentence, found) and makes_heading(sentence, found)
+// Whether `after` is `before` with a final word that counts replaced by one of its choices.
+spec fn is_switch(words: Lexicon, before: Str, after: [u8], target: Politeness) -> Bool {
+  any found: FinalWord {
+    counts(words, before, found) and is_choice(before, after, found, target)
+  }
+}
+
+spec fn has_switch(words: Lexicon, sentence: Str, target: Politeness) -> Bool {
+  any found: FinalWord {
+    counts(words, sentence, found) and can_switch(sentence, found, target)
   }
 }
 
 // Whether the list has each sentence that this one could become, once, and no other.
-pub spec fn are_switches(
-  words: Lexicon,
-  sentence: Str,
-  choices: [Text],
-  target: Politeness,
-) -> Bool {
+spec fn are_switches(words: Lexicon, sentence: Str, choices: [Text], target: Politeness) -> Bool {
   (every text: Text {
     choices.has(text) == is_switch(words, sentence, text, target)
   })
@@ -155,8 +125,25 @@ pub spec fn are_switches(
     }
 }
 
-pub spec fn has_switch(words: Lexicon, sentence: Str, target: Politeness) -> Bool {
+spec fn is_ordinary_switch(words: Lexicon, before: Str, after: [u8], target: Politeness) -> Bool {
   any found: FinalWord {
-    counts(words, sentence, found) and can_switch(sentence, found, target)
+    is_longest_or_rival(words, before, found)
+      and not found.reading.word.is_rare
+      and is_choice(before, after, found, target)
+  }
+}
+
+// Whether each te form that counts, and could take ください, is in まして in `after`.
+spec fn makes_no_request(words: Lexicon, before: Str, after: [u8]) -> Bool {
+  every found: FinalWord {
+    if counts(words, before, found) and could_be_request(found.reading) {
+      is_in_mashite(before, after, found)
+    }
+  }
+}
+
+spec fn is_heading(words: Lexicon, sentence: Str, target: Politeness) -> Bool {
+  target == :polite and any found: FinalWord {
+    counts(words, sentence, found) and is_in(sentence, found) and makes_heading(sentence, found)
   }
 }
