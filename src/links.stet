@@ -2,39 +2,40 @@
 // nothing changes anyway, so only the others count as links here.
 import ./brackets { Pair }
 
-// Says of each place in the message, up to its end, whether it's inside a link or at a link's end.
-pub fn places(message: Str, pairs: [Pair]) -> List<Bool> {
+// Says of each place in the message, up to its end, whether a link covers it. A link covers each
+// place after its start, up to and including its end.
+pub fn coverage(message: Str, pairs: [Pair]) -> List<Bool> {
   proved require brackets.lie_in(message, 0, message.size, pairs)
   proved require every at: Int {
     brackets.is_inside(message, at) == brackets.surround(pairs, at)
   }
 
   claim result.size == message.size + 1
-  claim every at in 0..result.size { result[at] == reach(message, at) }
+  claim every at in 0..result.size { result[at] == covers(message, at) }
 
-  var linked: List<Bool> = [false], next: Size = 0
+  var covered: List<Bool> = [false], next: Size = 0
   for at in 0..message.size {
-    invariant linked.size == at + 1 and next <= pairs.size
+    invariant covered.size == at + 1 and next <= pairs.size
     invariant every i in 0..pairs.size { (i < next) == (pairs[i].end < at) }
 
     if pairs.get(next)?.end == at { next += 1 }
     is_in_pair = pairs.get(next) is some(pair) and pair.start < at
-    is_open = linked[at] or (starts_link(message, at) and not is_in_pair)
-    linked.push(is_open and not ends_link(message, at))
+    is_open = covered[at] or (starts_link(message, at) and not is_in_pair)
+    covered.push(is_open and not ends_link(message, at))
   }
 
-  linked
+  covered
 }
 
-// Where the last link in `message[start..end]` ends, given the message's `places`.
-pub fn last_end(message: Str, linked: [Bool], start: Size, end: Size) -> Size? {
+// Where the last link in `message[start..end]` ends, given the message's `coverage`.
+pub fn last_end(message: Str, covered: [Bool], start: Size, end: Size) -> Size? {
   proved require start <= end <= message.size and message.is_boundary(end)
-  proved require linked.size == message.size + 1
-  proved require every at in 0..linked.size { linked[at] == reach(message, at) }
+  proved require covered.size == message.size + 1
+  proved require every at in 0..covered.size { covered[at] == covers(message, at) }
   claim is_last_end(message, start, end, result)
 
   for at in reverse start..end + 1 {
-    if linked[at] { return at }
+    if covered[at] { return at }
   }
 
   none
@@ -51,8 +52,8 @@ fn ends_link(message: [u8], at: Size) -> Bool {
 
 // The claims are written in these terms.
 
-// Whether `at` is inside a link, or at its end.
-pub spec fn reach(message: Str, at: Int) -> Bool {
+// Whether a link covers `at`, which is then inside it or at its end.
+pub spec fn covers(message: Str, at: Int) -> Bool {
   opaque
   at <= message.size <= Size.max_items() and any start in 0..at {
     starts_link(message, start)
@@ -61,12 +62,12 @@ pub spec fn reach(message: Str, at: Int) -> Bool {
   }
 }
 
-// Whether `last` is the last place from `start` to `end` that a link reaches, or none if none is.
+// Whether `last` is the last place from `start` to `end` that a link covers, or none if none is.
 pub spec fn is_last_end(message: Str, start: Int, end: Int, last: Size?) -> Bool {
   opaque
-  at = last else return every place in start..end + 1 { not reach(message, place) }
+  at = last else return every place in start..end + 1 { not covers(message, place) }
   start <= at <= end
     and message.is_boundary(at)
-    and reach(message, at)
-    and every place in at + 1..end + 1 { not reach(message, place) }
+    and covers(message, at)
+    and every place in at + 1..end + 1 { not covers(message, place) }
 }

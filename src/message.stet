@@ -65,26 +65,26 @@ fn outcome(words: Lexicon, message: Str, whole: Sentence, target: Politeness) ->
   claim if result is :edited(change) { is_between_pairs(message, whole, change) }
   claim if result is :edited(change) { spares_links(message, change) }
 
-  Spoken { text: spoken, first } = remarks.spoken(message, whole) else return :left(:quoted)
-  switch = sentence.switched_unless_heading(words, spoken, target) catch refusal {
+  spoken = remarks.spoken(message, whole) else return :left(:quoted)
+  switch = sentence.switched_unless_heading(words, spoken.text, target) catch refusal {
     :ambiguous(choices) = refusal else return :left(:refused(refusal))
-    placed = with_remarks(message, whole, first, choices) else return :left(:quoted)
+    placed = with_remarks(message, whole, spoken, choices) else return :left(:quoted)
     return :left(:refused(:ambiguous(placed)))
   }
 
   choice = switch else return :left(:heading)
-  :edited(remarks.edit_to(message, whole, first, choice) else return :left(:quoted))
+  :edited(remarks.edit_to(message, whole, spoken, choice) else return :left(:quoted))
 }
 
 // Makes each choice ready to take the sentence's place.
-fn with_remarks(message: Str, whole: Sentence, first: Size, choices: [Text]) -> List<Text>? {
-  proved require remarks.lies_in(message, whole) and first <= whole.pairs.size
-  claim if result is some(placed) { are_placed(message, whole, first, choices, placed) }
+fn with_remarks(message: Str, whole: Sentence, spoken: Spoken, choices: [Text]) -> List<Text>? {
+  proved require remarks.lies_in(message, whole) and spoken.first <= whole.pairs.size
+  claim if result is some(placed) { are_placed(message, whole, spoken.first, choices, placed) }
   claim if whole.pairs.is_empty() and whole.link_end is none { result is not none }
 
   var placed = List<Text>()
   for choice in choices {
-    change = try remarks.edit_to(message, whole, first, choice)
+    change = try remarks.edit_to(message, whole, spoken, choice)
     placed.push(message[whole.start..change.start] + change.text + message[change.end..whole.end])
   }
 
@@ -138,12 +138,12 @@ spec fn is_between_pairs(message: [u8], whole: Sentence, change: Edit) -> Bool {
     and every at in change.start..change.end + 1 { not brackets.is_inside(message, at) }
 }
 
-// Whether the edit starts with whole characters that it doesn't change, and no link reaches the
+// Whether the edit starts with whole characters that it doesn't change, and no link covers the
 // rest. So it keeps each link, and the character that ends it.
 spec fn spares_links(message: Str, change: Edit) -> Bool {
   any from in change.start..change.end + 1 {
     remarks.keeps_start(message, change, from)
-      and every at in from..change.end + 1 { not links.reach(message, at) }
+      and every at in from..change.end + 1 { not links.covers(message, at) }
   }
 }
 

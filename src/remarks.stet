@@ -1,4 +1,7 @@
 // Takes the closing remarks out of a sentence, and carries a switch of the rest back to it.
+//
+// A gap is the text before, between or after a sentence's pairs. Gap `at` comes just before
+// `whole.pairs[at]`, and one more comes after the last pair.
 import ./brackets { Pair }
 import ./closing_marks { is_all_marks }
 import ./split { Sentence }
@@ -43,7 +46,6 @@ fn first_closing(message: Str, whole: Sentence) -> Size {
   first
 }
 
-// Whether the gap before `whole.pairs[at]`, or after the last pair, has only closing marks.
 fn is_gap_of_marks(message: Str, whole: Sentence, at: Size) -> Bool {
   is_all_marks(message[gap_start(whole, at)..gap_end(whole, at)])
 }
@@ -77,30 +79,38 @@ fn without(message: Str, start: Size, end: Size, pairs: [Pair]) -> Text {
   text
 }
 
-// Returns the edit of one gap that makes the sentence `choice`, apart from the remarks from `first`
-// on. There's none if a word spans a pair, and its listed form changes more than that gap, or if it
+// Returns the edit of one gap that makes the sentence `choice`, apart from its closing remarks.
+// There's none if a word spans a pair, and its listed form changes more than that gap, or if it
 // spans a link's end and changes the link or the character that ends it.
-pub fn edit_to(message: Str, whole: Sentence, first: Size, choice: Str) -> Edit? {
-  proved require lies_in(message, whole) and first <= whole.pairs.size
-  claim if result is some(change) { leads_to(message, whole, first, change, choice) }
+pub fn edit_to(message: Str, whole: Sentence, spoken: Spoken, choice: Str) -> Edit? {
+  proved require lies_in(message, whole) and spoken.first <= whole.pairs.size
+  claim if result is some(change) { leads_to(message, whole, spoken.first, change, choice) }
   claim if whole.pairs.is_empty() and whole.link_end is none { result is not none }
 
-  // The change comes before the remarks, unless a noun goes on after one, as in 100（予定）%.
-  before = without(message, whole.start, whole.end, whole.pairs[first..])
-  var at = first, unchanged_end = whole.start + before.common_prefix(choice).size
-  while whole.pairs.get(at) is some(remark) and remark.start < unchanged_end {
-    invariant first <= at and unchanged_end <= whole.start + before.size + gap_start(whole, at)
-
-    unchanged_end += remark.end - remark.start
-    at += 1
-  }
-
+  at = changed_gap(whole, spoken, choice)
   (start, end) = (gap_start(whole, at), gap_end(whole, at))
-  rest = try choice.strip_prefix(without(message, whole.start, start, whole.pairs[first..at]))
-  text = try rest.strip_suffix(without(message, end, whole.end, whole.pairs[at..]))
+  before = without(message, whole.start, start, whole.pairs[spoken.first..at])
+  after = without(message, end, whole.end, whole.pairs[at..])
+  text = try (try choice.strip_prefix(before)).strip_suffix(after)
   changed_from = start + message[start..end].common_prefix(text).size
   if whole.link_end is some(link_end) and changed_from <= link_end { return none }
   Edit { start, end, text }
+}
+
+// The gap in which `choice` starts to differ from the spoken text. That's the one before the
+// closing remarks, unless a noun goes on after a remark, as in 100（予定）%.
+fn changed_gap(whole: Sentence, spoken: Spoken, choice: Str) -> Size {
+  proved require spoken.first <= whole.pairs.size
+  claim spoken.first <= result <= whole.pairs.size
+
+  same_size = spoken.text.common_prefix(choice).size
+  var at = spoken.first, size_so_far = gap_end(whole, at) - whole.start
+  while at < whole.pairs.size and size_so_far < same_size {
+    at += 1
+    size_so_far += gap_end(whole, at) - gap_start(whole, at)
+  }
+
+  at
 }
 
 // The claims are written in these terms.

@@ -11,7 +11,7 @@ pub fn sentences(message: Str) -> List<Sentence> {
   claim are_sentences(message, result)
 
   pairs = brackets.pairs(message)
-  linked = links.places(message, pairs)
+  covered = links.coverage(message, pairs)
   var found = List<Sentence>(), start: Size = 0
 
   // The piece so far has closed `pairs[first..next]`.
@@ -36,13 +36,13 @@ pub fn sentences(message: Str) -> List<Sentence> {
       next += 1
     }
 
-    if not is_cut(message, end, linked[end]) { continue }
+    if not is_cut(message, end, covered[end]) { continue }
     prove every at in start..end {
       if starts_no_word(message[start..end], at - start) { starts_no_word(message, at) }
     }
 
     if not is_all_marks(message[start..end]) {
-      link_end = links.last_end(message, linked, start, end)
+      link_end = links.last_end(message, covered, start, end)
       found.push(Sentence { start, end, pairs: pairs[first..next], link_end })
     }
 
@@ -53,8 +53,8 @@ pub fn sentences(message: Str) -> List<Sentence> {
 }
 
 // Whether one piece of the message ends at `at`, brackets aside. A line break is a piece of its
-// own, which is no sentence. `is_linked` says whether the character before `at` is in a link.
-fn is_cut(message: Str, at: Size, is_linked: Bool) -> Bool {
+// own, which is no sentence. `is_covered` says whether a link covers `at`.
+fn is_cut(message: Str, at: Size, is_covered: Bool) -> Bool {
   claim if result { at > 0 and message.is_boundary(at) }
   claim if at > 0 and at == message.size { result }
 
@@ -64,7 +64,7 @@ fn is_cut(message: Str, at: Size, is_linked: Bool) -> Bool {
   next = after.next_char() else return true
   ends_line(before, last)
     or ends_line(message[..at], next)
-    or (ends_run(last, next) and not is_linked)
+    or (ends_run(last, next) and not is_covered)
 }
 
 // Whether `c` is a line break that the text before it doesn't run on past.
@@ -136,6 +136,6 @@ spec fn is_sentence(message: Str, start: Int, end: Int) -> Bool {
 spec fn is_end(message: Str, at: Int) -> Bool {
   0 <= at <= message.size <= Size.max_items()
     and message.is_boundary(at)
-    and (at == 0 or is_cut(message, at, links.reach(message, at)))
+    and (at == 0 or is_cut(message, at, links.covers(message, at)))
     and not brackets.is_inside(message, at)
 }
