@@ -1,6 +1,8 @@
-// Finds a message's links. One that starts inside a pair of brackets ends with that pair, where
-// nothing changes anyway, so only the others count as links here.
+// Finds a message's links, and says which edits spare them. A link that starts inside a pair of
+// brackets ends with that pair, where nothing changes anyway, so only the others count here.
 import ./brackets { Pair }
+import ./closing_marks { is_all_marks }
+import ./edits { Edit }
 
 // Says of each place in the message, up to its end, whether a link covers it. A link covers each
 // place after its start, up to and including its end.
@@ -41,6 +43,18 @@ pub fn last_end(message: Str, covered: [Bool], start: Size, end: Size) -> Size? 
   none
 }
 
+// Whether only closing marks lie between a sentence's last link and `end`.
+pub fn is_last_before(message: Str, link_end: Size?, end: Size) -> Bool {
+  link_end is some(last) and is_all_marks(message[min(last, end)..end])
+}
+
+// Whether the edit changes nothing up to a sentence's last link's end, nor the character there.
+pub fn is_spared(message: Str, link_end: Size?, change: Edit) -> Bool {
+  last = link_end else return true
+  unchanged = message[change.start..change.end].common_prefix(change.text)
+  last < change.start + unchanged.size
+}
+
 fn starts_link(message: [u8], at: Size) -> Bool {
   message[at..].starts_with("http://") or message[at..].starts_with("https://")
 }
@@ -70,4 +84,13 @@ pub spec fn is_last_end(message: Str, start: Int, end: Int, last: Size?) -> Bool
     and message.is_boundary(at)
     and covers(message, at)
     and every place in at + 1..end + 1 { not covers(message, place) }
+}
+
+// Whether the edit starts with whole characters that it doesn't change, and no link covers a place
+// from there to `end`. So it keeps each link, and the character that ends it.
+pub spec fn are_spared(message: Str, change: Edit, end: Int) -> Bool {
+  any from in change.start..change.end + 1 {
+    edits.keeps_start(message, change, from)
+      and every at in from..end + 1 { not covers(message, at) }
+  }
 }

@@ -1,9 +1,10 @@
 // Switches each sentence of a message, and reports those that it leaves.
-import ./brackets
+import ./edits { Edit }
 import ./lexicon { Lexicon }
 import ./links
 import ./politeness { Politeness }
-import ./remarks { Edit, Spoken }
+import ./quoted { WhyQuoted }
+import ./remarks { Spoken }
 import ./sentence { CannotSwitch }
 import ./split { Sentence }
 
@@ -62,29 +63,41 @@ pub fn switched(words: Lexicon, message: Str, target: Politeness) -> SwitchedMes
 fn outcome(words: Lexicon, message: Str, whole: Sentence, target: Politeness) -> Outcome {
   proved require split.is_whole(message, whole)
   claim is_outcome(words, message, whole, result, target)
-  claim if result is :edited(change) { is_between_pairs(message, whole, change) }
-  claim if result is :edited(change) { spares_links(message, change) }
+  claim if result is :edited(change) {
+    quoted.is_between_pairs(message, whole, change) and links.are_spared(message, change, whole.end)
+  }
 
-  spoken = remarks.spoken(message, whole) else return :left(:quoted)
+  outcome_unless_quoted(words, message, whole, target) catch _ { :left(:quoted) }
+}
+
+fn outcome_unless_quoted(
+  words: Lexicon,
+  message: Str,
+  whole: Sentence,
+  target: Politeness,
+) -> Outcome fails WhyQuoted {
+  proved require split.is_whole(message, whole)
+
+  spoken = quoted.text_to_switch(message, whole)
   switch = sentence.switched_unless_heading(words, spoken.text, target) catch refusal {
     :ambiguous(choices) = refusal else return :left(:refused(refusal))
-    placed = with_remarks(message, whole, spoken, choices) else return :left(:quoted)
-    return :left(:refused(:ambiguous(placed)))
+    return :left(:refused(:ambiguous(with_remarks(message, whole, spoken, choices))))
   }
 
   choice = switch else return :left(:heading)
-  :edited(remarks.edit_to(message, whole, spoken, choice) else return :left(:quoted))
+  :edited(quoted.safe_edit(message, whole, spoken, choice))
 }
 
 // Makes each choice ready to take the sentence's place.
-fn with_remarks(message: Str, whole: Sentence, spoken: Spoken, choices: [Text]) -> List<Text>? {
-  proved require remarks.lies_in(message, whole) and spoken.first <= whole.pairs.size
-  claim if result is some(placed) { are_placed(message, whole, spoken.first, choices, placed) }
-  claim if whole.pairs.is_empty() and whole.link_end is none { result is not none }
+fn with_remarks(message: Str, whole: Sentence, spoken: Spoken, choices: [Text]) -> List<Text>
+    fails WhyQuoted {
+  proved require split.is_whole(message, whole) and spoken.first <= whole.pairs.size
+  claim if succeeds { are_placed(message, whole, spoken, choices, result) }
+  claim if fails { quoted.has_pair_or_link(whole) }
 
   var placed = List<Text>()
   for choice in choices {
-    change = try remarks.edit_to(message, whole, spoken, choice)
+    change = quoted.safe_edit(message, whole, spoken, choice)
     placed.push(message[whole.start..change.start] + change.text + message[change.end..whole.end])
   }
 
@@ -114,12 +127,10 @@ pub spec fn is_switch(
 
 // `message[..end]`, with each of the edits made.
 spec fn edited(message: [u8], end: Int, outcomes: [Outcome]) -> [u8] {
-  last = outcomes.last() else return remarks.part(message, 0, end)
+  last = outcomes.last() else return edits.part(message, 0, end)
   earlier = outcomes[..outcomes.size - 1]
   :edited(change) = last else return edited(message, end, earlier)
-  edited(message, change.start, earlier)
-    + change.text.bytes
-    + remarks.part(message, change.end, end)
+  edited(message, change.start, earlier) + change.text.bytes + edits.part(message, change.end, end)
 }
 
 spec fn report(sentences: [Sentence], outcomes: [Outcome]) -> [LeftSentence] {
@@ -130,23 +141,6 @@ spec fn report(sentences: [Sentence], outcomes: [Outcome]) -> [LeftSentence] {
   earlier + [LeftSentence { start: whole.start, end: whole.end, reason }]
 }
 
-// Whether the edit is of whole characters in this sentence, and touches no pair of brackets.
-spec fn is_between_pairs(message: [u8], whole: Sentence, change: Edit) -> Bool {
-  whole.start <= change.start <= change.end <= whole.end
-    and message.is_boundary(change.start)
-    and message.is_boundary(change.end)
-    and every at in change.start..change.end + 1 { not brackets.is_inside(message, at) }
-}
-
-// Whether the edit starts with whole characters that it doesn't change, and no link covers the
-// rest. So it keeps each link, and the character that ends it.
-spec fn spares_links(message: Str, change: Edit) -> Bool {
-  any from in change.start..change.end + 1 {
-    remarks.keeps_start(message, change, from)
-      and every at in from..change.end + 1 { not links.covers(message, at) }
-  }
-}
-
 // Whether it's quoted, or else goes as it would alone and without its closing remarks.
 spec fn is_outcome(
   words: Lexicon,
@@ -155,43 +149,39 @@ spec fn is_outcome(
   outcome: Outcome,
   target: Politeness,
 ) -> Bool {
-  if not remarks.lies_in(message, whole) { return false }
-  Spoken { text: spoken, first } =
-    remarks.spoken(message, whole) else return outcome is :left(:quoted)
+  if not split.lies_in(message, whole) { return false }
+  spoken = quoted.text_to_switch(message, whole) catch _ { return outcome is :left(:quoted) }
 
   // A word's listed form may have changed what's in a pair or a link.
-  if outcome is :left(:quoted) { return whole.pairs.size > 0 or whole.link_end is not none }
-  switch = sentence.switched_unless_heading(words, spoken, target) catch refusal {
+  if outcome is :left(:quoted) { return quoted.has_pair_or_link(whole) }
+  switch = sentence.switched_unless_heading(words, spoken.text, target) catch refusal {
     return outcome is :left(:refused(reported))
       and if refusal is :ambiguous(choices) {
-        reported is :ambiguous(placed) and are_placed(message, whole, first, choices, placed)
+        reported is :ambiguous(placed) and are_placed(message, whole, spoken, choices, placed)
       } else {
         reported == refusal
       }
   }
 
   choice = switch else return outcome is :left(:heading)
-  outcome is :edited(change)
-    and is_between_pairs(message, whole, change)
-    and spares_links(message, change)
-    and remarks.leads_to(message, whole, first, change, choice)
+  outcome is :edited(change) and quoted.is_safe_edit(message, whole, spoken, change, choice)
 }
 
 // Whether each text is the sentence, with the edit that leads to that choice.
 spec fn are_placed(
-  message: [u8],
+  message: Str,
   whole: Sentence,
-  first: Int,
+  spoken: Spoken,
   choices: [Text],
   placed: [Text],
 ) -> Bool {
   placed.size == choices.size and every at, text in placed {
     any change: Edit {
-      remarks.leads_to(message, whole, first, change, choices[at])
+      quoted.is_safe_edit(message, whole, spoken, change, choices[at])
         and text
-          == remarks.part(message, whole.start, change.start)
+          == edits.part(message, whole.start, change.start)
             + change.text.bytes
-            + remarks.part(message, change.end, whole.end)
+            + edits.part(message, change.end, whole.end)
     }
   }
 }

@@ -4,35 +4,15 @@
 // `whole.pairs[at]`, and one more comes after the last pair.
 import ./brackets { Pair }
 import ./closing_marks { is_all_marks }
-import ./split { Sentence }
-
-// Puts `text` in place of `message[start..end]`.
-pub data Edit { start: Size, end: Size, text: Text }
+import ./edits { Edit, part }
+import ./split { Sentence, lies_in }
 
 // A sentence without its closing remarks, which are its pairs from `first` on.
 pub data Spoken { text: Text, first: Size }
 
-// Returns none if a quotation, a link or nothing at all comes before the closing remarks and marks.
-pub fn spoken(message: Str, whole: Sentence) -> Spoken? {
-  proved require lies_in(message, whole)
-  claim (result is none) == any first: Size {
-    is_first_closing(message, whole, first)
-      and (is_gap_of_marks(message, whole, first) or ends_in_link(message, whole, first))
-  }
-
-  claim if result is some(Spoken { text, first }) {
-    is_first_closing(message, whole, first)
-      and text == outside(message, whole.start, whole.end, whole.pairs[first..])
-  }
-
-  first = first_closing(message, whole)
-  if is_gap_of_marks(message, whole, first) or ends_in_link(message, whole, first) { return none }
-  Spoken { text: without(message, whole.start, whole.end, whole.pairs[first..]), first }
-}
-
 // Returns where the closing remarks start in `whole.pairs`. Those are the ones with nothing after
 // them but closing marks and each other.
-fn first_closing(message: Str, whole: Sentence) -> Size {
+pub fn first_closing(message: Str, whole: Sentence) -> Size {
   proved require lies_in(message, whole)
   claim is_first_closing(message, whole, result)
 
@@ -46,21 +26,23 @@ fn first_closing(message: Str, whole: Sentence) -> Size {
   first
 }
 
-fn is_gap_of_marks(message: Str, whole: Sentence, at: Size) -> Bool {
-  is_all_marks(message[gap_start(whole, at)..gap_end(whole, at)])
+// Leaves out the closing remarks, which start at `first`.
+pub fn spoken(message: Str, whole: Sentence, first: Size) -> Spoken {
+  proved require lies_in(message, whole) and first <= whole.pairs.size
+  claim result.first == first and is_spoken(message, whole, result)
+
+  Spoken { text: without(message, whole.start, whole.end, whole.pairs[first..]), first }
 }
 
-// Whether only closing marks lie between the last link and the end of that gap.
-fn ends_in_link(message: Str, whole: Sentence, at: Size) -> Bool {
-  end = gap_end(whole, at)
-  whole.link_end is some(link_end) and is_all_marks(message[min(link_end, end)..end])
+pub fn is_gap_of_marks(message: Str, whole: Sentence, at: Size) -> Bool {
+  is_all_marks(message[gap_start(whole, at)..gap_end(whole, at)])
 }
 
 fn gap_start(whole: Sentence, at: Size) -> Size {
   if at == 0 { whole.start } else { whole.pairs[at - 1].end }
 }
 
-fn gap_end(whole: Sentence, at: Size) -> Size {
+pub fn gap_end(whole: Sentence, at: Size) -> Size {
   if at == whole.pairs.size { whole.end } else { whole.pairs[at].start }
 }
 
@@ -80,20 +62,17 @@ fn without(message: Str, start: Size, end: Size, pairs: [Pair]) -> Text {
 }
 
 // Returns the edit of one gap that makes the sentence `choice`, apart from its closing remarks.
-// There's none if a word spans a pair, and its listed form changes more than that gap, or if it
-// spans a link's end and changes the link or the character that ends it.
+// There's none if a word spans a pair, and its listed form changes more than that gap.
 pub fn edit_to(message: Str, whole: Sentence, spoken: Spoken, choice: Str) -> Edit? {
   proved require lies_in(message, whole) and spoken.first <= whole.pairs.size
   claim if result is some(change) { leads_to(message, whole, spoken.first, change, choice) }
-  claim if whole.pairs.is_empty() and whole.link_end is none { result is not none }
+  claim if whole.pairs.is_empty() { result is not none }
 
   at = changed_gap(whole, spoken, choice)
   (start, end) = (gap_start(whole, at), gap_end(whole, at))
   before = without(message, whole.start, start, whole.pairs[spoken.first..at])
   after = without(message, end, whole.end, whole.pairs[at..])
   text = try (try choice.strip_prefix(before)).strip_suffix(after)
-  changed_from = start + message[start..end].common_prefix(text).size
-  if whole.link_end is some(link_end) and changed_from <= link_end { return none }
   Edit { start, end, text }
 }
 
@@ -115,12 +94,7 @@ fn changed_gap(whole: Sentence, spoken: Spoken, choice: Str) -> Size {
 
 // The claims are written in these terms.
 
-pub spec fn lies_in(message: [u8], whole: Sentence) -> Bool {
-  brackets.lie_in(message, whole.start, whole.end, whole.pairs)
-    and if whole.link_end is some(link_end) { message.is_boundary(link_end) }
-}
-
-spec fn is_first_closing(message: Str, whole: Sentence, first: Int) -> Bool {
+pub spec fn is_first_closing(message: Str, whole: Sentence, first: Int) -> Bool {
   lies_in(message, whole)
     and 0 <= first <= whole.pairs.size
     and not is_closing(message, whole, first - 1)
@@ -134,8 +108,13 @@ spec fn is_closing(message: Str, whole: Sentence, at: Int) -> Bool {
     and is_gap_of_marks(message, whole, at + 1)
 }
 
+pub spec fn is_spoken(message: [u8], whole: Sentence, spoken: Spoken) -> Bool {
+  spoken.first <= whole.pairs.size
+    and spoken.text == outside(message, whole.start, whole.end, whole.pairs[spoken.first..])
+}
+
 // Whether the edit replaces one gap, and then the sentence is `choice`, apart from its pairs from
-// `first` on. What it changes comes after any link.
+// `first` on.
 pub spec fn leads_to(
   message: [u8],
   whole: Sentence,
@@ -143,7 +122,7 @@ pub spec fn leads_to(
   change: Edit,
   choice: [u8],
 ) -> Bool {
-  0 <= first and is_after_links(message, whole, change) and any at in first..whole.pairs.size + 1 {
+  0 <= first and any at in first..whole.pairs.size + 1 {
     change.start == gap_start(whole, at)
       and change.end == gap_end(whole, at)
       and choice
@@ -153,25 +132,8 @@ pub spec fn leads_to(
   }
 }
 
-spec fn is_after_links(message: [u8], whole: Sentence, change: Edit) -> Bool {
-  any from in change.start..change.end + 1 {
-    keeps_start(message, change, from) and if whole.link_end is some(link_end) { link_end < from }
-  }
-}
-
-// Whether the edit leaves the whole characters before `from` as they are.
-pub spec fn keeps_start(message: [u8], change: Edit, from: Int) -> Bool {
-  change.start <= from <= message.size
-    and message.is_boundary(from)
-    and change.text.bytes.starts_with(message[change.start..from])
-}
-
 // What lies before, between and after these pairs in `message[start..end]`.
 spec fn outside(message: [u8], start: Int, end: Int, pairs: [Pair]) -> [u8] {
   last = pairs.last() else return part(message, start, end)
   outside(message, start, last.start, pairs[..pairs.size - 1]) + part(message, last.end, end)
-}
-
-pub spec fn part(message: [u8], start: Int, end: Int) -> [u8] {
-  if 0 <= start <= end <= message.size { message[start..end] } else { [] }
 }

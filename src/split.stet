@@ -123,6 +123,12 @@ pub spec fn is_whole(message: Str, whole: Sentence) -> Bool {
     }
 }
 
+// Whether the sentence, its pairs and its last link's end all lie on whole characters.
+pub spec fn lies_in(message: [u8], whole: Sentence) -> Bool {
+  brackets.lie_in(message, whole.start, whole.end, whole.pairs)
+    and if whole.link_end is some(link_end) { message.is_boundary(link_end) }
+}
+
 // Whether it's one piece of the message, and has more than closing marks.
 spec fn is_sentence(message: Str, start: Int, end: Int) -> Bool {
   start < end
