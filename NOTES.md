@@ -18,13 +18,7 @@
 9. No piece of a closing polite ending, or of what follows it, is ever taken for a known final word.
 
 ## Other rules
-- The table of endings is built in, and users supply only words and irregular forms.
-- Endings stack in one fixed order, so a word has finitely many forms. That leaves out rare stacks
-  such as 食べすぎさせる and triple negatives. A user who needs one can add 食べすぎる as a word of
-  its own.
-- Text is compared as it's written. 食べる and たべる are two words, and nothing is normalized.
-- A chain has one form, so listing it again replaces the earlier form, even a built-in one. A longer
-  chain keeps its own listing, so いい with よろしいです listed still has よくありません.
+- A chain has one form, so listing it again replaces the earlier form, even a built-in one.
 - Two words are the same if they have the same base, class, mark and listed forms, in whatever order.
   So a word that's added both marked and unmarked unwinds as each, and `has` tells them apart.
 - An irregular form has to end as the regular one does where later endings replace that end, so a
@@ -33,34 +27,30 @@
 - A mark can't be taken off. Make the word again instead.
 - A rare word gives way only among the final words that count. It still shows where another word
   starts, as a rare 勉強 does in 勉強した, and a form that it has replaced still isn't a name's.
-- A sentence that already has the politeness comes back unchanged.
-- Negatives become 書きません and 高くありません, though 書かないです and 高くないです are read too.
+- 書かないです and 高くないです are read as polite too.
 - A te form's two choices are one answer if you list the same form for both.
-- A plain question drops だ: 学生ですか becomes 学生か. With no particle, a question mark among the
-  closing marks makes a question, and so does an emoji for one, such as ❓ or ⁉️.
+- With no particle, a question mark among the closing marks makes a question, and so does an emoji
+  for one, such as ❓ or ⁉️.
 - No honorific word but ござる is swapped. いらっしゃいます becomes いらっしゃる, and the ください of
   水をください is a plain imperative.
 - The ある that replaces ござる is the built-in one, whatever forms are listed for the user's own.
 - What counts before a longer word's ござる is all the text up to it, so そうでございます becomes
   そうである with ござる or with でござる.
-- Punctuation, spaces, emoji and the common particles (よ, ね, わ, か, が, し, から, けど and their
-  usual variants, ので, のに, のでね and のにね) may follow the final word. With others, such as ぞ and
-  な, it isn't found, though a known word that's spelled like the particle may be.
+- The final particles are よ, ね, ねえ, よね, わ, わよ and わね, the questions か and かね, and the
+  conjunctions が, し, から, からね, けど, けどね, けれど, けれども, ので, のでね, のに and のにね.
+  The case particles are は, が, を, に, で, と, も, へ and の.
 - Before ので and のに, a listed `copula` has な for its last だ, and is used as it is if it has none.
   The old-fashioned 学生だのに is read too, and counts as plain already.
-- A bare noun or na-adjective may end in characters that could be closing marks, as 100% does, so
-  C++。 is ambiguous if C is known too. One that starts after the first such mark isn't found.
-- The final word is the longest that fits. One that starts just a particle later counts too, so
-  私はいる is ambiguous if both はいる and いる are known. README.md gives the others that count.
-  A na-adjective isn't a noun for those rules.
-- A stacked form such as 行きたい counts as a plain present or past before ん.
+- A noun that ends in what could be closing marks is one reading among others, so C++。 is ambiguous
+  if C is known too.
+- A na-adjective isn't a noun for the rules that give the longest final word a rival.
 - A word of one or two hiragana isn't found straight after kanji or hiragana, unless those end like
   a particle, an adverb or a known word. So 勉強した needs 勉強する, or both 勉強 and する. The same
   goes for a listed form that short, such as the ない of 有る. A known form of just one hiragana
   has to pass that test itself, so くる doesn't make 起きない end in the ない of ある.
 - A name takes all of a noun's endings, and none that only a na-adjective has. So 田中で and 田中なら
   are plain already and have no polite form, and 綺麗な has no known word.
-- A name may end in the half-width ﾞ, ﾟ or ｣, but ｢｣ isn't a pair of brackets in a message.
+- A name may end in the half-width ﾞ or ﾟ.
 - A line break is LF, CR LF, CR, or another of Unicode's: VT, FF, NEL, U+2028 or U+2029.
 - A line runs on only if 、 is its very last character, and only to the next line, even an empty one.
 - A reported sentence has any spaces around it, but not the line break that ends it.
