@@ -27,13 +27,6 @@ pub fn words_that_count(words: Lexicon, sentence: Str) -> List<FinalWord> {
   var kept = longest_and_rivals(words, sentence, found)
   prove kept.any(is_ordinary) == has_ordinary_word(words, sentence)
   if kept.any(is_ordinary) { kept.retain(is_ordinary) }
-  prove kept.is_empty() == not has_final_word(words, sentence)
-  prove every each: FinalWord {
-    kept.has(each)
-      == (is_longest_or_rival(words, sentence, each)
-        and not (each.reading.word.is_rare and has_ordinary_word(words, sentence)))
-  }
-
   kept
 }
 

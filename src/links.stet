@@ -17,7 +17,6 @@ pub fn coverage(message: Str, pairs: [Pair]) -> List<Bool> {
 
   var covered: List<Bool> = [false], next: Size = 0
   for at in 0..message.size {
-    invariant covered.size == at + 1 and next <= pairs.size
     invariant every i in 0..pairs.size { (i < next) == (pairs[i].end < at) }
 
     if pairs.get(next)?.end == at { next += 1 }

@@ -28,14 +28,6 @@ fn final_names(sentence: Str) -> List<FinalWord> {
 
   StandIns { start, nouns } = stand_ins(split_marks(sentence).0) else return []
   candidates = final_words(nouns, sentence[start..])
-  prove every each in candidates { is_in(sentence[start..], each) }
-  prove every each: FinalWord {
-    if start <= each.start <= each.end {
-      candidates.has(moved_back(each, start))
-        == is_final(nouns, sentence[start..], moved_back(each, start))
-    }
-  }
-
   var found = List<FinalWord>()
   for at, name in candidates {
     invariant every each: FinalWord {

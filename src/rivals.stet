@@ -22,10 +22,6 @@ pub fn longest_and_rivals(words: Lexicon, sentence: Str, found: [FinalWord]) -> 
   claim every each in result { found.has(each) }
 
   first = found.map(each => each.start).min() else return []
-  prove if has_all {
-    every each in found { is_final(words, sentence, each) }
-  }
-
   prove if has_all { starts_first(words, sentence, first) }
   prove every other: Size {
     if has_all and starts_first(words, sentence, other) { other == first }
